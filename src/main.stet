@@ -1,0 +1,56 @@
+// An HTTP service that despikes and bin-averages CTD casts. Any number of copies can share the
+// database. NOTES.md lists the rules that must always hold.
+
+import cores
+import settings
+import system
+import server/account
+import server/config
+import server/db { Db }
+import server/http
+import server/session
+import server/session_sql
+import ./access
+import ./database
+import ./labs { SetupCode }
+
+fn add_routes(edit router: http.Router<Text>) {
+  labs.add_routes(edit router)
+  router.health("/healthz", () => true)
+}
+
+fn read_setup_code() -> SetupCode {
+  code = settings.secret("SETUP_CODE") else fail config.invalid("SETUP_CODE", "it isn't set")
+  if code.expose().size < 16 {
+    fail config.invalid("SETUP_CODE", "it's under 16 bytes, so it could be guessed")
+  }
+
+  SetupCode(code.expose())
+}
+
+// HOSTS lists the names that the server answers to, and DATABASE_URL names the database.
+fn main() {
+  system.private_file_modes()
+  host = settings.host("HOST") else "127.0.0.1"
+  port = settings.port("PORT") else 8080
+  setup_code = read_setup_code()
+  http_config = http.Config { max_body: 65_536 }
+  account.reserve_hash_memory()
+  session.bearer_only()
+
+  // Check the settings first, since a migration can't be undone.
+  http_config.validate(host)
+
+  // Every write locks its lab first, so one lab's writes take turns, and a large upload never has
+  // to be run again.
+  var opened = db.open_from_settings(db.all_read_committed())
+  opened.migrate<database.Migrations>()
+
+  cores.each(config.core_count(port), _ => {
+    with Db = opened,
+        session.Sessions = session_sql.in_db(),
+        settings.Given = settings.give(setup_code) {
+      http.serve(host, port, http_config, access.sign_in, http.json_errors, add_routes)
+    }
+  })
+}
