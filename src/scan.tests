@@ -1,0 +1,41 @@
+const header: Str = "pressure_dbar,temperature_c,conductivity_s_m\n"
+
+test "columns are found by name, and others are ignored" {
+  text =
+    "conductivity_s_m,oxygen,pressure_dbar,temperature_c\r\n3.5,x, 1.25,-1.5\r\n5e-05,,-0.2,99\r\n"
+  expect read_csv(text) == [
+    Scan { pressure: 1.25, temperature: -1.5, conductivity: 3.5 },
+    Scan { pressure: -0.2, temperature: 99, conductivity: 0.00005 },
+  ]
+}
+
+test "a cast with a row that can't be read exactly is refused" {
+  row = each("1,2", "1,2,3,4", "1,,3", "1,NaN,3", "1.0000001,2,3", "1000001,2,3", "1,\"2,3")
+  expect read_csv("{header}1,2,3\n{row}\n") fails error.Error { status: 400, .. }
+}
+
+test "a cast needs its three columns and a scan" {
+  text = each("", header, "pressure_dbar,temperature_c\n1,2\n", "1,2,3\n4,5,6\n")
+  expect read_csv(text) fails error.Error { status: 400, .. }
+}
+
+test "any scans read back as they were written" (first: Scan, rest: List<Scan>) {
+  scans = [first] + rest
+  rows = scans.map(scan => "{scan.pressure},{scan.temperature},{scan.conductivity}\n")
+  expect read_csv(header + rows.join("")) == scans
+}
+
+fn in_range(pressure: Reading, temperature: Reading, conductivity: Reading) -> Bool {
+  Scan { pressure, temperature, conductivity }.is_in_range()
+}
+
+test in_range {
+  0, -2.5, 0           => true
+  10_000, 40, 9        => true
+  -0.000001, 10, 3     => false
+  10_000.000001, 10, 3 => false
+  5, -2.500001, 3      => false
+  5, 40.000001, 3      => false
+  5, 10, -0.000001     => false
+  5, 10, 9.000001      => false
+}
