@@ -1,0 +1,76 @@
+fn at_temperature(temperature: Reading) -> Scan {
+  Scan { pressure: 10, temperature, conductivity: 3.5 }
+}
+
+// A character for each scan: . if it's good, ^ for a spike and x if it's out of range.
+fn picture(scans: [Scan], limits: Limits) -> Text {
+  marks = judge(scans, limits).map(judged => match judged.verdict {
+    :good => "."
+    :spike => "^"
+    :out_of_range => "x"
+  })
+
+  marks.join("")
+}
+
+fn marks_for(temperatures: [Reading], neighbours: Neighbours) -> Text {
+  picture(temperatures.map(at_temperature), Limits { neighbours })
+}
+
+test marks_for {
+  [10, 10, 15, 10, 10], 2              => "..^.."
+  [10, 10, 5, 10, 10], 2               => "..^.."
+  [10, 10, 10.5, 10, 10], 2            => "....."  // Just the limit isn't too far.
+  [10, 10, 10.500001, 10, 10], 2       => "..^.."
+  [15, 10, 10, 10, 10, 10, 15], 2      => "^.....^"
+  [10, 10, 10, 15, 15, 10, 10, 10], 2  => "...^^..."
+  [10, 10, 10, 15, 15, 10, 10, 10], 1  => "........"   // A burst needs as many neighbours.
+  [20, 20, 20, 17, 14, 11, 8, 8, 8], 2 => "........."  // A thermocline is no spike.
+  [10, 10, 99, 99, 15, 10, 10], 2      => "..xx^.."
+  [10, 15], 2                          => ".."  // Neither outvotes the other.
+  [10], 2                              => "."
+  [], 2                                => ""
+}
+
+test "a jump in pressure or conductivity is a spike too" {
+  calm = at_temperature(10)
+  wild = each(Scan { ..calm, pressure: 15.1 }, Scan { ..calm, conductivity: 3.44 })
+  expect picture([calm, calm, wild, calm, calm], Limits {}) == "..^.."
+}
+
+// A plain version, which sorts the nearest readings to find their median.
+fn is_far_from_median(readings: [Reading], at: Int, neighbours: Int, limit: Fixed) -> Bool {
+  nearest = List.filled_by(readings.size, i => i).sorted_by(i => (i - at).abs())
+  sorted = nearest.first_items(2 * neighbours + 1).map(i => readings[i]).sorted()
+  (low_median, high_median) = (sorted[(sorted.size - 1) / 2], sorted[sorted.size / 2])
+  readings[at] - high_median > limit or low_median - readings[at] > limit
+}
+
+type Level = Int where 0 <= it <= 5
+type FewNeighbours = Int where 1 <= it <= 4
+
+test "a spike is a scan that's too far from the median around it" (
+  levels: List<(Level, Level, Level)>,
+  neighbours: FewNeighbours,
+) {
+  // The lowest level of pressure is out of range.
+  scans = levels.map(((p, t, c)) => {
+    Scan { pressure: Fixed(p - 1), temperature: Fixed(t), conductivity: Fixed(c) }
+  })
+
+  limits = Limits {
+    neighbours,
+    max_pressure_jump: 3,
+    max_temperature_jump: 1,
+    max_conductivity_jump: 2,
+  }
+
+  kept = judge(scans, limits).filter(judged => judged.verdict != :out_of_range)
+  expect kept.map(judged => judged.scan) == scans.filter(scan => scan.pressure >= 0)
+  for at, judged in kept {
+    is_far = is_far_from_median(kept.map(each => each.scan.pressure), at, neighbours, 3)
+      or is_far_from_median(kept.map(each => each.scan.temperature), at, neighbours, 1)
+      or is_far_from_median(kept.map(each => each.scan.conductivity), at, neighbours, 2)
+    expect (judged.verdict == :spike) == is_far
+  }
+}
