@@ -13,14 +13,14 @@ pub data Limits {
 }
 
 pub type Verdict = good | spike | out_of_range
+
 pub data Judged { scan: Scan, verdict: Verdict }
+  where (verdict is :out_of_range) == not scan.is_in_range()
 
 // Scans that are out of range are set aside first, so that they can't hide a spike beside them.
 pub fn judge(scans: [Scan], limits: Limits) -> List<Judged> {
   claim result.size == scans.size
-  claim every at, judged in result {
-    judged.scan == scans[at] and (judged.verdict is :out_of_range) == not judged.scan.is_in_range()
-  }
+  claim every at, judged in result { judged.scan == scans[at] }
 
   in_range = scans.filter(scan => scan.is_in_range())
   var all = List<Judged>(), position = 0
