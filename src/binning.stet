@@ -7,7 +7,7 @@ pub type BinSize = Fixed where 0.1 <= it <= 1_000
 pub type MinScans = Int where 1 <= it <= scan.max_scans
 
 // Counting from 0, the last bin that a scan in range can be in, if bins are as small as allowed.
-const deepest_index = 100_000
+pub const deepest_index = 100_000
 
 // A bin has the pressures from `top` up to, but not including, `bottom`.
 pub data Bin { top: Fixed, bottom: Fixed, good_scans: Int, mean: Scan }

@@ -1,0 +1,127 @@
+// Turns a raw cast into its binned profile, and flags the density inversions.
+import ./binning { Bin, BinSize, MinScans, counts_toward, is_mean_of, scans_between }
+import ./despike { Judged }
+import ./scan { Fixed, Reading, Scan }
+import ./seawater { Derived, Water }
+
+// In kg/m³.
+pub type Threshold = Derived where 0 <= it <= 100
+
+pub data Settings {
+  despike: despike.Limits = despike.Limits {},
+  bin_size: BinSize = 1,
+  min_scans: MinScans = 3,
+  inversion_threshold: Threshold = 0.03,
+}
+
+// An emitted bin, as it's stored and shown. An inversion is flagged on the deeper of its two bins.
+pub data Level {
+  top_dbar: Fixed,
+  bottom_dbar: Fixed,
+  good_scans: Int,
+  pressure_dbar: Reading,
+  temperature_c: Reading,
+  conductivity_s_m: Reading,
+  salinity: Derived,
+  potential_density_kg_m3: Derived,
+  is_inversion: Bool,
+}
+
+pub data Counts { scans: Int, spikes: Int, out_of_range: Int, bins: Int, inversions: Int }
+pub data Profile { levels: List<Level>, counts: Counts }
+
+pub fn process(scans: [Scan], settings: Settings) -> Profile {
+  claim result.levels == levels_of(despike.judge(scans, settings.despike), settings)
+
+  cast = despike.judge(scans, settings.despike)
+  levels = levels_of(cast, settings)
+  counts = Counts {
+    scans: cast.size,
+    spikes: cast.count(judged => judged.verdict is :spike),
+    out_of_range: cast.count(judged => judged.verdict is :out_of_range),
+    bins: levels.size,
+    inversions: levels.count(level => level.is_inversion),
+  }
+
+  Profile { levels, counts }
+}
+
+spec fn Level.mean(self) -> Scan {
+  Scan { pressure: @pressure_dbar, temperature: @temperature_c, conductivity: @conductivity_s_m }
+}
+
+spec fn Level.holds(self, judged: Judged) -> Bool { counts_toward(judged, @top_dbar, @bottom_dbar) }
+
+spec fn Level.shows(self, bin: Bin) -> Bool {
+  bin == Bin { top: @top_dbar, bottom: @bottom_dbar, good_scans: @good_scans, mean: @mean() }
+}
+
+// The claims are rules 1 to 5 of NOTES.md.
+fn levels_of(cast: [Judged], settings: Settings) -> List<Level> {
+  spec size = settings.bin_size
+
+  // A bin is emitted exactly when it has enough good scans.
+  claim every level in result {
+    level.good_scans == scans_between(cast, level.top_dbar, level.bottom_dbar).size
+      and level.good_scans >= settings.min_scans
+  }
+
+  claim every index in 0..=binning.deepest_index {
+    if scans_between(cast, size * index, size * index + size).size >= settings.min_scans {
+      any level in result { level.top_dbar == size * index }
+    }
+  }
+
+  // Its averages are those of the good scans inside its bounds, so no spike is in them.
+  claim every level in result {
+    is_mean_of(level.mean(), scans_between(cast, level.top_dbar, level.bottom_dbar))
+  }
+
+  // Bins lie on a fixed grid, from the surface down, and no scan is in two.
+  claim every level in result {
+    level.top_dbar.units % size.units == 0 and level.bottom_dbar == level.top_dbar + size
+  }
+
+  claim every i in 0..result.size {
+    every j in 0..i {
+      result[j].bottom_dbar <= result[i].top_dbar
+        and every judged in cast { not (result[i].holds(judged) and result[j].holds(judged)) }
+    }
+  }
+
+  // The flags go by the densities that a scientist is shown.
+  claim every i, level in result {
+    level.is_inversion
+      == (i > 0
+        and result[i - 1].potential_density_kg_m3 - level.potential_density_kg_m3
+          > settings.inversion_threshold)
+  }
+
+  // Nobody is sent to look for an inversion in a stable column of water.
+  claim if result.map(level => level.potential_density_kg_m3).is_sorted() {
+    every level in result { not level.is_inversion }
+  }
+
+  bins = binning.bin_averages(cast, settings.bin_size, settings.min_scans)
+  var levels = List<Level>()
+  for at, bin in bins {
+    invariant levels.size == at and every i in 0..at { levels[i].shows(bins[i]) }
+
+    water = seawater.water_at(bin.mean)
+    is_inversion = levels.last() is some(above)
+      and above.potential_density_kg_m3 - water.potential_density > settings.inversion_threshold
+    levels.push(Level {
+      top_dbar: bin.top,
+      bottom_dbar: bin.bottom,
+      good_scans: bin.good_scans,
+      pressure_dbar: bin.mean.pressure,
+      temperature_c: bin.mean.temperature,
+      conductivity_s_m: bin.mean.conductivity,
+      salinity: water.salinity,
+      potential_density_kg_m3: water.potential_density,
+      is_inversion,
+    })
+  }
+
+  levels
+}

@@ -1,0 +1,62 @@
+// Three scans in each bin, at 10 °C, so the water that conducts less is lighter.
+fn cast_of(layers: [(Reading, Reading)]) -> List<Scan> {
+  layers.flat_map(((pressure, conductivity)) => {
+    List.filled(3, Scan { pressure, temperature: 10, conductivity })
+  })
+}
+
+fn flags(scans: [Scan], settings: Settings) -> List<Bool> {
+  process(scans, settings).levels.map(level => level.is_inversion)
+}
+
+test "each fall in density is flagged, even across a gap" {
+  scans = cast_of([(0.5, 3.5), (1.5, 3.4), (2.5, 3.3), (3.5, 3.6), (90.5, 3.5)])
+  expect flags(scans, Settings {}) == [false, true, true, false, true]
+  expect process(scans, Settings {}).counts.inversions == 3
+}
+
+test "a fall of just the threshold isn't flagged" {
+  scans = cast_of([(0.5, 3.5), (1.5, 3.49)])
+  levels = process(scans, Settings {}).levels
+  fall = levels[0].potential_density_kg_m3 - levels[1].potential_density_kg_m3
+  expect flags(scans, Settings { inversion_threshold: fall }) == [false, false]
+  expect flags(scans, Settings { inversion_threshold: fall - 0.0001 }) == [false, true]
+}
+
+test "a bin that isn't emitted is compared with nothing" {
+  light = Scan { pressure: 1.5, temperature: 10, conductivity: 3.46 }
+  scans = cast_of([(0.5, 3.5)]) + [light] + cast_of([(2.5, 3.501)])
+  expect flags(scans, Settings { inversion_threshold: 0 }) == [false, false]
+  expect flags(scans, Settings { inversion_threshold: 0, min_scans: 1 }) == [false, true, false]
+}
+
+test "a spike leaves the profile as if the scan had never been taken" {
+  calm = cast_of([(0.5, 3.5), (1.5, 3.51), (2.5, 3.52)])
+  wild = each(
+    Scan { pressure: 1.5, temperature: 25, conductivity: 3.51 },
+    Scan { pressure: 1.5, temperature: 10, conductivity: 0.2 },
+    Scan { pressure: 500, temperature: 10, conductivity: 3.51 },
+  )
+
+  var spiked = copy calm
+  spiked.insert(each(0..=calm.size), wild)
+  profile = process(spiked, Settings { min_scans: 1 })
+  expect profile.levels == process(calm, Settings { min_scans: 1 }).levels
+  expect profile.counts == Counts { scans: 10, spikes: 1, out_of_range: 0, bins: 3, inversions: 0 }
+}
+
+test "any cast can be processed with any settings" (scans: List<Scan>, settings: Settings) {
+  profile = process(scans, settings)
+  good_scans = scans.size - profile.counts.spikes - profile.counts.out_of_range
+  expect profile.levels.sum(level => level.good_scans) <= good_scans
+  for level in profile.levels {
+    water = seawater.water_at(Scan {
+      pressure: level.pressure_dbar,
+      temperature: level.temperature_c,
+      conductivity: level.conductivity_s_m,
+    })
+
+    expect water
+      == Water { salinity: level.salinity, potential_density: level.potential_density_kg_m3 }
+  }
+}
