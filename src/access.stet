@@ -1,15 +1,17 @@
 // Who is calling, and which rows they may reach. A statement takes each table from this module, and
 // the library adds the lab's condition, so a handler can't forget it.
 
+import error
 import json { Json }
 import sql { Row }
 import server/auth
 import server/db { Tx }
-import server/http
+import server/http { SignedIn }
 import server/members
 import server/members_sql
 import server/owned
-import server/tables
+import server/tables { Admits, OfTenant }
+import server/verbs
 import ./database { accounts }
 
 // ## Callers
@@ -22,6 +24,24 @@ pub fn sign_in(request: http.SignInRequest) -> auth.SignIn<Text> {
 pub type Role = scientist | manager
 pub Role is Json
 pub Role is Row
+
+data Membership is Row { role: Role }
+type Memberships = tables.Seats<Membership>
+
+// Someone who is signed in, with the one lab that their account belongs to.
+pub check Scientist { lab: owned.Tenant, pub readonly id: Text, pub readonly role: Role }
+
+pub Scientist is verbs.Caller<Text> {
+  checks = ["in a lab"]
+
+  // In a write, this also locks the lab.
+  fn admit(take by: SignedIn<Text>, _: (), edit tx: Tx) -> Scientist {
+    own_labs = Labs.readable_in(Memberships.tenants_of(by.owner()))
+    lab_id = tx.one<Text>("select id from {own_labs}") else fail error.forbidden()
+    (lab, membership) = Memberships.admit_in(edit tx, by.owner(), lab_id)
+    Scientist { lab, id: by.id, role: membership.role }
+  }
+}
 
 // ## Labs and their people
 
@@ -36,3 +56,5 @@ pub fn create_lab(edit tx: Tx, founder: members.NewMember, name: Str) {
   lab = owned.create_tenant(edit tx, founder.owner(), Role.manager.name)
   tx.execute("insert into {Labs.writable(lab)} (name) values ({name})")
 }
+
+pub fn Scientist.own_lab(self) -> sql.Rows<Labs> { Labs.readable(@lab) }

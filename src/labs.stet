@@ -10,6 +10,7 @@ import server/rate
 import server/verbs { Verbs }
 import ./access
 import ./database { accounts }
+import ./sessions
 
 pub fn add_routes(edit router: http.Router<Text>) {
   router.with(members.slow, group => group.write("POST /labs", create_lab))
@@ -38,6 +39,6 @@ fn create_lab(_: Anyone<SetupAttempts>, request: Request, new: NewLab) -> Respon
   login = members.Login(new.name, new.password)
   members.sign_up_and_log_in(request, login, accounts, (tx, founder) => {
     access.create_lab(edit tx, founder, new.lab)
-    http.json(201, json.object().put("id", founder.id).finish())
+    sessions.welcome(201, founder.id)
   })
 }

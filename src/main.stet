@@ -13,9 +13,11 @@ import server/session_sql
 import ./access
 import ./database
 import ./labs { SetupCode }
+import ./sessions
 
 fn add_routes(edit router: http.Router<Text>) {
   labs.add_routes(edit router)
+  sessions.add_routes(edit router)
   router.health("/healthz", () => true)
 }
 
@@ -29,7 +31,7 @@ fn read_setup_code() -> SetupCode {
 }
 
 // HOSTS lists the names that the server answers to, and DATABASE_URL names the database.
-fn main() {
+pub fn main() {
   system.private_file_modes()
   host = settings.host("HOST") else "127.0.0.1"
   port = settings.port("PORT") else 8080

@@ -1,0 +1,15 @@
+import keys
+import server/scenarios
+import server/test_db
+import ./scenes { post_lab, setup_code, with_server }
+
+with scenarios, Keys, keys.KeyChecks = scenes.test_keys()
+
+test "a lab is set up only with the setup code" {
+  with_server(() => {
+    expect post_lab("ann", "a guess").status() == 403 and post_lab("ann", "").status() == 403
+    expect post_lab("ann", setup_code).status() == 201
+    expect post_lab("ann", setup_code).status() == 409
+    expect test_db.rows("select name from lab") == [["ann's lab"]]
+  })
+}
