@@ -43,6 +43,23 @@ pub Scientist is verbs.Caller<Text> {
   }
 }
 
+pub check Manager { pub readonly scientist: Scientist }
+
+pub Manager is verbs.Caller<Text> {
+  checks = ["in a lab", "manager"]
+
+  fn admit(take by: SignedIn<Text>, _: (), edit tx: Tx) -> Manager {
+    scientist = Scientist.admit(by, (), edit tx)
+    if scientist.role is not :manager { fail error.forbidden() }
+    Manager { scientist }
+  }
+}
+
+pub fn Manager.id(self) -> Str { @scientist.id }
+
+// Reads a list's `after` and `limit` from the query string.
+pub type Paging = owned.Wanted<500>
+
 // ## Labs and their people
 
 pub type Labs {}
@@ -58,3 +75,38 @@ pub fn create_lab(edit tx: Tx, founder: members.NewMember, name: Str) {
 }
 
 pub fn Scientist.own_lab(self) -> sql.Rows<Labs> { Labs.readable(@lab) }
+
+pub fn Scientist.memberships(self) -> sql.Rows<Memberships> { Memberships.readable(@lab) }
+
+pub type Invitations {}
+
+Invitations is tables.OfTenant {
+  name = "invitation"
+  tenant_column = "lab_id"
+  shown_if = "invitation.expires_at > {sql.now}"
+}
+
+pub fn Manager.invitations(self) -> sql.Writable<Invitations> {
+  Invitations.writable(@scientist.lab)
+}
+
+fn bad_invitation() -> error.Error {
+  error.new(403, "That invitation is unknown, used or expired.", code: "bad_code")
+}
+
+pub fn check_invitation(code_hash: [u8; 32]) {
+  if owned.owner_by_row(Invitations.whole(), "code_hash", code_hash) is none {
+    fail bad_invitation()
+  }
+}
+
+// Uses up the invitation, and adds the new member to its lab.
+pub fn accept_invitation(edit tx: Tx, code_hash: [u8; 32], member: members.NewMember) {
+  lab = owned.owner_by_row_in(edit tx, Invitations.whole(), "code_hash", code_hash)
+    else fail bad_invitation()
+  tx.lock(lab)
+  role = tx.execute_one<Role>(
+    "delete from {Invitations.writable(lab)} where code_hash = {code_hash} returning role"
+  ) else fail bad_invitation()
+  tx.execute("insert into {Memberships.writable(lab)} (who, role) values ({member.id}, {role})")
+}

@@ -19,5 +19,18 @@ pub Migrations is db.Schema {
     session_sql.create_table,
     owned.create_memberships_table,
     db.step("create_lab", "create table lab (id text primary key, name text not null)"),
+    db.step(
+      "create_invitation",
+      """
+        create table invitation (
+          code_hash bytea primary key,
+          lab_id text not null references lab,
+          role text not null,
+          invited_by text not null,
+          expires_at timestamptz not null,
+          foreign key (lab_id, invited_by) references st_seat (tenant, who) on delete cascade);
+        create index invitation_by_sender on invitation (lab_id, invited_by)
+        """,
+    ),
   ]
 }

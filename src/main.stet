@@ -13,11 +13,15 @@ import server/session_sql
 import ./access
 import ./database
 import ./labs { SetupCode }
+import ./people
 import ./sessions
 
 fn add_routes(edit router: http.Router<Text>) {
+  // A repeated write is recognized by the names in it, or does no harm.
+  router.ignore_idempotency_keys()
   labs.add_routes(edit router)
   sessions.add_routes(edit router)
+  people.add_routes(edit router)
   router.health("/healthz", () => true)
 }
 

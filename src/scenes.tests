@@ -30,3 +30,16 @@ pub fn new_lab(name: Str) -> TestClient { as_user(name).with_login(post_lab(name
 pub fn log_in(name: Str, password: Str) -> Reply {
   anonymous().post("/login", json.object().put("name", name).put("password", password).finish())
 }
+
+pub fn new_invitation(manager: TestClient, role: Str) -> Text {
+  manager.post("/invitations", json.object().put("role", role).finish()).text_at("code")
+}
+
+pub fn join(name: Str, code: Str) -> Reply {
+  body = json.object().put("code", code).put("name", name).put("password", password_of(name))
+  anonymous().post("/join", body.finish())
+}
+
+pub fn add_colleague(manager: TestClient, name: Str, role: Str) -> TestClient {
+  as_user(name).with_login(join(name, new_invitation(manager, role)))
+}
