@@ -48,11 +48,13 @@ pub check Manager { pub readonly scientist: Scientist }
 pub Manager is verbs.Caller<Text> {
   checks = ["in a lab", "manager"]
 
-  fn admit(take by: SignedIn<Text>, _: (), edit tx: Tx) -> Manager {
-    scientist = Scientist.admit(by, (), edit tx)
-    if scientist.role is not :manager { fail error.forbidden() }
-    Manager { scientist }
-  }
+  fn admit(take by: SignedIn<Text>, _: (), edit tx: Tx) -> Manager { admit_manager(by, edit tx) }
+}
+
+pub fn admit_manager(take by: SignedIn<Text>, edit tx: Tx) -> Manager {
+  scientist = Scientist.admit(by, (), edit tx)
+  if scientist.role is not :manager { fail error.forbidden() }
+  Manager { scientist }
 }
 
 pub fn Manager.id(self) -> Str { @scientist.id }
@@ -110,3 +112,15 @@ pub fn accept_invitation(edit tx: Tx, code_hash: [u8; 32], member: members.NewMe
   ) else fail bad_invitation()
   tx.execute("insert into {Memberships.writable(lab)} (who, role) values ({member.id}, {role})")
 }
+
+// ## Vessels
+
+pub type Vessels {}
+
+Vessels is tables.OfTenant {
+  name = "vessel"
+  tenant_column = "lab_id"
+}
+
+pub fn Scientist.vessels(self) -> sql.Rows<Vessels> { Vessels.readable(@lab) }
+pub fn Manager.editable_vessels(self) -> sql.Writable<Vessels> { Vessels.writable(@scientist.lab) }

@@ -1,4 +1,5 @@
 // The tables, and the settings of the scientists' accounts.
+import server/api_keys_sql
 import server/db
 import server/idempotency_sql
 import server/members_sql
@@ -30,6 +31,17 @@ pub Migrations is db.Schema {
           expires_at timestamptz not null,
           foreign key (lab_id, invited_by) references st_seat (tenant, who) on delete cascade);
         create index invitation_by_sender on invitation (lab_id, invited_by)
+        """,
+    ),
+    api_keys_sql.create_table,
+    db.step(
+      "create_vessel",
+      """
+        create table vessel (
+          id uuid primary key default gen_random_uuid(),
+          lab_id text not null references lab,
+          code text not null,
+          unique (lab_id, code))
         """,
     ),
   ]

@@ -15,6 +15,7 @@ import ./database
 import ./labs { SetupCode }
 import ./people
 import ./sessions
+import ./vessels
 
 fn add_routes(edit router: http.Router<Text>) {
   // A repeated write is recognized by the names in it, or does no harm.
@@ -22,6 +23,7 @@ fn add_routes(edit router: http.Router<Text>) {
   labs.add_routes(edit router)
   sessions.add_routes(edit router)
   people.add_routes(edit router)
+  vessels.add_routes(edit router)
   router.health("/healthz", () => true)
 }
 

@@ -43,3 +43,9 @@ pub fn join(name: Str, code: Str) -> Reply {
 pub fn add_colleague(manager: TestClient, name: Str, role: Str) -> TestClient {
   as_user(name).with_login(join(name, new_invitation(manager, role)))
 }
+
+pub fn post_key(manager: TestClient, vessel: Str) -> Reply {
+  body =
+    json.object().put("label", "{manager.name}'s key").put("password", password_of(manager.name))
+  manager.post("/vessels/{vessel}/keys", body.finish())
+}
