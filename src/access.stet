@@ -124,3 +124,15 @@ Vessels is tables.OfTenant {
 
 pub fn Scientist.vessels(self) -> sql.Rows<Vessels> { Vessels.readable(@lab) }
 pub fn Manager.editable_vessels(self) -> sql.Writable<Vessels> { Vessels.writable(@scientist.lab) }
+
+// ## Cruises and their casts
+
+pub type Cruises {}
+
+Cruises is tables.OfTenant {
+  name = "cruise"
+  tenant_column = "lab_id"
+}
+
+pub fn Scientist.cruises(self) -> sql.Rows<Cruises> { Cruises.readable(@lab) }
+pub fn Scientist.editable_cruises(self) -> sql.Writable<Cruises> { Cruises.writable(@lab) }

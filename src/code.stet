@@ -2,10 +2,10 @@
 
 const allowed = ascii_set_where(c => c.is_letter() or c.is_digit() or c is '.' | '_' | '-')
 
-// A code is safe in a path and in a file's name, and no spreadsheet takes one for a formula.
-pub type Code = Text
-  where is_code(it), "must be 1 to 64 letters, digits, . _ or -, and begin with a letter or digit"
+pub type VesselCode = distinct Text where is_code(Str(it)), "must be a code, such as AT-42"
+pub type CruiseCode = distinct Text where is_code(Str(it)), "must be a code, such as AT-42"
 
+// A code is safe in a path and in a file's name, and no spreadsheet takes one for a formula.
 fn is_code(text: Str) -> Bool {
   first = text.get(0) else return false
   (first.is_letter() or first.is_digit())

@@ -44,5 +44,15 @@ pub Migrations is db.Schema {
           unique (lab_id, code))
         """,
     ),
+    db.step(
+      "create_cruise",
+      """
+        create table cruise (
+          lab_id text not null references lab,
+          code text not null,
+          settings jsonb not null,
+          primary key (lab_id, code))
+        """,
+    ),
   ]
 }

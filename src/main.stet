@@ -11,6 +11,7 @@ import server/http
 import server/session
 import server/session_sql
 import ./access
+import ./cruises
 import ./database
 import ./labs { SetupCode }
 import ./people
@@ -24,6 +25,7 @@ fn add_routes(edit router: http.Router<Text>) {
   sessions.add_routes(edit router)
   people.add_routes(edit router)
   vessels.add_routes(edit router)
+  cruises.add_routes(edit router)
   router.health("/healthz", () => true)
 }
 

@@ -1,4 +1,5 @@
 // Turns a raw cast into its binned profile, and flags the density inversions.
+import json { Json }
 import ./binning { Bin, BinSize, MinScans, counts_toward, is_mean_of, scans_between }
 import ./despike { Judged }
 import ./scan { Fixed, Reading, Scan }
@@ -13,6 +14,8 @@ pub data Settings {
   min_scans: MinScans = 3,
   inversion_threshold: Threshold = 0.03,
 }
+
+pub Settings is Json { is_saved = true }
 
 // An emitted bin, as it's stored and shown. An inversion is flagged on the deeper of its two bins.
 pub data Level {

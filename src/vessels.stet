@@ -11,7 +11,7 @@ import server/idempotency_sql
 import server/members
 import server/verbs { Verbs }
 import ./access { Manager, Paging, Scientist }
-import ./code { Code }
+import ./code { VesselCode }
 import ./database { accounts }
 
 pub fn add_routes(edit router: http.Router<Text>) {
@@ -22,7 +22,7 @@ pub fn add_routes(edit router: http.Router<Text>) {
   router.write("DELETE /vessels/:vessel/keys/:id", revoke_key)
 }
 
-data Vessel is Json, Row { code: Code }
+data Vessel is Json, Row { code: VesselCode }
 
 fn add_vessel(manager: Manager, edit tx: Tx, new: Vessel) -> Created<Vessel> {
   added = tx.execute_one<Vessel>("""
@@ -37,17 +37,17 @@ fn list_vessels(scientist: Scientist, edit tx: Tx, paging: Paging) -> Page<Vesse
 }
 
 // The library knows a vessel by this id, which is unique across labs, as a code isn't.
-fn device_id(manager: Manager, edit tx: Tx, vessel: Code) -> Text {
+fn device_id(manager: Manager, edit tx: Tx, vessel: VesselCode) -> Text {
   error.found(tx.one<Text>("select id from {manager.scientist.vessels()} where code = {vessel}"))
 }
 
 data NewKey is Json { label: Text, password: Password }
 
 // A key outlasts the session that makes it, so a stolen session alone mustn't be enough.
-fn add_key(caller: SignedIn<Text>, request: Request, vessel: Code, new: NewKey) -> Response {
+fn add_key(caller: SignedIn<Text>, request: Request, vessel: VesselCode, new: NewKey) -> Response {
   members.confirm_caller(request, caller, new.password, accounts)
   idempotency_sql.write(request, caller, tx => {
-    manager = access.admit_manager(caller, edit tx)
+    manager = access.admit_manager(copy caller, edit tx)
     rights = api_keys_sql.device_key_rights(device_id(manager, edit tx, vessel))
     token = auth.new_prefixed_token("ctd_")
     options = api_keys_sql.Options { sessions: accounts.sessions() }
@@ -58,13 +58,13 @@ fn add_key(caller: SignedIn<Text>, request: Request, vessel: Code, new: NewKey) 
 
 data KeyList is Json { items: List<Key> }
 
-fn list_keys(manager: Manager, vessel: Code) -> KeyList {
+fn list_keys(manager: Manager, vessel: VesselCode) -> KeyList {
   id = db.snapshot(tx => device_id(manager, edit tx, vessel))
   KeyList { items: api_keys_sql.list_device_keys(id) }
 }
 
 // The library ignores an id that it doesn't know, and a mistyped one mustn't look revoked.
-fn revoke_key(manager: Manager, vessel: Code, id: Str) {
+fn revoke_key(manager: Manager, vessel: VesselCode, id: Str) {
   device = db.snapshot(tx => device_id(manager, edit tx, vessel))
   _ = error.found(api_keys_sql.list_device_keys(device).find_where(key => key.id == id))
   db.transaction(tx => api_keys_sql.revoke_device_keys(edit tx, device, id))

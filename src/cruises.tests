@@ -1,0 +1,47 @@
+import keys
+import tasks
+import server/scenarios
+import ./scenes { add_colleague, new_lab, with_server }
+import ./despike
+
+with scenarios, keys.Keys, KeyChecks = scenes.test_keys()
+
+const path: Str = "/cruises/jan/settings"
+
+test "a cruise starts with the default settings, and a change keeps the others" {
+  with_server(() => {
+    (ann, other) = (new_lab("ann"), new_lab("other"))
+    expect ann.post("/cruises", `{"code":"jan"}`).status() == 201
+    expect ann.post("/cruises", `{"code":"jan"}`).status() == 409
+    expect ann.get("/cruises").json_at("items") == `[{"code":"jan"}]`
+    expect json.decode<Settings>(ann.get(path).body) == Settings {}
+    expect other.get(path).status() == 404 and other.patch(path, `{}`).status() == 404
+
+    // Two scientists each change a setting at the same moment.
+    scientists = [ann, add_colleague(ann, "bo", "scientist")]
+    changes = [`{"bin_size":0.5}`, `{"despike":{"neighbours":4}}`]
+    expect tasks.map_index(2, i => scientists[i].patch(path, changes[i]).status()) == [200, 200]
+    changed = json.decode<Settings>(ann.get(path).body)
+    expect changed == Settings { bin_size: 0.5, despike: despike.Limits { neighbours: 4 } }
+  })
+}
+
+test "a setting that's out of range or misspelled changes nothing" {
+  with_server(() => {
+    ann = new_lab("ann")
+    _ = ann.post("/cruises", `{"code":"jan"}`)
+    for change in [
+      `{"bin_size":0}`,
+      `{"min_scans":0}`,
+      `{"min_scans":null}`,
+      `{"inversion_threshold":-0.01}`,
+      `{"despike":{"neighbours":0}}`,
+      `{"despike":{"max_temperature_jump":0}}`,
+      `{"bin_size":2,"minscans":1}`,
+    ] {
+      expect ann.patch(path, change).status() == 400
+    }
+
+    expect json.decode<Settings>(ann.get(path).body) == Settings {}
+  })
+}
