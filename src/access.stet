@@ -4,20 +4,27 @@
 import error
 import json { Json }
 import sql { Row }
+import server/api_keys_sql
 import server/auth
 import server/db { Tx }
 import server/http { SignedIn }
 import server/members
 import server/members_sql
 import server/owned
+import server/row
 import server/tables { Admits, OfTenant }
 import server/verbs
+import ./code { VesselCode }
 import ./database { accounts }
 
 // ## Callers
 
 pub fn sign_in(request: http.SignInRequest) -> auth.SignIn<Text> {
-  members_sql.identify_caller(request, accounts)
+  by_session = members_sql.identify_caller(request, accounts)
+  if by_session is not :unknown { return by_session }
+
+  // A key only works on a route whose options name its kind.
+  api_keys_sql.by_api_key(request.bearer(), members_sql.account_of)
 }
 
 // A manager is a scientist who also looks after the lab's people and vessels.
@@ -58,6 +65,18 @@ pub fn admit_manager(take by: SignedIn<Text>, edit tx: Tx) -> Manager {
 }
 
 pub fn Manager.id(self) -> Str { @scientist.id }
+
+// A script that has one of a vessel's keys.
+pub check Ship { lab: owned.Tenant, pub readonly vessel: VesselCode }
+
+// Locks the key and then the lab. It isn't a `verbs.Caller`, whose `admit` may not lock a key.
+pub fn admit_ship(by: SignedIn<Text>, edit tx: Tx) -> Ship {
+  device = api_keys_sql.lock_device(edit tx, by)
+  lab = row.required(owned.owner_by_row_in(edit tx, Vessels.whole(), "id", device))
+  tx.lock(lab)
+  vessel = tx.one<VesselCode>("select code from {Vessels.readable(lab)} where id = {device}")
+  Ship { lab, vessel: row.required(vessel) }
+}
 
 // Reads a list's `after` and `limit` from the query string.
 pub type Paging = owned.Wanted<500>
@@ -136,3 +155,28 @@ Cruises is tables.OfTenant {
 
 pub fn Scientist.cruises(self) -> sql.Rows<Cruises> { Cruises.readable(@lab) }
 pub fn Scientist.editable_cruises(self) -> sql.Writable<Cruises> { Cruises.writable(@lab) }
+pub fn Ship.cruises(self) -> sql.Rows<Cruises> { Cruises.readable(@lab) }
+
+pub type Casts {}
+
+Casts is tables.OfTenant {
+  name = "ctd_cast"
+  tenant_column = "lab_id"
+  fixed = ["cruise", "station", "number", "vessel", "uploaded_at", "raw_csv"]
+}
+
+pub fn Ship.own_casts(self) -> sql.Writable<Casts> {
+  Casts.writable(@lab).restrict_to("vessel = {@vessel}")
+}
+
+pub type Bins {}
+
+Bins is tables.OfParent {
+  Parent = Casts
+  name = "bin"
+  parent_column = "cast_id"
+}
+
+pub fn bins_of(casts: sql.Writable<Casts>) -> sql.Writable<Bins, sql.Children> {
+  Bins.under(casts.as_parents()).writable()
+}

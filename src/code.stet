@@ -4,6 +4,7 @@ const allowed = ascii_set_where(c => c.is_letter() or c.is_digit() or c is '.' |
 
 pub type VesselCode = distinct Text where is_code(Str(it)), "must be a code, such as AT-42"
 pub type CruiseCode = distinct Text where is_code(Str(it)), "must be a code, such as AT-42"
+pub type StationCode = distinct Text where is_code(Str(it)), "must be a code, such as AT-42"
 
 // A code is safe in a path and in a file's name, and no spreadsheet takes one for a formula.
 fn is_code(text: Str) -> Bool {

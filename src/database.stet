@@ -54,5 +54,40 @@ pub Migrations is db.Schema {
           primary key (lab_id, code))
         """,
     ),
+    db.step(
+      "create_cast",
+      """
+        create table ctd_cast (
+          id uuid primary key default gen_random_uuid(),
+          lab_id text not null,
+          cruise text not null,
+          station text not null,
+          number bigint not null,
+          vessel text not null,
+          uploaded_at timestamptz not null default now(),
+          raw_csv text not null,
+          settings jsonb not null,
+          scans bigint not null,
+          spikes bigint not null,
+          out_of_range bigint not null,
+          bins bigint not null,
+          inversions bigint not null,
+          unique (lab_id, cruise, station, number, vessel),
+          foreign key (lab_id, cruise) references cruise (lab_id, code),
+          foreign key (lab_id, vessel) references vessel (lab_id, code));
+        create table bin (
+          cast_id uuid not null references ctd_cast on delete cascade,
+          top_dbar numeric not null,
+          bottom_dbar numeric not null,
+          good_scans bigint not null,
+          pressure_dbar numeric not null,
+          temperature_c numeric not null,
+          conductivity_s_m numeric not null,
+          salinity numeric not null,
+          potential_density_kg_m3 numeric not null,
+          is_inversion boolean not null,
+          primary key (cast_id, top_dbar))
+        """,
+    ),
   ]
 }

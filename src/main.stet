@@ -16,6 +16,7 @@ import ./database
 import ./labs { SetupCode }
 import ./people
 import ./sessions
+import ./uploads
 import ./vessels
 
 fn add_routes(edit router: http.Router<Text>) {
@@ -26,6 +27,7 @@ fn add_routes(edit router: http.Router<Text>) {
   people.add_routes(edit router)
   vessels.add_routes(edit router)
   cruises.add_routes(edit router)
+  uploads.add_routes(edit router)
   router.health("/healthz", () => true)
 }
 

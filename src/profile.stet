@@ -1,5 +1,6 @@
 // Turns a raw cast into its binned profile, and flags the density inversions.
 import json { Json }
+import sql { Row }
 import ./binning { Bin, BinSize, MinScans, counts_toward, is_mean_of, scans_between }
 import ./despike { Judged }
 import ./scan { Fixed, Reading, Scan }
@@ -30,7 +31,13 @@ pub data Level {
   is_inversion: Bool,
 }
 
+pub Level is Json
+pub Level is Row
+
 pub data Counts { scans: Int, spikes: Int, out_of_range: Int, bins: Int, inversions: Int }
+pub Counts is Json
+pub Counts is Row
+
 pub data Profile { levels: List<Level>, counts: Counts }
 
 pub fn process(scans: [Scan], settings: Settings) -> Profile {

@@ -49,3 +49,40 @@ pub fn post_key(manager: TestClient, vessel: Str) -> Reply {
     json.object().put("label", "{manager.name}'s key").put("password", password_of(manager.name))
   manager.post("/vessels/{vessel}/keys", body.finish())
 }
+
+pub fn add_ship(manager: TestClient, vessel: Str) -> TestClient {
+  _ = manager.post("/vessels", json.object().put("code", vessel).finish())
+  key = post_key(manager, vessel).text_at("key")
+  as_user("{manager.name}'s {vessel}").with_header("authorization", "Bearer {key}")
+}
+
+// Returns the manager and the ship of a new lab, which has the vessel tern and the cruise jan.
+pub fn lab_at_sea(name: Str) -> (TestClient, TestClient) {
+  manager = new_lab(name)
+  _ = manager.post("/cruises", `{"code":"jan"}`)
+  ship = add_ship(manager, "tern")
+  (manager, ship)
+}
+
+pub const header: Str = "pressure_dbar,temperature_c,conductivity_s_m\n"
+
+// A scan on deck, a spike in the first bin, lighter water in the third, and one scan in the fourth.
+pub const sample_cast: Str = """
+  pressure_dbar,temperature_c,conductivity_s_m
+  -0.1,14,0
+  0.2,10.1,3.5
+  0.4,18,3.5
+  0.5,10,3.5
+  0.8,9.9,3.5
+  1.2,10,3.51
+  1.5,10,3.51
+  1.8,10,3.51
+  2.2,10,3.49
+  2.5,10,3.49
+  2.8,10,3.49
+  3.2,10,3.52
+  """
+
+pub fn upload_cast(ship: TestClient, station: Str, number: Int, csv: Str = sample_cast) -> Reply {
+  ship.put("/cruises/jan/stations/{station}/casts/{number}", csv, :text)
+}

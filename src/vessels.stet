@@ -64,6 +64,7 @@ fn list_keys(manager: Manager, vessel: VesselCode) -> KeyList {
 }
 
 // The library ignores an id that it doesn't know, and a mistyped one mustn't look revoked.
+// This leaves the lab unlocked, since an upload holds its key while it waits for that lock.
 fn revoke_key(manager: Manager, vessel: VesselCode, id: Str) {
   device = db.snapshot(tx => device_id(manager, edit tx, vessel))
   _ = error.found(api_keys_sql.list_device_keys(device).find_where(key => key.id == id))

@@ -1,0 +1,68 @@
+// Ships upload raw casts, which are processed as they arrive.
+import error
+import json { AsText }
+import server/db { Tx }
+import server/http { Response, SignedIn }
+import server/row
+import server/verbs { Verbs }
+import ./access
+import ./casts { Cast, cast_columns }
+import ./code { CruiseCode, StationCode }
+import ./cruises
+import ./profile
+import ./scan
+
+// A ship's link may be slow, and the largest cast takes a while to process.
+const options = http.Options {
+  caller_kinds: ["device"],
+  max_body: 20 << 20,
+  cpu: 10s,
+  time_limit: 10m,
+}
+
+pub fn add_routes(edit router: http.Router<Text>) {
+  router.with(options, group => {
+    group.change("PUT /cruises/:cruise/stations/:station/casts/:number", upload)
+  })
+}
+
+type CastNumber = Int where it >= 0
+
+// A ship that missed the reply can send the same cast again, but can never replace one.
+fn upload(
+  caller: SignedIn<Text>,
+  edit tx: Tx,
+  cruise: CruiseCode,
+  station: StationCode,
+  number: CastNumber,
+  body: http.Body,
+) -> Response {
+  ship = access.admit_ship(caller, edit tx)
+  settings = cruises.settings_of(edit tx, ship.cruises(), cruise)
+  raw_csv = body.bytes.utf8() else fail error.bad_request("The cast isn't UTF-8 text.")
+
+  in_place =
+    ship.own_casts().where("cruise = {cruise} and station = {station} and number = {number}")
+  if tx.one<Cast>("select {cast_columns} from {in_place}") is some(earlier) {
+    is_repeat = row.required(tx.one<Bool>("select raw_csv = {raw_csv} from {in_place}"))
+    if not is_repeat {
+      fail error.conflict("A different cast has that number.", code: "taken")
+    }
+
+    return http.json(200, json.encode(earlier))
+  }
+
+  made = profile.process(scan.read_csv(raw_csv), settings)
+  counts = made.counts
+  cast = row.required(tx.execute_one<Cast>("""
+    insert into {ship.own_casts()} (
+      cruise, station, number, vessel, raw_csv, settings,
+      scans, spikes, out_of_range, bins, inversions)
+    values (
+      {cruise}, {station}, {number}, {ship.vessel}, {raw_csv}, {AsText(settings)},
+      {counts.scans}, {counts.spikes}, {counts.out_of_range}, {counts.bins}, {counts.inversions})
+    returning {cast_columns}
+    """))
+  _ = tx.insert_all(access.bins_of(ship.own_casts()).under_parent(cast.id), made.levels)
+  http.json(201, json.encode(cast))
+}

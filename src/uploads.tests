@@ -1,0 +1,74 @@
+import keys
+import tasks
+import server/scenarios { anonymous }
+import server/test_db
+import ./scenes { add_ship, header, lab_at_sea, new_lab, sample_cast, upload_cast, with_server }
+
+with scenarios, keys.Keys, KeyChecks = scenes.test_keys()
+
+fn stored() -> List<List<Text?>> {
+  test_db.rows("select (select count(*) from ctd_cast), (select count(*) from bin)")
+}
+
+test "an uploaded cast is processed with its cruise's settings" {
+  with_server(() => {
+    (ann, ship) = lab_at_sea("ann")
+    first = upload_cast(ship, "A1", 1)
+    expect first.status() == 201 and first.text_at("vessel") == "tern"
+    expect first.json_at("counts")
+      == `{"scans":12,"spikes":1,"out_of_range":1,"bins":3,"inversions":1}`
+
+    _ = ann.patch("/cruises/jan/settings", `{"min_scans":1}`)
+    expect upload_cast(ship, "A1", 2).int_at("counts.bins") == 4
+  })
+}
+
+test "only a live key uploads, only to its own lab, and it can do nothing else" {
+  with_server(() => {
+    (ann, ship) = lab_at_sea("ann")
+    expect upload_cast(anonymous(), "A1", 1).status() == 401
+    expect upload_cast(ann, "A1", 1).status() == 401
+    expect upload_cast(add_ship(new_lab("other"), "tern"), "A1", 1).status() == 404
+    expect ship.get("/cruises").status() == 401
+    expect ship.patch("/cruises/jan/settings", `{}`).status() == 401
+
+    _ = ann.delete("/vessels/tern/keys/{ann.get("/vessels/tern/keys").text_at("items.0.id")}")
+    expect upload_cast(ship, "A1", 1).status() == 401
+    expect stored() == [["0", "0"]]
+  })
+}
+
+test "a cast that can't be read is refused with its line, and nothing is stored" {
+  with_server(() => {
+    (_, ship) = lab_at_sea("ann")
+    refused = upload_cast(ship, "A1", 1, "{header}1,10,3.5\n2,warm,3.5\n")
+    expect refused.status() == 400 and refused.contains("line 3, temperature_c")
+    expect upload_cast(ship, "A1", 1, "note,{header}\0,1,10,3.5\n").status() == 400
+    expect ship.call_with_bytes("PUT", "/cruises/jan/stations/A1/casts/1", [255]).status() == 400
+    expect stored() == [["0", "0"]]
+  })
+}
+
+test "a cast is stored once and never replaced, even by uploads at the same moment" {
+  with_server(() => {
+    (ann, ship) = lab_at_sea("ann")
+    replies = tasks.map_index(3, _ => upload_cast(ship, "A1", 1))
+    expect replies.map(reply => reply.status()).sorted() == [200, 200, 201]
+    expect replies.all(reply => reply.body == replies[0].body)
+    expect upload_cast(ship, "A1", 1, "{header}1,10,3.5\n").status() == 409
+    expect test_db.rows("select raw_csv from ctd_cast") == [[sample_cast]]
+
+    // Each vessel numbers its own casts.
+    expect upload_cast(add_ship(ann, "skua"), "A1", 1).status() == 201
+  })
+}
+
+test "a retry leaves one whole cast, whatever failed the first time" {
+  set_time_limit(120s)
+  with_server(() => {
+    (_, ship) = lab_at_sea("ann")
+    _ = simulate(() => upload_cast(ship, "A1", 1))
+    expect scenarios.becomes_true(2m, () => upload_cast(ship, "A1", 1).end is :status(200))
+    expect stored() == [["1", "3"]]
+  })
+}
