@@ -165,6 +165,9 @@ Casts is tables.OfTenant {
   fixed = ["cruise", "station", "number", "vessel", "uploaded_at", "raw_csv"]
 }
 
+pub fn Scientist.casts(self) -> sql.Rows<Casts> { Casts.readable(@lab) }
+pub fn Manager.deletable_casts(self) -> sql.Writable<Casts> { Casts.writable(@scientist.lab) }
+
 pub fn Ship.own_casts(self) -> sql.Writable<Casts> {
   Casts.writable(@lab).restrict_to("vessel = {@vessel}")
 }
@@ -176,6 +179,8 @@ Bins is tables.OfParent {
   name = "bin"
   parent_column = "cast_id"
 }
+
+pub fn Scientist.bins(self) -> sql.Rows<Bins> { Bins.under(Casts.as_parents(@lab)).readable() }
 
 pub fn bins_of(casts: sql.Writable<Casts>) -> sql.Writable<Bins, sql.Children> {
   Bins.under(casts.as_parents()).writable()

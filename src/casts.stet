@@ -1,9 +1,21 @@
-// A stored cast, and its profile.
+// Scientists review stored casts by cruise and station.
+import error
 import json { AsText, Json }
 import sql { Row }
 import uuid { Uuid }
+import server/db { Page, Tx }
+import server/http
+import server/verbs { Verbs }
+import ./access { Manager, Paging, Scientist }
 import ./code { CruiseCode, StationCode, VesselCode }
-import ./profile { Counts, Settings }
+import ./cruises
+import ./profile { Counts, Level, Settings }
+
+pub fn add_routes(edit router: http.Router<Text>) {
+  router.query("GET /cruises/:cruise/casts", list_casts)
+  router.query("GET /casts/:id", show_cast)
+  router.change("DELETE /casts/:id", delete_cast)
+}
 
 // `settings` are those that its profile was made with.
 pub data Cast {
@@ -25,3 +37,49 @@ pub const cast_columns: Sql = """
   id, cruise, station, number, vessel, uploaded_at, settings,
   scans, spikes, out_of_range, bins, inversions
   """
+
+pub fn find(scientist: Scientist, edit tx: Tx, id: Uuid) -> Cast {
+  error.found(tx.one<Cast>("select {cast_columns} from {scientist.casts()} where id = {id}"))
+}
+
+pub fn levels_of(scientist: Scientist, edit tx: Tx, id: Uuid) -> List<Level> {
+  tx.all<Level>("select * from {scientist.bins()} where cast_id = {id} order by top_dbar")
+}
+
+pub data Filter is http.Query { station: StationCode? = none }
+
+// Fails with 404 if the lab has no such cruise.
+pub fn on_cruise(
+  scientist: Scientist,
+  edit tx: Tx,
+  cruise: CruiseCode,
+  filter: Filter,
+) -> sql.Rows<Cast> {
+  _ = cruises.settings_of(edit tx, scientist.cruises(), cruise)
+  var rows: sql.Rows<Cast> =
+    "select {cast_columns} from {scientist.casts()} where cruise = {cruise}"
+  if filter.station is some(station) { rows = rows.where("station = {station}") }
+  rows
+}
+
+fn list_casts(
+  scientist: Scientist,
+  edit tx: Tx,
+  cruise: CruiseCode,
+  filter: Filter,
+  paging: Paging,
+) -> Page<Cast> {
+  rows = on_cruise(scientist, edit tx, cruise, filter)
+  tx.page<Cast>(rows, "station, number, vessel", paging.page())
+}
+
+data CastWithProfile is Json { cast: Cast, profile: List<Level> }
+
+fn show_cast(scientist: Scientist, edit tx: Tx, id: Uuid) -> CastWithProfile {
+  CastWithProfile { cast: find(scientist, edit tx, id), profile: levels_of(scientist, edit tx, id) }
+}
+
+// This is how a wrong upload is put right, since a ship can't replace one.
+fn delete_cast(manager: Manager, edit tx: Tx, id: Uuid) {
+  tx.must_change("delete from {manager.deletable_casts()} where id = {id}")
+}

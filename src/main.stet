@@ -11,6 +11,7 @@ import server/http
 import server/session
 import server/session_sql
 import ./access
+import ./casts
 import ./cruises
 import ./database
 import ./labs { SetupCode }
@@ -28,6 +29,7 @@ fn add_routes(edit router: http.Router<Text>) {
   vessels.add_routes(edit router)
   cruises.add_routes(edit router)
   uploads.add_routes(edit router)
+  casts.add_routes(edit router)
   router.health("/healthz", () => true)
 }
 
