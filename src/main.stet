@@ -14,6 +14,7 @@ import ./access
 import ./casts
 import ./cruises
 import ./database
+import ./downloads
 import ./labs { SetupCode }
 import ./people
 import ./sessions
@@ -30,6 +31,7 @@ fn add_routes(edit router: http.Router<Text>) {
   cruises.add_routes(edit router)
   uploads.add_routes(edit router)
   casts.add_routes(edit router)
+  downloads.add_routes(edit router)
   router.health("/healthz", () => true)
 }
 

@@ -1,0 +1,123 @@
+// Spreadsheets of profiles and of raw scans. They're written for programs, with no byte-order mark
+// and no escapes, which is safe because a cell is only ever a number, a code or a fixed word.
+import csv
+import error
+import sql { Row }
+import uuid { Uuid }
+import server/db { Tx }
+import server/http { Response }
+import server/row
+import server/sheets
+import server/verbs { Verbs }
+import ./access { Scientist }
+import ./casts { Cast, Filter }
+import ./code { CruiseCode, StationCode, VesselCode }
+import ./despike
+import ./profile { Level }
+import ./scan
+
+pub fn add_routes(edit router: http.Router<Text>) {
+  router.with(http.Options { cpu: 10s }, group => {
+    group.query("GET /casts/:id/profile.csv", download_profile)
+    group.query("GET /cruises/:cruise/profiles.csv", download_cruise)
+    group.query("GET /casts/:id/scans.csv", download_scans)
+  })
+}
+
+// A sheet is built in memory. This is twice what one cast can have.
+const max_sheet_bins = 200_000
+
+data SheetRow is Row {
+  cruise: CruiseCode,
+  station: StationCode,
+  number: Int,
+  vessel: VesselCode,
+  level: Level,
+}
+
+fn download_profile(scientist: Scientist, edit tx: Tx, id: Uuid) -> Response {
+  cast = casts.find(scientist, edit tx, id)
+  rows = casts.levels_of(scientist, edit tx, id).map(level => SheetRow {
+    cruise: cast.cruise,
+    station: cast.station,
+    number: cast.number,
+    vessel: cast.vessel,
+    level,
+  })
+
+  sheets.download("{file_stem(cast)}_profile.csv", profile_sheet(rows))
+}
+
+fn download_cruise(
+  scientist: Scientist,
+  edit tx: Tx,
+  cruise: CruiseCode,
+  filter: Filter,
+) -> Response {
+  chosen = casts.on_cruise(scientist, edit tx, cruise, filter)
+  bins = row.required(tx.one<Int>("select coalesce(sum(bins), 0)::bigint from {chosen} chosen"))
+  if bins > max_sheet_bins {
+    fail error.new(
+      422,
+      "A sheet can have at most {max_sheet_bins} bins. Download a station or a cast at a time.",
+      code: "too_many_bins",
+    )
+  }
+
+  rows = tx.all<SheetRow>("""
+    select chosen.cruise, chosen.station, chosen.number, chosen.vessel, bin.*
+    from {chosen} chosen join {scientist.bins()} on bin.cast_id = chosen.id
+    order by chosen.station, chosen.number, chosen.vessel, bin.top_dbar
+    """)
+  sheets.download("{cruise}_profiles.csv", profile_sheet(rows))
+}
+
+fn file_stem(cast: Cast) -> Text { "{cast.cruise}_{cast.vessel}_{cast.station}_{cast.number}" }
+
+fn profile_sheet(rows: [SheetRow]) -> csv.Writer {
+  var sheet = csv.Writer.for_programs(',')
+  sheet.write_row([
+    "cruise", "station", "number", "vessel", "top_dbar", "bottom_dbar", "good_scans",
+    "pressure_dbar", "temperature_c", "conductivity_s_m", "salinity", "potential_density_kg_m3",
+    "is_inversion",
+  ])
+
+  for SheetRow { cruise, station, number, vessel, level } in rows {
+    sheet.write_row([
+      "{cruise}",
+      "{station}",
+      "{number}",
+      "{vessel}",
+      "{level.top_dbar}",
+      "{level.bottom_dbar}",
+      "{level.good_scans}",
+      "{level.pressure_dbar}",
+      "{level.temperature_c}",
+      "{level.conductivity_s_m}",
+      "{level.salinity}",
+      "{level.potential_density_kg_m3}",
+      if level.is_inversion { "1" } else { "0" },
+    ])
+  }
+
+  sheet
+}
+
+// Shows which scans the cast's profile left out, so that a scientist can judge its settings.
+fn download_scans(scientist: Scientist, edit tx: Tx, id: Uuid) -> Response {
+  cast = casts.find(scientist, edit tx, id)
+  raw_csv = row.required(tx.one<Text>("select raw_csv from {scientist.casts()} where id = {id}"))
+
+  var sheet = csv.Writer.for_programs(',')
+  sheet.write_row(["pressure_dbar", "temperature_c", "conductivity_s_m", "verdict"])
+  for judged in despike.judge(scan.read_csv(raw_csv), cast.settings.value.despike) {
+    sheet.write_row([
+      "{judged.scan.pressure}",
+      "{judged.scan.temperature}",
+      "{judged.scan.conductivity}",
+      judged.verdict.name,
+    ])
+  }
+
+  sheets.download("{file_stem(cast)}_scans.csv", sheet)
+}
