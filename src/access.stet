@@ -4,6 +4,7 @@
 import error
 import json { Json }
 import sql { Row }
+import uuid { Uuid }
 import server/api_keys_sql
 import server/auth
 import server/db { Tx }
@@ -14,7 +15,7 @@ import server/owned
 import server/row
 import server/tables { Admits, OfTenant }
 import server/verbs
-import ./code { VesselCode }
+import ./code { CruiseCode, VesselCode }
 import ./database { accounts }
 
 // ## Callers
@@ -36,7 +37,11 @@ data Membership is Row { role: Role }
 type Memberships = tables.Seats<Membership>
 
 // Someone who is signed in, with the one lab that their account belongs to.
-pub check Scientist { lab: owned.Tenant, pub readonly id: Text, pub readonly role: Role }
+pub check Scientist {
+  pub readonly lab: owned.Tenant,
+  pub readonly id: Text,
+  pub readonly role: Role,
+}
 
 pub Scientist is verbs.Caller<Text> {
   checks = ["in a lab"]
@@ -76,6 +81,14 @@ pub fn admit_ship(by: SignedIn<Text>, edit tx: Tx) -> Ship {
   tx.lock(lab)
   vessel = tx.one<VesselCode>("select code from {Vessels.readable(lab)} where id = {device}")
   Ship { lab, vessel: row.required(vessel) }
+}
+
+// Background work that one of a lab's scientists asked for.
+pub check LabJob { lab: owned.Tenant }
+
+pub fn admit_job(lab: owned.Tenant, edit tx: Tx) -> LabJob {
+  tx.lock(lab)
+  LabJob { lab }
 }
 
 // Reads a list's `after` and `limit` from the query string.
@@ -155,6 +168,7 @@ Cruises is tables.OfTenant {
 
 pub fn Scientist.cruises(self) -> sql.Rows<Cruises> { Cruises.readable(@lab) }
 pub fn Scientist.editable_cruises(self) -> sql.Writable<Cruises> { Cruises.writable(@lab) }
+pub fn LabJob.cruises(self) -> sql.Rows<Cruises> { Cruises.readable(@lab) }
 pub fn Ship.cruises(self) -> sql.Rows<Cruises> { Cruises.readable(@lab) }
 
 pub type Casts {}
@@ -166,6 +180,16 @@ Casts is tables.OfTenant {
 }
 
 pub fn Scientist.casts(self) -> sql.Rows<Casts> { Casts.readable(@lab) }
+pub fn LabJob.casts(self) -> sql.Writable<Casts> { Casts.writable(@lab) }
+
+// Returns the ids of the casts that weren't queued already.
+pub fn Scientist.mark_queued(self, edit tx: Tx, cruise: CruiseCode) -> List<Uuid> {
+  tx.execute_all<Uuid>("""
+    update {Casts.writable(@lab)} set is_queued = true
+    where cruise = {cruise} and not is_queued returning id
+    """)
+}
+
 pub fn Manager.deletable_casts(self) -> sql.Writable<Casts> { Casts.writable(@scientist.lab) }
 
 pub fn Ship.own_casts(self) -> sql.Writable<Casts> {

@@ -17,7 +17,8 @@ pub fn add_routes(edit router: http.Router<Text>) {
   router.change("DELETE /casts/:id", delete_cast)
 }
 
-// `settings` are those that its profile was made with.
+// `settings` are those that its profile was made with. It `is_queued` while it waits to be
+// reprocessed.
 pub data Cast {
   id: Uuid,
   cruise: CruiseCode,
@@ -27,6 +28,7 @@ pub data Cast {
   uploaded_at: Moment,
   settings: AsText<Settings>,
   counts: Counts,
+  is_queued: Bool,
 }
 
 pub Cast is Json
@@ -35,7 +37,7 @@ pub Cast is Row
 // Every column but the raw scans, which are large.
 pub const cast_columns: Sql = """
   id, cruise, station, number, vessel, uploaded_at, settings,
-  scans, spikes, out_of_range, bins, inversions
+  scans, spikes, out_of_range, bins, inversions, is_queued
   """
 
 pub fn find(scientist: Scientist, edit tx: Tx, id: Uuid) -> Cast {

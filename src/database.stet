@@ -2,6 +2,7 @@
 import server/api_keys_sql
 import server/db
 import server/idempotency_sql
+import server/jobs_sql
 import server/members_sql
 import server/owned
 import server/session_sql
@@ -87,6 +88,13 @@ pub Migrations is db.Schema {
           potential_density_kg_m3 numeric not null,
           is_inversion boolean not null,
           primary key (cast_id, top_dbar))
+        """,
+    ),
+    jobs_sql.create_calls_table,
+    db.step(
+      "add_cast_is_queued",
+      """
+        alter table ctd_cast add column is_queued boolean not null default false
         """,
     ),
   ]

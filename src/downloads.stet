@@ -55,21 +55,38 @@ fn download_cruise(
   filter: Filter,
 ) -> Response {
   chosen = casts.on_cruise(scientist, edit tx, cruise, filter)
-  bins = row.required(tx.one<Int>("select coalesce(sum(bins), 0)::bigint from {chosen} chosen"))
-  if bins > max_sheet_bins {
-    fail error.new(
-      422,
-      "A sheet can have at most {max_sheet_bins} bins. Download a station or a cast at a time.",
-      code: "too_many_bins",
-    )
-  }
-
+  check_fits_one_sheet(edit tx, chosen)
   rows = tx.all<SheetRow>("""
     select chosen.cruise, chosen.station, chosen.number, chosen.vessel, bin.*
     from {chosen} chosen join {scientist.bins()} on bin.cast_id = chosen.id
     order by chosen.station, chosen.number, chosen.vessel, bin.top_dbar
     """)
   sheets.download("{cruise}_profiles.csv", profile_sheet(rows))
+}
+
+data Extent is Row { bins: Int, different_settings: Int }
+
+fn check_fits_one_sheet(edit tx: Tx, chosen: sql.Rows<Cast>) {
+  extent = row.required(tx.one<Extent>("""
+    select coalesce(sum(bins), 0)::bigint as bins, count(distinct settings) as different_settings
+    from {chosen} chosen
+    """))
+
+  // Nothing in the sheet would show that its casts were cleaned in different ways.
+  if extent.different_settings > 1 {
+    fail error.conflict(
+      "These casts were processed with different settings. Reprocess the cruise, and let it finish.",
+      code: "mixed_settings",
+    )
+  }
+
+  if extent.bins > max_sheet_bins {
+    fail error.new(
+      422,
+      "A sheet can have at most {max_sheet_bins} bins. Download a station or a cast at a time.",
+      code: "too_many_bins",
+    )
+  }
 }
 
 fn file_stem(cast: Cast) -> Text { "{cast.cruise}_{cast.vessel}_{cast.station}_{cast.number}" }

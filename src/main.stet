@@ -17,6 +17,7 @@ import ./database
 import ./downloads
 import ./labs { SetupCode }
 import ./people
+import ./reprocessing
 import ./sessions
 import ./uploads
 import ./vessels
@@ -32,6 +33,7 @@ fn add_routes(edit router: http.Router<Text>) {
   uploads.add_routes(edit router)
   casts.add_routes(edit router)
   downloads.add_routes(edit router)
+  reprocessing.add_routes(edit router)
   router.health("/healthz", () => true)
 }
 

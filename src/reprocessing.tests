@@ -1,0 +1,108 @@
+import keys
+import tasks
+import server/scenarios { TestClient, becomes_true, wait }
+import ./casts { Cast }
+import ./profile { Level, Settings }
+import ./scenes { lab_at_sea, sample_cast, upload_cast, with_server }
+
+with scenarios, keys.Keys, KeyChecks = scenes.test_keys()
+
+const coarse: Str = `{"bin_size":2,"despike":{"max_temperature_jump":20}}`
+
+fn listed(ann: TestClient) -> List<Cast> {
+  json.decode<List<Cast>>(ann.get("/cruises/jan/casts").json_at("items"))
+}
+
+fn finish(ann: TestClient) {
+  expect becomes_true(5m, () => listed(ann).all(cast => not cast.is_queued))
+}
+
+// Returns the cast's settings, having checked that they're the ones that its profile was made with.
+fn checked_settings(ann: TestClient, id: Uuid) -> Settings {
+  shown = ann.get("/casts/{id}")
+  cast = json.decode<Cast>(shown.json_at("cast"))
+  made = profile.process(scan.read_csv(sample_cast), cast.settings.value)
+  expect cast.counts == made.counts
+  expect json.decode<List<Level>>(shown.json_at("profile")) == made.levels
+  cast.settings.value
+}
+
+fn all_settings(ann: TestClient) -> List<Settings> {
+  listed(ann).map(cast => checked_settings(ann, cast.id))
+}
+
+test "new settings reach a cruise's stored casts only when it's reprocessed" {
+  with_server(() => {
+    ((ann, ship), (other, other_ship)) = (lab_at_sea("ann"), lab_at_sea("other"))
+    _ = (upload_cast(ship, "A1", 1), upload_cast(other_ship, "A1", 1))
+    _ = other.patch("/cruises/jan/settings", coarse)
+    changed = json.decode<Settings>(ann.patch("/cruises/jan/settings", coarse).body)
+    _ = (upload_cast(ship, "A1", 2), ann.post("/cruises", `{"code":"feb"}`))
+    expect ann.post("/cruises/feb/reprocess", "").int_at("queued") == 0
+    expect ann.post("/cruises/mar/reprocess", "").status() == 404
+    wait(10s)
+    expect all_settings(ann) == [Settings {}, changed]
+    expect ann.get("/cruises/jan/profiles.csv").status() == 409
+
+    queued = ann.post("/cruises/jan/reprocess", "")
+    expect queued.status() == 202 and queued.int_at("queued") == 2
+    finish(ann)
+    expect all_settings(ann) == [changed, changed] and all_settings(other) == [Settings {}]
+    expect ann.get("/cruises/jan/profiles.csv").status() == 200
+  })
+}
+
+test "going back to the old settings gives the old profile" {
+  with_server(() => {
+    (ann, ship) = lab_at_sea("ann")
+    path = "/casts/{upload_cast(ship, "A1", 1).text_at("id")}"
+    first = ann.get(path).body
+    for (settings, spikes) in [(coarse, 0), (json.encode(Settings {})[..], 1)] {
+      _ = ann.patch("/cruises/jan/settings", settings)
+      _ = ann.post("/cruises/jan/reprocess", "")
+      finish(ann)
+      expect ann.get(path).int_at("cast.counts.spikes") == spikes
+    }
+
+    expect ann.get(path).body == first
+  })
+}
+
+test "every cast ends on the last settings, though people and a ship act at once" {
+  with_server(() => {
+    (ann, ship) = lab_at_sea("ann")
+    ids = [1, 2, 3].map(number => upload_cast(ship, "A1", number).text_at("id"))
+    _ = tasks.map_index(6, i => {
+      if i % 2 == 0 { expect upload_cast(ship, "B2", i).status() == 201 }
+      _ = ann.patch("/cruises/jan/settings", json.object().put("min_scans", i + 1).finish())
+      expect ann.post("/cruises/jan/reprocess", "").status() == 202
+      if i == 1 { expect ann.delete("/casts/{ids[0]}").status() == 204 }
+      _ = checked_settings(ann, Uuid.read(ids[1]) else panic("that's an id"))
+      i
+    })
+
+    finish(ann)
+    last = json.decode<Settings>(ann.get("/cruises/jan/settings").body)
+    expect all_settings(ann) == List.filled(5, last)
+  })
+}
+
+test "reprocessing that was accepted is finished, whatever fails" {
+  set_time_limit(120s)
+  with_server(() => {
+    (ann, ship) = lab_at_sea("ann")
+    _ = (upload_cast(ship, "A1", 1), upload_cast(ship, "A1", 2))
+    changed = json.decode<Settings>(ann.patch("/cruises/jan/settings", coarse).body)
+    reply = simulate(() => {
+      sent = ann.post("/cruises/jan/reprocess", "")
+      wait(1s)
+      sent
+    })
+
+    expect becomes_true(2m, () => ann.get("/cruises/jan/casts").end is :status(200))
+    finish(ann)
+    now = all_settings(ann)
+    expect now == [changed, changed]
+      or (reply.end is not :status(202) and now == [Settings {}, Settings {}])
+  })
+}
