@@ -7,4 +7,7 @@ limits src/main.stet
 
   // One file says which rows a statement can reach. Plain SQL can reach any (stet doc POSTGRES).
   only src/access may use server/tables
+  only src/people may use members.allowed_by_app
+  only src/reprocessing may use src/access.admit_job
+  only src/vessels may use api_keys_sql.device_key_rights
   nobody may use db.unchecked

@@ -63,3 +63,13 @@ test "the scans' sheet shows what the cast's own settings left out" {
     expect column(sheet, "verdict").join(" ") == "out_of_range good spike{" good".repeat(9)}"
   })
 }
+
+test "another lab can download nothing of a cast" {
+  with_server(() => {
+    ((_, ship), (other, _)) = (lab_at_sea("ann"), lab_at_sea("other"))
+    id = upload_cast(ship, "A1", 1).text_at("id")
+    expect other.get("/casts/{id}/profile.csv").status() == 404
+    expect other.get("/casts/{id}/scans.csv").status() == 404
+    expect column(other.get("/cruises/jan/profiles.csv").body, "station").is_empty()
+  })
+}
