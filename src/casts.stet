@@ -13,7 +13,7 @@ import ./profile { Counts, Level, Settings }
 
 pub fn add_routes(edit router: http.Router<Text>) {
   router.query("GET /cruises/:cruise/casts", list_casts)
-  router.query("GET /casts/:id", show_cast)
+  router.with(http.Options { cpu: 10s }, group => group.query("GET /casts/:id", show_cast))
   router.change("DELETE /casts/:id", delete_cast)
 }
 

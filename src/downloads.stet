@@ -24,7 +24,7 @@ pub fn add_routes(edit router: http.Router<Text>) {
   })
 }
 
-// A sheet is built in memory. This is twice what one cast can have.
+// A sheet is built in memory. This is about twice what one cast can have.
 const max_sheet_bins = 200_000
 
 data SheetRow is Row {

@@ -1,0 +1,139 @@
+#!/usr/bin/env python3
+"""Runs the largest casts through the built server, and compares a profile with a plain version."""
+import csv
+import io
+import json
+import os
+import random
+import statistics
+import subprocess
+import time
+import urllib.error
+import urllib.request
+from collections import defaultdict
+from decimal import Decimal
+from fractions import Fraction
+
+SETUP_CODE = "the setup code for this script"
+PASSWORD = "a password for this script"
+MAX_SCANS = 200_000
+MAX_BODY = 20 << 20
+COLUMNS = ["pressure_dbar", "temperature_c", "conductivity_s_m"]
+MILLION = 1_000_000
+
+
+def call(method, path, token, body=None, expect=200):
+    headers = {"authorization": f"Bearer {token}"} if token else {}
+    if body is not None:
+        headers["content-type"] = "text/csv" if isinstance(body, str) else "application/json"
+        body = (body if isinstance(body, str) else json.dumps(body)).encode()
+    request = urllib.request.Request(os.environ["URL"] + path, body, headers, method=method)
+    began = time.monotonic()
+    try:
+        reply = urllib.request.urlopen(request, timeout=120)
+    except urllib.error.HTTPError as refusal:
+        reply = refusal
+    text = reply.read().decode()
+    took = time.monotonic() - began
+    if took > 0.2:
+        print(f"{took:.1f} s: {method} {path}")
+    assert reply.status == expect, (method, path, reply.status, text[:300])
+    if "csv" in reply.headers["content-type"]:
+        return list(csv.DictReader(io.StringIO(text)))
+    return json.loads(text)
+
+
+def make_cast():
+    """Returns scans in millionths, down to 10,000 dbar, with noise and spikes."""
+    rng = random.Random(1)
+    scans = []
+    for i in range(MAX_SCANS):
+        scan = [i * 50_000, 20 * MILLION - i * 90, 4 * MILLION - i * 3]
+        scan = [value + rng.randrange(20_000) for value in scan]
+        if rng.random() < 0.01:
+            scan[rng.randrange(1, 3)] += rng.choice([-1, 1]) * MILLION
+        scans.append(scan)
+    return scans
+
+
+def as_csv(scans, padding=0):
+    rows = [",".join(f"{value / MILLION:.6f}" for value in scan) for scan in scans]
+    return ",".join(COLUMNS) + ",note\n" + "".join(f"{row},{'x' * padding}\n" for row in rows)
+
+
+def plain_profile(scans):
+    """Returns each bin's top, count and means under the default settings."""
+    limits = [5 * MILLION, 500_000, 50_000]
+    bins = defaultdict(list)
+    for i, scan in enumerate(scans):
+        start = min(max(i - 2, 0), len(scans) - 5)
+        medians = [statistics.median(channel) for channel in zip(*scans[start:start + 5])]
+        if all(abs(value - median) <= limit for value, median, limit in zip(scan, medians, limits)):
+            bins[scan[0] // MILLION].append(scan)
+    return [
+        (top, len(good), [round(Fraction(sum(channel), len(good))) for channel in zip(*good)])
+        for top, good in sorted(bins.items())
+        if len(good) >= 3
+    ]
+
+
+def check_profile(rows, scans):
+    got = [
+        (
+            Decimal(row["top_dbar"]),
+            int(row["good_scans"]),
+            [Decimal(row[name]) * MILLION for name in COLUMNS],
+        )
+        for row in rows
+    ]
+    assert got == plain_profile(scans)
+    densities = [Decimal(row["potential_density_kg_m3"]) for row in rows]
+    falls = [above - below > Decimal("0.03") for above, below in zip(densities, densities[1:])]
+    assert [row["is_inversion"] == "1" for row in rows] == [False] + falls and any(falls)
+
+
+def reprocess(ann, settings):
+    call("PATCH", "/cruises/jan/settings", ann, settings)
+    call("POST", "/cruises/jan/reprocess", ann, expect=202)
+    deadline = time.monotonic() + 120
+    while any(cast["is_queued"] for cast in call("GET", "/cruises/jan/casts", ann)["items"]):
+        assert time.monotonic() < deadline, "reprocessing didn't finish"
+        time.sleep(0.2)
+
+
+def run():
+    lab = {"setup_code": SETUP_CODE, "lab": "Coastal", "name": "ann", "password": PASSWORD}
+    ann = call("POST", "/labs", None, lab, 201)["token"]
+    call("POST", "/cruises", ann, {"code": "jan"}, 201)
+    call("POST", "/vessels", ann, {"code": "tern"}, 201)
+    key = call("POST", "/vessels/tern/keys", ann, {"label": "ctd", "password": PASSWORD}, 201)["key"]
+
+    scans = make_cast()
+    largest = as_csv(scans, padding=(MAX_BODY - len(as_csv(scans))) // MAX_SCANS)
+    casts = "/cruises/jan/stations/A1/casts"
+    cast = "/casts/" + call("PUT", f"{casts}/1", key, largest, 201)["id"]
+    call("PUT", f"{casts}/1", key, largest, 200)
+    call("PUT", f"{casts}/2", key, as_csv(scans + scans[:1]), 413)
+    call("PUT", f"{casts}/2", key, "," * MAX_BODY, 400)
+    check_profile(call("GET", f"{cast}/profile.csv", ann), scans)
+
+    # The most bins that there can be, and the widest window.
+    widest = {"neighbours": 50, "max_temperature_jump": 10, "max_conductivity_jump": 10}
+    reprocess(ann, {"bin_size": 0.1, "min_scans": 1, "despike": widest})
+    assert len(call("GET", cast, ann)["profile"]) == 100_000
+    assert len(call("GET", f"{cast}/profile.csv", ann)) == 100_000
+    assert len(call("GET", f"{cast}/scans.csv", ann)) == MAX_SCANS
+
+    call("PUT", f"{casts}/2", key, largest, 201)
+    assert len(call("GET", "/cruises/jan/profiles.csv", ann)) == 200_000
+    call("PUT", f"{casts}/3", key, as_csv(scans[:1]), 201)
+    call("GET", "/cruises/jan/profiles.csv", ann, expect=422)
+
+
+environment = {**os.environ, "SETUP_CODE": SETUP_CODE}
+with subprocess.Popen([os.environ["PROGRAM"]], env=environment, stdout=subprocess.PIPE) as server:
+    try:
+        assert server.stdout.readline().startswith(b"ready")
+        run()
+    finally:
+        server.terminate()
