@@ -25,3 +25,27 @@ SPEC.md is silent on these. Each says what the program does for now.
 6. Nobody outside my lab sees or changes its casts, and a ship's key can only upload.
 7. A raw cast is stored once and never altered, and its profile always matches the settings that are
    shown with it.
+
+## Other rules
+- A scan is in range from 0 to 10,000 dbar, -2.5 to 40 °C and 0 to 9 S/m. A reading that's blank,
+  isn't a number, has over 6 places or is beyond ±1,000,000 gets the whole upload refused.
+- A spike in any one reading removes the whole scan. Near an end of a cast, a scan takes its missing
+  neighbours from the other side. A cast of one or two scans has no spikes.
+- Salinity (PSS-78) and density come from a bin's means, and are rounded to 4 places before
+  densities are compared. Outside salinities of 2 to 42 the formulas are extrapolated, and a
+  salinity below 0 is taken as 0.
+- A cast in which no bin has enough good scans is stored, with an empty profile.
+- A cruise has to be added before a ship uploads to it, and any of the lab's vessels then may.
+- A cast is known by its cruise, vessel, station and number. The same bytes again get 200, and
+  different ones get 409 until a manager deletes the cast.
+- New settings apply to later uploads at once, and to stored casts when the cruise is reprocessed.
+  A queued cast keeps its old profile until its turn, and then takes the settings of that moment.
+- A sheet of many casts is refused if they have different settings (409), or over 200,000 bins in
+  all (422). In a sheet, `is_inversion` is 1 or 0.
+- A code for a vessel, a cruise or a station has 1 to 64 letters, digits, `.`, `_` or `-`, and
+  begins with a letter or a digit. Its case matters.
+- An account belongs to one lab, and its name is unique across all labs.
+- An invitation works once, for a week, and only while the manager who made it is in the lab.
+- A manager can't remove themselves. There's no password reset: a manager removes that person and
+  invites them again, so a lab should have two managers.
+- A vessel's key works until it's revoked, even if the manager who made it is removed.

@@ -1,4 +1,106 @@
 # CTD Cast Processor
 
-An HTTP service on Postgres that despikes and bin-averages ocean profile casts, and flags density
-inversions.
+An HTTP service on Postgres that cleans a lab's conductivity, temperature and depth casts the same
+way every time. Ships upload raw scans. The service removes the spikes, averages the good scans in
+fixed pressure bins, works out salinity and potential density, and flags density inversions.
+Scientists review the casts, change a cruise's settings, reprocess, and download CSV.
+
+## Running it
+`stet build` writes the server to tmp/main. It needs Postgres 14 or later, and makes its own tables.
+
+    export DATABASE_URL=postgres://ctd@localhost/ctd
+    export SETUP_CODE=$(openssl rand -hex 16)   # Whoever has this can set up a lab.
+    tmp/main
+
+It listens on `HOST` and `PORT`, which are 127.0.0.1 and 8080 by default. To serve other machines,
+put it behind TLS and list its names in `HOSTS`.
+
+## A first cast
+In a shell that has the same `SETUP_CODE`, set up a lab, a cruise, a vessel and its key:
+
+    api=127.0.0.1:8080
+    field() { python3 -c "import json, sys; print(json.load(sys.stdin)['$1'])"; }
+    token=$(curl -s $api/labs --json '{"setup_code": "'$SETUP_CODE'", "lab": "Coastal",
+      "name": "ann", "password": "a long password"}' | field token)
+    ann="Authorization: Bearer $token"
+    curl -s $api/cruises -H "$ann" --json '{"code": "jan27"}'
+    curl -s $api/vessels -H "$ann" --json '{"code": "tern"}'
+    key=$(curl -s $api/vessels/tern/keys -H "$ann" \
+      --json '{"label": "deck unit", "password": "a long password"}' | field key)
+
+Upload a cast as the ship, and download its profile as the scientist:
+
+    printf '%s\n' pressure_dbar,temperature_c,conductivity_s_m \
+      0.2,10.1,3.5 0.4,18,3.5 0.5,10,3.5 0.8,9.9,3.5 1.2,10,3.49 1.5,10,3.49 1.8,10,3.49 > cast.csv
+    id=$(curl -s -T cast.csv $api/cruises/jan27/stations/A1/casts/1 \
+      -H "Authorization: Bearer $key" | field id)
+    curl -s $api/casts/$id/profile.csv -H "$ann"
+
+The scan at 18 °C is left out, and the second bin is flagged. To use wider bins:
+
+    curl -s -X PATCH $api/cruises/jan27/settings -H "$ann" --json '{"bin_size": 2}'
+    curl -s -X POST $api/cruises/jan27/reprocess -H "$ann"
+
+## Routes
+A session's token or a ship's key is sent as a bearer token. A manager is also a scientist.
+
+| Who | Route | What it does |
+|-|-|-|
+| Anyone | `POST /labs` `{setup_code, lab, name, password}` | Sets up a lab and its first manager |
+| | `POST /join` `{code, name, password}` | Accepts an invitation |
+| | `POST /login` `{name, password}` | Returns a `token`, as those two do |
+| | `GET /healthz` | Says that the server is up |
+| Ship | `PUT /cruises/:cruise/stations/:station/casts/:number` | Uploads a cast as CSV |
+| Scientist | `GET /me`, `POST /logout`, `POST /password` `{password, new_password}` | Their own account |
+| | `GET /scientists`, `GET /vessels`, `GET /cruises` | Lists the lab's |
+| | `POST /cruises` `{code}` | Adds a cruise |
+| | `GET` or `PATCH /cruises/:cruise/settings` | Shows or changes its settings |
+| | `POST /cruises/:cruise/reprocess` | Queues its casts. Each `is_queued` until it's done |
+| | `GET /cruises/:cruise/casts?station=` | Lists casts, with counts of spikes and inversions |
+| | `GET /casts/:id` | Shows a cast and its profile |
+| | `GET /casts/:id/profile.csv` | Downloads that profile |
+| | `GET /cruises/:cruise/profiles.csv?station=` | Downloads many profiles in one sheet |
+| | `GET /casts/:id/scans.csv` | Downloads each scan, as `good`, `spike` or `out_of_range` |
+| Manager | `POST /invitations` `{role}` | Returns a `code` for a new `scientist` or `manager` |
+| | `DELETE /scientists/:id` | Removes someone |
+| | `POST /vessels` `{code}` | Adds a vessel |
+| | `POST /vessels/:vessel/keys` `{label, password}` | Returns a `key`, which is shown once |
+| | `GET /vessels/:vessel/keys`, `DELETE /vessels/:vessel/keys/:id` | Lists or revokes keys |
+| | `DELETE /casts/:id` | Deletes a wrong upload |
+
+`station` is optional. Lists of scientists, vessels, cruises and casts take `limit`, and the last
+page's `next` as `after`.
+
+An upload has the columns `pressure_dbar`, `temperature_c` (ITS-90) and `conductivity_s_m` (S/m, not
+mS/cm), with its scans in the order that they were measured. Other columns are ignored. A reading
+has at most 6 decimal places, and a cast at most 200,000 scans and 20 MiB.
+
+## A cruise's settings
+| Setting | Default | Range | Meaning |
+|-|-|-|-|
+| `despike.neighbours` | 2 | 1 to 50 | A scan is compared with the median of itself and this many on each side |
+| `despike.max_pressure_jump` | 5 dbar | Over 0, to 10,000 | A scan that's further than this from the median is a spike |
+| `despike.max_temperature_jump` | 0.5 °C | The same | The same |
+| `despike.max_conductivity_jump` | 0.05 S/m | The same | The same |
+| `bin_size` | 1 dbar | 0.1 to 1,000 | Bins start at 0, and each includes its top but not its bottom |
+| `min_scans` | 3 | 1 to 200,000 | A bin with fewer good scans isn't emitted |
+| `inversion_threshold` | 0.03 kg/m³ | 0 to 100 | A greater fall in density is flagged, on the deeper bin |
+
+## What's proved, and what's tested
+These are proved of the profile that's made from any scans with any settings (src/profile.stet):
+- A bin is emitted exactly when it holds at least the minimum of good scans.
+- Its pressure, temperature and conductivity are the means, to the nearest millionth, of just the
+  good scans inside its bounds. So a scan that was judged a spike is in no average.
+- Bins lie on the fixed grid, from the surface down, and no scan is in two.
+- A bin is flagged exactly when its density is lower than that of the emitted bin above it by more
+  than the threshold.
+
+These are only tested:
+- Which scans are spikes, against a plain median, and which are out of range.
+- Salinity and density, against UNESCO's published check values.
+- Reading an upload, a cast's counts, and that what's stored, shown and downloaded is the profile
+  that was made. One test runs the largest cast through the built server.
+- Signing in, and that every route keeps labs and roles apart.
+- That uploads and reprocessing survive retries, crashes and each other.
+
+NOTES.md has the open questions, and the smaller rules.

@@ -59,7 +59,7 @@ pub fn main() {
   // Check the settings first, since a migration can't be undone.
   http_config.validate(host)
 
-  // Every write locks its lab first, so one lab's writes take turns, and a large upload never has
+  // A write to a lab's rows locks the lab first, so they take turns, and a large upload never has
   // to be run again.
   var opened = db.open_from_settings(db.all_read_committed())
   opened.migrate<database.Migrations>()
