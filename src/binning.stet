@@ -112,7 +112,9 @@ proof fn mean_is_between(scans: [Scan], top: Fixed, bottom: Fixed) {
   }
 
   sum_bounds(scans, each => each.pressure.units, top.units, bottom.units - 1)
-  sum_bounds(scans, each => each.pressure.units, 0, 10_000_000_000)
-  sum_bounds(scans, each => each.temperature.units, -2_500_000, 40_000_000)
-  sum_bounds(scans, each => each.conductivity.units, 0, 9_000_000)
+
+  // Each reading is in range, here in millionths, so its mean is too.
+  sum_bounds(scans, each => each.pressure.units, 0, 10_000_000_000)          // pressure
+  sum_bounds(scans, each => each.temperature.units, -2_500_000, 40_000_000)  // temperature
+  sum_bounds(scans, each => each.conductivity.units, 0, 9_000_000)           // conductivity
 }
