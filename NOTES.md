@@ -8,6 +8,9 @@ SPEC.md is silent on these. Each says what the program does for now.
   that has moved to TEOS-10 will see small differences.
 - **What is "too far from its neighbours"?** More than a limit from the median of the scans around
   it, in pressure, temperature or conductivity. A steep but steady gradient is therefore kept.
+- **Should a steep gradient be kept at the very start or end of a cast?** It isn't. The first and
+  last `neighbours` scans are compared with a median from further in, so 20, 17, 14, 11, 8 °C keeps
+  only the 14. Sparing them would let a wild first or last scan into an average.
 - **Should the soak and the upcast be left out?** They aren't: every good scan is binned, whichever
   way the instrument was moving. A ship that wants only the downcast uploads only that.
 - **What about a reading that no sea could give,** such as -99 °C, or a negative pressure on deck?
@@ -30,7 +33,8 @@ SPEC.md is silent on these. Each says what the program does for now.
 - A scan is in range from 0 to 10,000 dbar, -2.5 to 40 °C and 0 to 9 S/m. A reading that's blank,
   isn't a number, has over 6 places or is beyond ±1,000,000 gets the whole upload refused.
 - A spike in any one reading removes the whole scan. Near an end of a cast, a scan takes its missing
-  neighbours from the other side. A cast of one or two scans has no spikes.
+  neighbours from the other side. In a short cast with two middle readings, a spike has to be too
+  far from both, so a cast of one or two scans has no spikes.
 - Salinity (PSS-78) and density come from a bin's means, and are rounded to 4 places before
   densities are compared. Outside salinities of 2 to 42 the formulas are extrapolated, and a
   salinity below 0 is taken as 0.

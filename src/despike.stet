@@ -1,6 +1,8 @@
 // Decides which of a cast's scans are good.
 import ./scan { Fixed, Reading, Scan }
 
+part proofs/despike
+
 pub type Neighbours = Int where 1 <= it <= 50
 pub type Jump = Fixed where 0 < it <= 10_000
 
@@ -17,17 +19,55 @@ pub type Verdict = good | spike | out_of_range
 pub data Judged { scan: Scan, verdict: Verdict }
   where (verdict is :out_of_range) == not scan.is_in_range()
 
+// The scan at `at` with the nearest scans in range on each side. Where one side has too few, the
+// other makes up for it.
+pub spec fn neighbourhood(scans: [Scan], at: Int, neighbours: Neighbours) -> [Scan] {
+  before = scans[..at].filter(scan => scan.is_in_range())
+  after = scans[at + 1..].filter(scan => scan.is_in_range())
+  before.last_items(neighbours + max(neighbours - after.size, 0))
+    + [scans[at]]
+    + after.first_items(neighbours + max(neighbours - before.size, 0))
+}
+
+// Of an even number of readings, which only a short cast gives, both middle ones are medians.
+pub spec fn is_far_from_median(reading: Reading, readings: [Reading], limit: Jump) -> Bool {
+  if readings.is_empty() { return false }
+  sorted = readings.sorted()
+  reading - sorted[sorted.size / 2] > limit or sorted[(sorted.size - 1) / 2] - reading > limit
+}
+
+pub spec fn stands_out(scan: Scan, around: [Scan], limits: Limits) -> Bool {
+  pressures = around.map(each => each.pressure)
+  temperatures = around.map(each => each.temperature)
+  conductivities = around.map(each => each.conductivity)
+  is_far_from_median(scan.pressure, pressures, limits.max_pressure_jump)
+    or is_far_from_median(scan.temperature, temperatures, limits.max_temperature_jump)
+    or is_far_from_median(scan.conductivity, conductivities, limits.max_conductivity_jump)
+}
+
 // Scans that are out of range are set aside first, so that they can't hide a spike beside them.
 pub fn judge(scans: [Scan], limits: Limits) -> List<Judged> {
   claim result.size == scans.size
   claim every at, judged in result { judged.scan == scans[at] }
+  claim every at, scan in scans {
+    around = neighbourhood(scans, at, limits.neighbours)
+    match result[at].verdict {
+      :out_of_range => not scan.is_in_range()
+      :spike => scan.is_in_range() and stands_out(scan, around, limits)
+      :good => scan.is_in_range() and not stands_out(scan, around, limits)
+    }
+  }
 
   in_range = scans.filter(scan => scan.is_in_range())
   var all = List<Judged>(), position = 0
-  for scan in scans {
+  for at, scan in scans {
+    invariant position == scans[..at].filter(each => each.is_in_range()).size
+
     var verdict = Verdict.out_of_range
     if scan.is_in_range() {
       window = window_around(in_range, position, limits.neighbours)
+      proof splits_at(scans, at)
+      prove window == neighbourhood(scans, at, limits.neighbours)
       verdict = if is_spike(scan, window, limits) { :spike } else { :good }
       position += 1
     }
@@ -47,6 +87,8 @@ fn window_around(scans: [Scan], at: Int, neighbours: Neighbours) -> [Scan] {
 }
 
 fn is_spike(scan: Scan, window: [Scan], limits: Limits) -> Bool {
+  claim result == stands_out(scan, window, limits)
+
   jumps(scan, window, limits.max_pressure_jump, each => each.pressure)
     or jumps(scan, window, limits.max_temperature_jump, each => each.temperature)
     or jumps(scan, window, limits.max_conductivity_jump, each => each.conductivity)
@@ -55,7 +97,78 @@ fn is_spike(scan: Scan, window: [Scan], limits: Limits) -> Bool {
 // A reading is too far from the window's median when most of the window is too far to one side of
 // it. Counting those needs no sort.
 fn jumps(scan: Scan, window: [Scan], limit: Jump, reading: pure fn(Scan) -> Reading) -> Bool {
+  claim result == is_far_from_median(reading(scan), window.map(reading), limit)
+
+  proof median_by_counting(reading(scan), window.map(reading), limit)
   below = window.count(other => reading(other) < reading(scan) - limit)
   above = window.count(other => reading(other) > reading(scan) + limit)
   2 * max(below, above) > window.size
+}
+
+// ## What despiking must never do
+
+spec fn others_in_range(scans: [Scan], at: Int) -> [Scan] {
+  scans[..at].filter(scan => scan.is_in_range())
+    + scans[at + 1..].filter(scan => scan.is_in_range())
+}
+
+spec fn is_wild(reading: Reading, others: [Reading], limit: Jump) -> Bool {
+  others.all(other => reading - other > limit) or others.all(other => other - reading > limit)
+}
+
+// One reading that's far above or below all the others is never averaged, even at an end of a cast.
+pub proof fn wild_scan_is_removed(scans: [Scan], at: Int, limits: Limits) {
+  require 0 <= at < scans.size
+
+  spec scan = scans[at]
+  spec others = others_in_range(scans, at)
+
+  require others.size >= 2
+  require is_wild(scan.pressure, others.map(each => each.pressure), limits.max_pressure_jump)
+    or is_wild(scan.temperature, others.map(each => each.temperature), limits.max_temperature_jump)
+    or is_wild(
+      scan.conductivity,
+      others.map(each => each.conductivity),
+      limits.max_conductivity_jump,
+    )
+
+  claim judge(scans, limits)[at].verdict is not :good
+
+  spec n = limits.neighbours
+  wild_is_far(scans, at, n, each => each.pressure, limits.max_pressure_jump)
+  wild_is_far(scans, at, n, each => each.temperature, limits.max_temperature_jump)
+  wild_is_far(scans, at, n, each => each.conductivity, limits.max_conductivity_jump)
+}
+
+spec fn is_steady(readings: [Reading]) -> Bool {
+  never_falls = every i in 0..readings.size {
+    every j in 0..i { readings[j] <= readings[i] }
+  }
+
+  never_rises = every i in 0..readings.size {
+    every j in 0..i { readings[j] >= readings[i] }
+  }
+
+  never_falls or never_rises
+}
+
+// A thermocline is never taken for a spike, however steep, unless it's at an end (NOTES.md).
+pub proof fn gradient_is_kept(scans: [Scan], at: Int, limits: Limits) {
+  spec n = limits.neighbours
+
+  require n <= at < scans.size - n
+
+  spec layer = scans[at - n..at + n + 1]
+
+  require layer.all(each => each.is_in_range())
+  require is_steady(layer.map(each => each.pressure))
+  require is_steady(layer.map(each => each.temperature))
+  require is_steady(layer.map(each => each.conductivity))
+
+  claim judge(scans, limits)[at].verdict is :good
+
+  neighbourhood_is_layer(scans, at, n)
+  middle_is_median(layer.map(each => each.pressure), n, limits.max_pressure_jump)
+  middle_is_median(layer.map(each => each.temperature), n, limits.max_temperature_jump)
+  middle_is_median(layer.map(each => each.conductivity), n, limits.max_conductivity_jump)
 }

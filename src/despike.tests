@@ -1,3 +1,5 @@
+import random
+
 fn at_temperature(temperature: Reading) -> Scan {
   Scan { pressure: 10, temperature, conductivity: 3.5 }
 }
@@ -26,7 +28,10 @@ test marks_for {
   [10, 10, 10, 15, 15, 10, 10, 10], 2  => "...^^..."
   [10, 10, 10, 15, 15, 10, 10, 10], 1  => "........"   // A burst needs as many neighbours.
   [20, 20, 20, 17, 14, 11, 8, 8, 8], 2 => "........."  // A thermocline is no spike.
+  [20, 17, 14, 11, 8], 2               => "^^.^^"      // But one at an end is.
   [10, 10, 99, 99, 15, 10, 10], 2      => "..xx^.."
+  [10, 10, 15, 15], 2                  => "...."
+  [10, 10, 10, 15], 2                  => "...^"
   [10, 15], 2                          => ".."  // Neither outvotes the other.
   [10], 2                              => "."
   [], 2                                => ""
@@ -39,11 +44,27 @@ test "a jump in pressure or conductivity is a spike too" {
 }
 
 // A plain version, which sorts the nearest readings to find their median.
-fn is_far_from_median(readings: [Reading], at: Int, neighbours: Int, limit: Fixed) -> Bool {
+fn is_far_by_sorting(readings: [Reading], at: Int, neighbours: Int, limit: Fixed) -> Bool {
   nearest = List.filled_by(readings.size, i => i).sorted_by(i => (i - at).abs())
   sorted = nearest.first_items(2 * neighbours + 1).map(i => readings[i]).sorted()
   (low_median, high_median) = (sorted[(sorted.size - 1) / 2], sorted[sorted.size / 2])
   readings[at] - high_median > limit or low_median - readings[at] > limit
+}
+
+fn check_against_sorting(scans: [Scan], limits: Limits) {
+  kept = judge(scans, limits).filter(judged => judged.verdict != :out_of_range)
+  expect kept.map(judged => judged.scan) == scans.filter(scan => scan.is_in_range())
+  channels = [
+    (kept.map(each => each.scan.pressure), limits.max_pressure_jump),
+    (kept.map(each => each.scan.temperature), limits.max_temperature_jump),
+    (kept.map(each => each.scan.conductivity), limits.max_conductivity_jump),
+  ]
+
+  for at, judged in kept {
+    is_far =
+      channels.any(((readings, limit)) => is_far_by_sorting(readings, at, limits.neighbours, limit))
+    expect (judged.verdict == :spike) == is_far
+  }
 }
 
 type Level = Int where 0 <= it <= 5
@@ -65,12 +86,22 @@ test "a spike is a scan that's too far from the median around it" (
     max_conductivity_jump: 2,
   }
 
-  kept = judge(scans, limits).filter(judged => judged.verdict != :out_of_range)
-  expect kept.map(judged => judged.scan) == scans.filter(scan => scan.pressure >= 0)
-  for at, judged in kept {
-    is_far = is_far_from_median(kept.map(each => each.scan.pressure), at, neighbours, 3)
-      or is_far_from_median(kept.map(each => each.scan.temperature), at, neighbours, 1)
-      or is_far_from_median(kept.map(each => each.scan.conductivity), at, neighbours, 2)
-    expect (judged.verdict == :spike) == is_far
-  }
+  check_against_sorting(scans, limits)
+}
+
+// Readings lie on either side of their limits by as little as a millionth.
+test "that holds of a long cast, with any limits and any window" (seed: u64, limits: Limits) {
+  var rng = random.new(seed)
+  scans = List.filled_by(rng.below(150), _ => Scan {
+    pressure: scattered(edit rng, 5_000, limits.max_pressure_jump),
+    temperature: scattered(edit rng, 10, limits.max_temperature_jump),
+    conductivity: scattered(edit rng, 3.5, limits.max_conductivity_jump),
+  })
+
+  check_against_sorting(scans, limits)
+}
+
+fn scattered(edit rng: random.Rng, usual: Reading, limit: Jump) -> Reading {
+  jump = if rng.below(5) == 0 { limit * (2 * rng.below(2) - 1) } else { Fixed(0) }
+  usual + jump + Fixed.units(rng.below(3) - 1)
 }
