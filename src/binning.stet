@@ -61,8 +61,14 @@ pub fn bin_averages(cast: [Judged], size: BinSize, min_scans: MinScans) -> List<
     bin.top <= bin.mean.pressure < bin.bottom and bin.mean.is_in_range()
   }
 
+  // No scan is counted twice.
+  claim result.sum(bin => bin.good_scans) <= cast.count(judged => judged.verdict is :good)
+
+  groups = group_by_bin(cast, size)
   var bins = List<Bin>()
-  for index, scans in group_by_bin(cast, size) {
+  for index, scans in groups {
+    invariant bins.sum(bin => bin.good_scans) <= groups[..index].sum(group => group.size)
+
     if scans.size < min_scans { continue }
     top = size * index
     proof mean_is_between(scans, top, top + size)
@@ -81,6 +87,8 @@ fn group_by_bin(cast: [Judged], size: BinSize) -> List<List<Scan>> {
   claim every judged in cast {
     if judged.verdict is :good { judged.scan.pressure < size * result.size }
   }
+
+  claim result.sum(scans => scans.size) == cast.count(judged => judged.verdict is :good)
 
   var groups = List<List<Scan>>()
   for judged in cast {

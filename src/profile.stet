@@ -41,14 +41,27 @@ pub Counts is Row
 pub data Profile { levels: List<Level>, counts: Counts }
 
 pub fn process(scans: [Scan], settings: Settings) -> Profile {
-  claim result.levels == levels_of(despike.judge(scans, settings.despike), settings)
+  spec judged = despike.judge(scans, settings.despike)
+
+  claim result.levels == levels_of(judged, settings)
+
+  // A scientist picks the casts to look at by these.
+  claim result.counts.scans == scans.size
+  claim result.counts.spikes == judged.count(each => each.verdict is :spike)
+  claim result.counts.out_of_range == scans.count(scan => not scan.is_in_range())
+  claim result.counts.bins == result.levels.size
+  claim result.counts.inversions == result.levels.count(level => level.is_inversion)
+
+  // The bins never hold more scans than were left after cleaning.
+  claim result.levels.sum(level => level.good_scans)
+    <= result.counts.scans - result.counts.spikes - result.counts.out_of_range
 
   cast = despike.judge(scans, settings.despike)
   levels = levels_of(cast, settings)
   counts = Counts {
     scans: cast.size,
-    spikes: cast.count(judged => judged.verdict is :spike),
-    out_of_range: cast.count(judged => judged.verdict is :out_of_range),
+    spikes: cast.count(each => each.verdict is :spike),
+    out_of_range: cast.count(each => each.verdict is :out_of_range),
     bins: levels.size,
     inversions: levels.count(level => level.is_inversion),
   }
@@ -60,13 +73,17 @@ spec fn Level.mean(self) -> Scan {
   Scan { pressure: @pressure_dbar, temperature: @temperature_c, conductivity: @conductivity_s_m }
 }
 
+spec fn Level.water(self) -> Water {
+  Water { salinity: @salinity, potential_density: @potential_density_kg_m3 }
+}
+
 spec fn Level.holds(self, judged: Judged) -> Bool { counts_toward(judged, @top_dbar, @bottom_dbar) }
 
 spec fn Level.shows(self, bin: Bin) -> Bool {
   bin == Bin { top: @top_dbar, bottom: @bottom_dbar, good_scans: @good_scans, mean: @mean() }
 }
 
-// The claims are rules 1 to 5 of NOTES.md.
+// The claims include rules 1 to 5 of NOTES.md.
 fn levels_of(cast: [Judged], settings: Settings) -> List<Level> {
   spec size = settings.bin_size
 
@@ -86,6 +103,14 @@ fn levels_of(cast: [Judged], settings: Settings) -> List<Level> {
   claim every level in result {
     is_mean_of(level.mean(), scans_between(cast, level.top_dbar, level.bottom_dbar))
   }
+
+  // Its salinity and density are those of its own averages.
+  claim every level in result {
+    level.mean().is_in_range() and level.water() == seawater.water_at(level.mean())
+  }
+
+  // Together they never hold more scans than are good.
+  claim result.sum(level => level.good_scans) <= cast.count(judged => judged.verdict is :good)
 
   // Bins lie on a fixed grid, from the surface down, and no scan is in two.
   claim every level in result {
