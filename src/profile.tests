@@ -30,6 +30,23 @@ test "a bin that isn't emitted is compared with nothing" {
   expect flags(scans, Settings { inversion_threshold: 0, min_scans: 1 }) == [false, true, false]
 }
 
+// Whether the second of two layers is flagged. Each is a temperature and a conductivity.
+fn is_unstable(upper: (Reading, Reading), lower: (Reading, Reading)) -> Bool {
+  scans = List.filled(3, Scan { pressure: 2.5, temperature: upper.0, conductivity: upper.1 })
+    + List.filled(3, Scan { pressure: 40.5, temperature: lower.0, conductivity: lower.1 })
+  flags(scans, Settings {})[1]
+}
+
+test is_unstable {
+  (2, 1), (8, 3.3)        => false  // Cold river water lies on warm sea water.
+  (8, 3.3), (2, 1)        => true
+  (20, 4.4), (10, 3.5)    => false  // Below a summer thermocline, water conducts less but is denser.
+  (10, 3.5), (20, 4.4)    => true
+  (0.5, 0.01), (4, 0.011) => false  // Fresh water is densest at 4 °C.
+  (4, 0.011), (0.5, 0.01) => true
+  (10, 3.5), (10, 3.495)  => true  // In place, the weight of 38 dbar would hide this.
+}
+
 test "a spike leaves the profile as if the scan had never been taken" {
   calm = cast_of([(0.5, 3.5), (1.5, 3.51), (2.5, 3.52)])
   wild = each(
