@@ -97,5 +97,83 @@ pub Migrations is db.Schema {
         alter table ctd_cast add column is_queued boolean not null default false
         """,
     ),
+
+    // At each commit, a cast's counts, bins and settings have to agree. A write lists its cast in
+    // unchecked_cast, so that it's checked once. db_rules would run a trigger for each bin instead,
+    // which doubles the time that it takes to reprocess a fine profile. 23R01 is its code for a
+    // broken rule, which gets 500 and a line in the log.
+    //
+    // Bins of one size on one grid can't overlap, since no two of a cast's have the same top.
+    db.step(
+      "create_unchecked_cast",
+      """
+        create table unchecked_cast (id uuid primary key);
+        create function check_profile() returns trigger language plpgsql as $$
+        declare
+          saved record;
+        begin
+          delete from unchecked_cast where id = new.id;
+          select scans, spikes, out_of_range, bins, inversions,
+            (settings ->> 'min_scans')::bigint as min_scans,
+            (settings ->> 'bin_size')::numeric as bin_size,
+            (settings ->> 'inversion_threshold')::numeric as threshold
+          into saved from ctd_cast where id = new.id;
+          if found and (
+            select count(*) = saved.bins
+              and count(*) filter (where is_inversion) = saved.inversions
+              and least(saved.spikes, saved.out_of_range) >= 0
+              and coalesce(sum(good_scans), 0) <= saved.scans - saved.spikes - saved.out_of_range
+              and count(*) = count(*) filter (where
+                good_scans >= saved.min_scans
+                and 0 <= top_dbar and top_dbar <= pressure_dbar and pressure_dbar < bottom_dbar
+                and bottom_dbar - top_dbar = saved.bin_size
+                and mod(top_dbar, saved.bin_size) = 0
+                and is_inversion = (fall is not null and fall > saved.threshold))
+            from (
+              select *, lag(potential_density_kg_m3) over (order by top_dbar)
+                - potential_density_kg_m3 as fall
+              from bin where cast_id = new.id) level
+          ) is not true then
+            raise sqlstate '23R01' using constraint = tg_name;
+          end if;
+          return null;
+        end $$;
+        create constraint trigger profile_is_in_step after insert on unchecked_cast
+          initially deferred for each row execute function check_profile()
+        """,
+    ).ignorable(),
+    db.step(
+      "watch_cast",
+      """
+        create function list_cast() returns trigger language plpgsql as $$ begin
+          insert into unchecked_cast values (new.id) on conflict do nothing;
+          return null;
+        end $$;
+        create trigger cast_written
+          after insert or update of settings, spikes, out_of_range, bins, inversions on ctd_cast
+          for each row execute function list_cast();
+
+        create function refuse_edit() returns trigger language plpgsql as $$ begin
+          raise sqlstate '23R01' using constraint = tg_name;
+        end $$;
+        create trigger raw_cast_is_final
+          before update of id, lab_id, cruise, station, number, vessel, uploaded_at, raw_csv, scans
+          on ctd_cast for each row execute function refuse_edit()
+        """,
+    ).ignorable(),
+    db.step(
+      "watch_bin",
+      """
+        create function list_casts_of_bins() returns trigger language plpgsql as $$ begin
+          insert into unchecked_cast select distinct cast_id from changed on conflict do nothing;
+          return null;
+        end $$;
+        create trigger bins_added after insert on bin referencing new table as changed
+          for each statement execute function list_casts_of_bins();
+        create trigger bins_removed after delete on bin referencing old table as changed
+          for each statement execute function list_casts_of_bins();
+        create trigger bin_is_final before update on bin for each row execute function refuse_edit()
+        """,
+    ).ignorable(),
   ]
 }
