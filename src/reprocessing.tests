@@ -1,6 +1,7 @@
 import keys
 import tasks
-import server/scenarios { TestClient, becomes_true, wait }
+import server/scenarios { Reply, TestClient, becomes_true, wait }
+import server/test_db
 import ./casts { Cast }
 import ./profile { Level, Settings }
 import ./scenes { lab_at_sea, sample_cast, upload_cast, with_server }
@@ -84,6 +85,79 @@ test "every cast ends on the last settings, though people and a ship act at once
     finish(ann)
     last = json.decode<Settings>(ann.get("/cruises/jan/settings").body)
     expect all_settings(ann) == List.filled(5, last)
+  })
+}
+
+// Readers start a moment apart, so that some are between two statements when a job commits.
+test "a reader sees a whole old profile or a whole new one, and never a sheet of both" {
+  set_time_limit(120s)
+  with_server(() => {
+    (ann, ship) = lab_at_sea("ann")
+    _ = (upload_cast(ship, "A1", 1), upload_cast(ship, "A1", 2))
+    id = listed(ann)[0].id
+    before = ann.get("/cruises/jan/profiles.csv").body
+    changed = json.decode<Settings>(ann.patch("/cruises/jan/settings", coarse).body)
+
+    seen = simulate(only: [], () => tasks.map_index(6, i => {
+      if i == 0 {
+        expect ann.post("/cruises/jan/reprocess", "").status() == 202
+      }
+
+      wait(300us * i)
+      var sheets = List<Reply>()
+      for _ in 0..12 {
+        if i % 2 == 0 {
+          _ = checked_settings(ann, id)
+        } else {
+          sheets.push(ann.get("/cruises/jan/profiles.csv"))
+        }
+      }
+
+      sheets
+    }))
+
+    finish(ann)
+    expect all_settings(ann) == [changed, changed]
+    after = ann.get("/cruises/jan/profiles.csv").body
+    for sheets in seen {
+      for sheet in sheets {
+        expect sheet.status() == 409 or sheet.body == before or sheet.body == after
+      }
+    }
+  })
+}
+
+// A job that has read its settings then waits, since it has to delete the old bins.
+fn hold_bins(time: Duration) {
+  with db.Pool = db.new_pool(), db.Db = test_db.of_scene() {
+    db.transaction_no_retry(tx => {
+      _ = tx.execute_all<Int>(db.unchecked("select good_scans from bin for update"))
+      wait(time)
+    })
+  }
+}
+
+test "a request that comes while a cast's job is running isn't lost" {
+  with_server(() => {
+    (ann, ship) = lab_at_sea("ann")
+    _ = upload_cast(ship, "A1", 1)
+    _ = tasks.map_index(2, i => {
+      if i == 0 {
+        hold_bins(2s)
+        return i
+      }
+
+      wait(200ms)
+      expect ann.post("/cruises/jan/reprocess", "").int_at("queued") == 1
+      wait(1s)
+      expect listed(ann)[0].is_queued and all_settings(ann) == [Settings {}]
+      expect ann.patch("/cruises/jan/settings", coarse).status() == 200
+      expect ann.post("/cruises/jan/reprocess", "").status() == 202
+      i
+    })
+
+    finish(ann)
+    expect all_settings(ann) == [json.decode<Settings>(coarse)]
   })
 }
 
