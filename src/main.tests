@@ -1,0 +1,149 @@
+// Runs generated actions on the server and on a plain list of casts, and compares all that a
+// scientist can read after each.
+import json
+import keys
+import random
+import server/scenarios { TestClient, becomes_true, kill, start }
+import ./casts { Cast }
+import ./despike
+import ./profile { Level, Settings }
+import ./scan { Fixed, Scan }
+import ./scenes { lab_at_sea, upload_cast, with_server }
+
+with scenarios, keys.Keys, KeyChecks = scenes.test_keys()
+
+// There are few of each, so that an upload is often a repeat or a clash.
+type Number = Int where 1 <= it <= 3
+type CastSeed = u64 where it <= 3
+
+type Action =
+  | upload(Number, CastSeed)
+  | tune(u64)
+  | change(Settings)
+  | reprocess
+  | delete(Number)
+  | crash
+
+type Actions = List<Action> where it.size <= 10
+
+data Stored { id: Text, number: Int, seed: CastSeed, settings: Settings }
+
+// It heaves on its way down from the deck, through noisy water with a few spikes.
+fn coastal_cast(seed: CastSeed) -> List<Scan> {
+  var rng = random.new(seed), scans = List<Scan>(), pressure = Fixed(-0.3)
+  for _ in 0..60 {
+    pressure += Fixed(0.05) * (rng.below(7) - 1)
+    spike = if rng.below(10) == 0 { Fixed(3) } else { Fixed(0) }
+    scans.push(Scan {
+      pressure,
+      temperature: 12 + spike + Fixed.units(rng.below(300_000)),
+      conductivity: 2.5 + Fixed.units(rng.below(40_000)),
+    })
+  }
+
+  scans
+}
+
+fn as_csv(scans: [Scan]) -> Text {
+  rows = scans.map(each => "{each.pressure},{each.temperature},{each.conductivity}\n")
+  scenes.header + rows.join("")
+}
+
+// Most settings would leave that cast with one bin or none.
+fn likely_settings(seed: u64) -> Settings {
+  var rng = random.new(seed)
+  Settings {
+    despike: despike.Limits {
+      neighbours: 1 + rng.below(4),
+      max_temperature_jump: Fixed(0.1) * (1 + rng.below(40)),
+      max_conductivity_jump: Fixed(0.01) * (1 + rng.below(5)),
+    },
+    bin_size: Fixed(0.05) * (2 + rng.below(20)),
+    min_scans: 1 + rng.below(4),
+    inversion_threshold: profile.Threshold(0.01) * rng.below(10),
+  }
+}
+
+fn set_settings(ann: TestClient, wanted: Settings) -> Settings {
+  expect ann.patch("/cruises/jan/settings", json.encode(wanted)).status() == 200
+  wanted
+}
+
+fn check_cast(ann: TestClient, stored: Stored) {
+  scans = coastal_cast(stored.seed)
+  made = profile.process(scans, stored.settings)
+  shown = ann.get("/casts/{stored.id}")
+  cast = json.decode<Cast>(shown.json_at("cast"))
+  expect cast.settings.value == stored.settings and cast.counts == made.counts
+  expect json.decode<List<Level>>(shown.json_at("profile")) == made.levels
+
+  sheet = ann.get("/casts/{stored.id}/scans.csv").body
+  expect scan.read_csv(sheet) == scans
+  expect sheet.count(",spike") == made.counts.spikes
+  expect sheet.count(",out_of_range") == made.counts.out_of_range
+}
+
+fn check_cruise(ann: TestClient, model: [Stored]) {
+  listed = json.decode<List<Cast>>(ann.get("/cruises/jan/casts").json_at("items"))
+  expect listed.map(cast => "{cast.id}") == model.map(stored => stored.id)
+
+  sheet = ann.get("/cruises/jan/profiles.csv")
+  if model.any(stored => stored.settings != model[0].settings) {
+    expect sheet.status() == 409
+    return
+  }
+
+  rows = model.flat_map(stored => {
+    profile.process(coastal_cast(stored.seed), stored.settings).levels.map(level => {
+      "jan,A1,{stored.number},tern,{level.top_dbar},{level.bottom_dbar},{level.good_scans},"
+        + "{level.pressure_dbar},{level.temperature_c},{level.conductivity_s_m},"
+        + "{level.salinity},{level.potential_density_kg_m3},{Int(level.is_inversion)}"
+    })
+  })
+
+  expect sheet.status() == 200 and sheet.body.lines()[1..].join("\n") == rows.join("\n")
+}
+
+test "what's stored and shown is the profile of each raw cast under its settings" (
+  actions: Actions,
+) {
+  set_time_limit(120s)
+  with_server(() => {
+    (ann, ship) = lab_at_sea("ann")
+    var model = List<Stored>(), current = Settings {}
+    for action in [Action.upload(1, 0)] + actions + [Action.reprocess] {
+      match action {
+        :upload(number, seed) => {
+          reply = upload_cast(ship, "A1", number, as_csv(coastal_cast(seed)))
+          if model.first_where(stored => stored.number == number) is some(earlier) {
+            expect reply.status() == if earlier.seed == seed { 200 } else { 409 }
+          } else {
+            expect reply.status() == 201
+            model.push(Stored { id: reply.text_at("id"), number, seed, settings: current })
+            model.sort_by(stored => stored.number)
+          }
+        }
+        :tune(seed) => current = set_settings(ann, likely_settings(seed))
+        :change(wanted) => current = set_settings(ann, wanted)
+        :reprocess => {
+          expect ann.post("/cruises/jan/reprocess", "").int_at("queued") == model.size
+          expect becomes_true(
+            5m,
+            () => not ann.get("/cruises/jan/casts").contains(`"is_queued":true`),
+          )
+          for edit stored in model { stored.settings = current }
+        }
+        :delete(number) => if model.find_where(stored => stored.number == number) is some(at) {
+          expect ann.delete("/casts/{model.remove(at).id}").status() == 204
+        }
+        :crash => {
+          kill()
+          start([])
+        }
+      }
+
+      for stored in model { check_cast(ann, stored) }
+      check_cruise(ann, model)
+    }
+  })
+}
