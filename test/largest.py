@@ -101,13 +101,18 @@ def reprocess(ann, settings):
         time.sleep(0.2)
 
 
-def run():
-    lab = {"setup_code": SETUP_CODE, "lab": "Coastal", "name": "ann", "password": PASSWORD}
-    ann = call("POST", "/labs", None, lab, 201)["token"]
-    call("POST", "/cruises", ann, {"code": "jan"}, 201)
-    call("POST", "/vessels", ann, {"code": "tern"}, 201)
-    key = call("POST", "/vessels/tern/keys", ann, {"label": "ctd", "password": PASSWORD}, 201)["key"]
+def set_up_lab(name):
+    """Returns the tokens of a new lab's manager and ship. Every lab uses the same codes."""
+    lab = {"setup_code": SETUP_CODE, "lab": name, "name": name, "password": PASSWORD}
+    manager = call("POST", "/labs", None, lab, 201)["token"]
+    call("POST", "/cruises", manager, {"code": "jan"}, 201)
+    call("POST", "/vessels", manager, {"code": "tern"}, 201)
+    key = call("POST", "/vessels/tern/keys", manager, {"label": "ctd", "password": PASSWORD}, 201)
+    return manager, key["key"]
 
+
+def run():
+    ann, key = set_up_lab("ann")
     scans = make_cast()
     largest = as_csv(scans, padding=(MAX_BODY - len(as_csv(scans))) // MAX_SCANS)
     casts = "/cruises/jan/stations/A1/casts"
@@ -128,6 +133,12 @@ def run():
     assert len(call("GET", "/cruises/jan/profiles.csv", ann)) == 200_000
     call("PUT", f"{casts}/3", key, as_csv(scans[:1]), 201)
     call("GET", "/cruises/jan/profiles.csv", ann, expect=422)
+
+    # One lab's bins don't count toward another's limit, even where their settings are the same.
+    bo, bo_key = set_up_lab("bo")
+    call("PATCH", "/cruises/jan/settings", bo, call("GET", "/cruises/jan/settings", ann))
+    call("PUT", f"{casts}/1", bo_key, as_csv(scans[:1]), 201)
+    assert len(call("GET", "/cruises/jan/profiles.csv", bo)) == 1
 
 
 environment = {**os.environ, "SETUP_CODE": SETUP_CODE}
