@@ -38,6 +38,29 @@ test "only a live key uploads, only to its own lab, and it can do nothing else" 
   })
 }
 
+test "a key still works once the manager who made it is removed" {
+  with_server(() => {
+    (ann, ship) = lab_at_sea("ann")
+    bo = scenes.add_colleague(ann, "bo", "manager")
+    expect bo.delete("/scientists/{ann.get("/me").text_at("id")}").status() == 204
+    expect upload_cast(ship, "A1", 1).status() == 201
+
+    key = bo.get("/vessels/tern/keys").text_at("items.0.id")
+    expect bo.delete("/vessels/tern/keys/{key}").status() == 204
+    expect upload_cast(ship, "A1", 2).status() == 401
+  })
+}
+
+test "a cast in which no bin has enough good scans is stored, with an empty profile" {
+  with_server(() => {
+    (ann, ship) = lab_at_sea("ann")
+    scans = each("1,10,3.5\n1,10,3.5\n", "-1,10,0\n")
+    id = upload_cast(ship, "A1", 1, "{header}{scans}").text_at("id")
+    expect ann.get("/casts/{id}").json_at("profile") == "[]"
+    expect stored() == [["1", "0"]]
+  })
+}
+
 test "a cast that can't be read is refused with its line, and nothing is stored" {
   with_server(() => {
     (_, ship) = lab_at_sea("ann")
