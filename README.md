@@ -6,7 +6,8 @@ fixed pressure bins, works out salinity and potential density, and flags density
 Scientists review the casts, change a cruise's settings, reprocess, and download CSV.
 
 ## Running it
-`stet build` writes the server to tmp/main. It needs Postgres 14 or later, and makes its own tables.
+`stet build` writes the server to tmp/main. It needs Postgres 14 or later, and makes its own tables
+and triggers.
 
     export DATABASE_URL=postgres://ctd@localhost/ctd
     export SETUP_CODE=$(openssl rand -hex 16)   # Whoever has this can set up a lab.
@@ -87,20 +88,48 @@ has at most 6 decimal places, and a cast at most 200,000 scans and 20 MiB.
 | `inversion_threshold` | 0.03 kg/m³ | 0 to 100 | A greater fall in density is flagged, on the deeper bin |
 
 ## What's proved, and what's tested
-These are proved of the profile that's made from any scans with any settings (src/profile.stet):
+**Proved,** of the profile that's made from any scans with any settings (src/despike.stet,
+src/profile.stet):
+- A scan in range is a spike exactly when one of its readings is further than the limit from the
+  median of itself and its nearest neighbours in range. Every other scan in range is good.
+- A reading that's over the limit above all the cast's others, or below them all, is never averaged,
+  if at least two other scans are in range.
+- A scan is kept, however steep the gradient, if it has its full number of neighbours on each side,
+  all in range, and each reading only rises or only falls across them.
 - A bin is emitted exactly when it holds at least the minimum of good scans.
 - Its pressure, temperature and conductivity are the means, to the nearest millionth, of just the
-  good scans inside its bounds. So a scan that was judged a spike is in no average.
+  good scans inside its bounds. So no spike is in any average.
+- Its salinity and density are what the seawater formulas give for those means.
 - Bins lie on the fixed grid, from the surface down, and no scan is in two.
 - A bin is flagged exactly when its density is lower than that of the emitted bin above it by more
   than the threshold.
+- A cast's counts of scans, spikes, scans out of range, bins and inversions are exact.
 
-These are only tested:
-- Which scans are spikes, against a plain median, and which are out of range.
-- Salinity and density, against UNESCO's published check values.
-- Reading an upload, a cast's counts, and that what's stored, shown and downloaded is the profile
-  that was made. One test runs the largest cast through the built server.
-- Signing in, and that every route keeps labs and roles apart.
+The proofs begin once the CSV is read, and stop before the profile is stored. They take the range of
+a scan and the seawater formulas as given, and don't show that processing finishes.
+
+**Checked by the database** whenever a cast or its bins are written (src/database.stet). A write
+that breaks one of these is rolled back:
+- Each bin lies on the grid of its cast's settings, has its mean pressure inside its bounds, and has
+  at least the minimum of good scans.
+- Each flag agrees with the stored densities and the cast's threshold.
+- A cast's counts of bins and inversions match its bins, which hold no more scans than were good.
+- A raw cast is never altered, and a bin is never edited in place.
+
+The database doesn't despike or average again, so it can't tell that the means and the counts of
+spikes and of scans out of range are right.
+
+**Only tested:**
+- Reading an upload, and which scans are in range.
+- The seawater formulas, against UNESCO's check values, brackish check values, a shelf cast by
+  TEOS-10, and a plain version from fresh water to salt. All of those were written from memory of
+  their sources, so compare one real cast with your present tools.
+- That what's stored, shown and downloaded is the profile of the raw cast under the settings shown
+  with it, also for someone who reads during reprocessing. One test runs the largest cast through
+  the built server.
+- Signing in, and that every route keeps labs and roles apart. One scene is played with and without
+  a lab's casts, cruises, settings and vessels, and outsiders have to be sent the same bytes. It
+  doesn't compare how long replies take, and a refusal does tell that an account's name is taken.
 - That uploads and reprocessing survive retries, crashes and each other.
 
 NOTES.md has the open questions, and the smaller rules.
