@@ -40,7 +40,10 @@ fn replace_bins(change: Sql) -> Text {
 }
 
 fn set_setting(name: Str, value: Str) -> Sql {
-  "update ctd_cast set settings = settings || jsonb_build_object({name}::text, {value}::text::numeric)"
+  """
+    update ctd_cast
+    set settings = settings || jsonb_build_object({name}::text, {value}::text::numeric)
+    """
 }
 
 const out_of_step: Str = "500: it broke the rule profile_is_in_step"

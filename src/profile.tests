@@ -40,7 +40,7 @@ fn is_unstable(upper: (Reading, Reading), lower: (Reading, Reading)) -> Bool {
 test is_unstable {
   (2, 1), (8, 3.3)        => false  // Cold river water lies on warm sea water.
   (8, 3.3), (2, 1)        => true
-  (20, 4.4), (10, 3.5)    => false  // Below a summer thermocline, water conducts less but is denser.
+  (20, 4.4), (10, 3.5)    => false  // Cooler water conducts less, but is denser.
   (10, 3.5), (20, 4.4)    => true
   (0.5, 0.01), (4, 0.011) => false  // Fresh water is densest at 4 °C.
   (4, 0.011), (0.5, 0.01) => true

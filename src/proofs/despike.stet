@@ -60,6 +60,8 @@ proof fn wild_is_far(
   left = before.last_items(n + max(n - after.size, 0)).map(reading)
   right = after.first_items(n + max(n - before.size, 0)).map(reading)
   prove others == before.map(reading) + after.map(reading)
+
+  // Its neighbours are some of the others, so they all lie on the same side of it.
   prove neighbourhood(scans, at, n).map(reading) == left + [own] + right
   is_outvoted(own, left, right, limit)
 }
