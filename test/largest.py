@@ -1,46 +1,18 @@
 #!/usr/bin/env python3
 """Runs the largest casts through the built server, and compares a profile with a plain version."""
-import csv
-import io
-import json
-import os
 import random
 import statistics
-import subprocess
 import time
-import urllib.error
-import urllib.request
 from collections import defaultdict
 from decimal import Decimal
 from fractions import Fraction
 
-SETUP_CODE = "the setup code for this script"
-PASSWORD = "a password for this script"
+from client import call, serving, set_up_lab
+
 MAX_SCANS = 200_000
 MAX_BODY = 20 << 20
 COLUMNS = ["pressure_dbar", "temperature_c", "conductivity_s_m"]
 MILLION = 1_000_000
-
-
-def call(method, path, token, body=None, expect=200):
-    headers = {"authorization": f"Bearer {token}"} if token else {}
-    if body is not None:
-        headers["content-type"] = "text/csv" if isinstance(body, str) else "application/json"
-        body = (body if isinstance(body, str) else json.dumps(body)).encode()
-    request = urllib.request.Request(os.environ["URL"] + path, body, headers, method=method)
-    began = time.monotonic()
-    try:
-        reply = urllib.request.urlopen(request, timeout=120)
-    except urllib.error.HTTPError as refusal:
-        reply = refusal
-    text = reply.read().decode()
-    took = time.monotonic() - began
-    if took > 0.2:
-        print(f"{took:.1f} s: {method} {path}")
-    assert reply.status == expect, (method, path, reply.status, text[:300])
-    if "csv" in reply.headers["content-type"]:
-        return list(csv.DictReader(io.StringIO(text)))
-    return json.loads(text)
 
 
 def make_cast():
@@ -101,16 +73,6 @@ def reprocess(ann, settings):
         time.sleep(0.2)
 
 
-def set_up_lab(name):
-    """Returns the tokens of a new lab's manager and ship. Every lab uses the same codes."""
-    lab = {"setup_code": SETUP_CODE, "lab": name, "name": name, "password": PASSWORD}
-    manager = call("POST", "/labs", None, lab, 201)["token"]
-    call("POST", "/cruises", manager, {"code": "jan"}, 201)
-    call("POST", "/vessels", manager, {"code": "tern"}, 201)
-    key = call("POST", "/vessels/tern/keys", manager, {"label": "ctd", "password": PASSWORD}, 201)
-    return manager, key["key"]
-
-
 def run():
     ann, key = set_up_lab("ann")
     scans = make_cast()
@@ -141,10 +103,5 @@ def run():
     assert len(call("GET", "/cruises/jan/profiles.csv", bo)) == 1
 
 
-environment = {**os.environ, "SETUP_CODE": SETUP_CODE}
-with subprocess.Popen([os.environ["PROGRAM"]], env=environment, stdout=subprocess.PIPE) as server:
-    try:
-        assert server.stdout.readline().startswith(b"ready")
-        run()
-    finally:
-        server.terminate()
+with serving():
+    run()
