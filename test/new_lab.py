@@ -1,0 +1,67 @@
+#!/usr/bin/env python3
+"""Counts the rows that Postgres reads for a new lab that has brought its archive of casts.
+
+Until Postgres next takes its statistics, it plans as if that lab had one cast.
+"""
+import os
+import subprocess
+import time
+
+from client import call, serving, set_up_lab
+
+CASTS = 1_000
+BINS_PER_CAST = 2
+
+
+def sql(statement):
+    command = ["psql", "-XAt", "-d", os.environ["DATABASE_URL"], "-c", statement]
+    return subprocess.run(command, check=True, stdout=subprocess.PIPE, text=True).stdout.strip()
+
+
+def rows_read_so_far():
+    # A connection reports what it has read as it closes, which can take half a second to show.
+    deadline = time.monotonic() + 60
+    while sql("""select count(*) from pg_stat_activity
+            where datname = current_database() and backend_type = 'client backend'""") != "1":
+        assert time.monotonic() < deadline, "the server's connections didn't close"
+        time.sleep(0.1)
+    time.sleep(0.6)
+    return int(sql("""select
+        (select sum(seq_tup_read) from pg_stat_user_tables where relname in ('ctd_cast', 'bin'))
+        + (select sum(idx_tup_read) from pg_stat_user_indexes where relname in ('ctd_cast', 'bin'))
+        """))
+
+
+def rows_read_by(work):
+    before = rows_read_so_far()
+    with serving():
+        work()
+    return rows_read_so_far() - before
+
+
+def upload(key, number, bins):
+    scans = "".join(f"{top}.5,10,3.5\n" * 3 for top in range(bins))
+    body = "pressure_dbar,temperature_c,conductivity_s_m\n" + scans
+    return call("PUT", f"/cruises/jan/stations/A1/casts/{number}", key, body, 201)["id"]
+
+
+def set_up_labs():
+    """Returns the new lab's manager and ship. The statistics know only an older lab."""
+    sql("alter table ctd_cast set (autovacuum_enabled = false)")
+    sql("alter table bin set (autovacuum_enabled = false)")
+    _, old_key = set_up_lab("old")
+    for number in range(300):
+        upload(old_key, number, bins=200)
+    sql("analyze ctd_cast, bin, st_seat")
+
+    ann, key = set_up_lab("ann")
+    for number in range(CASTS):
+        upload(key, number, BINS_PER_CAST)
+    return ann, key
+
+
+with serving():
+    ann, key = set_up_labs()
+
+read = rows_read_by(lambda: call("GET", "/cruises/jan/profiles.csv", ann))
+assert read <= 10 * CASTS * (1 + BINS_PER_CAST), f"the cruise's sheet read {read} rows"
