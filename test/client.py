@@ -40,6 +40,8 @@ def call(method, path, token, body=None, expect=200):
     if took > 0.2:
         print(f"{took:.1f} s: {method} {path}")
     assert reply.status == expect, (method, path, reply.status, text[:300])
+    if reply.status == 204:
+        return None
     if "csv" in reply.headers["content-type"]:
         return list(csv.DictReader(io.StringIO(text)))
     return json.loads(text)

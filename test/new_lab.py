@@ -11,6 +11,7 @@ from client import call, serving, set_up_lab
 
 CASTS = 1_000
 BINS_PER_CAST = 2
+DEEP_BINS = 1_000
 
 
 def sql(statement):
@@ -62,6 +63,27 @@ def set_up_labs():
 
 with serving():
     ann, key = set_up_labs()
+    cast = "/casts/" + upload(key, CASTS, DEEP_BINS)
 
-read = rows_read_by(lambda: call("GET", "/cruises/jan/profiles.csv", ann))
-assert read <= 10 * CASTS * (1 + BINS_PER_CAST), f"the cruise's sheet read {read} rows"
+
+def get(path):
+    return f"GET {path}", lambda: call("GET", path, ann)
+
+
+requests = [
+    get("/cruises/jan/casts"),
+    get("/cruises/jan/casts?station=A1"),
+    get("/cruises/jan/profiles.csv"),
+    get("/cruises/jan/profiles.csv?station=A1"),
+    get(cast),
+    get(f"{cast}/profile.csv"),
+    get(f"{cast}/scans.csv"),
+    ("an upload", lambda: upload(key, CASTS + 1, DEEP_BINS)),
+    (f"DELETE {cast}", lambda: call("DELETE", cast, ann, expect=204)),
+]
+
+# A request may read each of the lab's rows a few times, but not once for each cast or bin.
+lab_rows = CASTS * (1 + BINS_PER_CAST) + 1 + DEEP_BINS
+read = {name: rows_read_by(send) for name, send in requests}
+wrong = {name: rows for name, rows in read.items() if not 0 < rows <= 10 * lab_rows}
+assert not wrong, f"the lab has {lab_rows} rows, and these read {wrong}"
