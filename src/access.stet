@@ -204,7 +204,11 @@ Bins is tables.OfParent {
   parent_column = "cast_id"
 }
 
-pub fn Scientist.bins(self) -> sql.Rows<Bins> { Bins.under(Casts.as_parents(@lab)).readable() }
+// These are already found through their casts, so don't join them to the casts again. For a lab
+// that's newer than its statistics, Postgres may then compare every cast with every other.
+pub fn Scientist.bins(self, chosen: sql.Where<Casts>) -> sql.Rows<Bins> {
+  Bins.under(Casts.as_parents(@lab).where(chosen)).readable()
+}
 
 pub fn bins_of(casts: sql.Writable<Casts>) -> sql.Writable<Bins, sql.Children> {
   Bins.under(casts.as_parents()).writable()

@@ -6,7 +6,7 @@ import uuid { Uuid }
 import server/db { Page, Tx }
 import server/http
 import server/verbs { Verbs }
-import ./access { Manager, Paging, Scientist }
+import ./access { Casts, Manager, Paging, Scientist }
 import ./code { CruiseCode, StationCode, VesselCode }
 import ./cruises
 import ./profile { Counts, Level, Settings }
@@ -44,10 +44,6 @@ pub fn find(scientist: Scientist, edit tx: Tx, id: Uuid) -> Cast {
   error.found(tx.one<Cast>("select {cast_columns} from {scientist.casts()} where id = {id}"))
 }
 
-pub fn levels_of(scientist: Scientist, edit tx: Tx, id: Uuid) -> List<Level> {
-  tx.all<Level>("select * from {scientist.bins()} where cast_id = {id} order by top_dbar")
-}
-
 pub data Filter is http.Query { station: StationCode? = none }
 
 // Fails with 404 if the lab has no such cruise.
@@ -56,12 +52,12 @@ pub fn on_cruise(
   edit tx: Tx,
   cruise: CruiseCode,
   filter: Filter,
-) -> sql.Rows<Cast> {
+) -> sql.Where<Casts> {
   _ = cruises.settings_of(edit tx, scientist.cruises(), cruise)
-  var rows: sql.Rows<Cast> =
-    "select {cast_columns} from {scientist.casts()} where cruise = {cruise}"
-  if filter.station is some(station) { rows = rows.where("station = {station}") }
-  rows
+  match filter.station {
+    some(station) => "cruise = {cruise} and station = {station}"
+    none => "cruise = {cruise}"
+  }
 }
 
 fn list_casts(
@@ -71,14 +67,17 @@ fn list_casts(
   filter: Filter,
   paging: Paging,
 ) -> Page<Cast> {
-  rows = on_cruise(scientist, edit tx, cruise, filter)
+  chosen = on_cruise(scientist, edit tx, cruise, filter)
+  rows: sql.Rows<Cast> = "select {cast_columns} from {scientist.casts().where(chosen)}"
   tx.page<Cast>(rows, "station, number, vessel", paging.page())
 }
 
 data CastWithProfile is Json { cast: Cast, profile: List<Level> }
 
 fn show_cast(scientist: Scientist, edit tx: Tx, id: Uuid) -> CastWithProfile {
-  CastWithProfile { cast: find(scientist, edit tx, id), profile: levels_of(scientist, edit tx, id) }
+  cast = find(scientist, edit tx, id)
+  bins = scientist.bins("id = {id}")
+  CastWithProfile { cast, profile: tx.all<Level>("select * from {bins} order by top_dbar") }
 }
 
 // This is how a wrong upload is put right, since a ship can't replace one.

@@ -9,7 +9,7 @@ import server/http { Response }
 import server/row
 import server/sheets
 import server/verbs { Verbs }
-import ./access { Scientist }
+import ./access { Casts, Scientist }
 import ./casts { Cast, Filter }
 import ./code { CruiseCode, StationCode, VesselCode }
 import ./despike
@@ -27,25 +27,9 @@ pub fn add_routes(edit router: http.Router<Text>) {
 // A sheet is built in memory. This is about twice what one cast can have.
 const max_sheet_bins = 200_000
 
-data SheetRow is Row {
-  cruise: CruiseCode,
-  station: StationCode,
-  number: Int,
-  vessel: VesselCode,
-  level: Level,
-}
-
 fn download_profile(scientist: Scientist, edit tx: Tx, id: Uuid) -> Response {
   cast = casts.find(scientist, edit tx, id)
-  rows = casts.levels_of(scientist, edit tx, id).map(level => SheetRow {
-    cruise: cast.cruise,
-    station: cast.station,
-    number: cast.number,
-    vessel: cast.vessel,
-    level,
-  })
-
-  sheets.download("{file_stem(cast)}_profile.csv", profile_sheet(rows))
+  sheets.download("{file_stem(cast)}_profile.csv", profile_sheet(scientist, edit tx, "id = {id}"))
 }
 
 fn download_cruise(
@@ -55,21 +39,16 @@ fn download_cruise(
   filter: Filter,
 ) -> Response {
   chosen = casts.on_cruise(scientist, edit tx, cruise, filter)
-  check_fits_one_sheet(edit tx, chosen)
-  rows = tx.all<SheetRow>("""
-    select chosen.cruise, chosen.station, chosen.number, chosen.vessel, bin.*
-    from {chosen} chosen join {scientist.bins()} on bin.cast_id = chosen.id
-    order by chosen.station, chosen.number, chosen.vessel, bin.top_dbar
-    """)
-  sheets.download("{cruise}_profiles.csv", profile_sheet(rows))
+  check_fits_one_sheet(edit tx, scientist.casts().where(chosen))
+  sheets.download("{cruise}_profiles.csv", profile_sheet(scientist, edit tx, chosen))
 }
 
 data Extent is Row { bins: Int, different_settings: Int }
 
-fn check_fits_one_sheet(edit tx: Tx, chosen: sql.Rows<Cast>) {
+fn check_fits_one_sheet(edit tx: Tx, chosen: sql.Rows<Casts>) {
   extent = row.required(tx.one<Extent>("""
     select coalesce(sum(bins), 0)::bigint as bins, count(distinct settings) as different_settings
-    from {chosen} chosen
+    from {chosen}
     """))
 
   // Nothing in the sheet would show that its casts were cleaned in different ways.
@@ -91,7 +70,23 @@ fn check_fits_one_sheet(edit tx: Tx, chosen: sql.Rows<Cast>) {
 
 fn file_stem(cast: Cast) -> Text { "{cast.cruise}_{cast.vessel}_{cast.station}_{cast.number}" }
 
-fn profile_sheet(rows: [SheetRow]) -> csv.Writer {
+data CastName is Row {
+  id: Uuid,
+  cruise: CruiseCode,
+  station: StationCode,
+  number: Int,
+  vessel: VesselCode,
+}
+
+data CastLevel is Row { cast_id: Uuid, level: Level }
+
+fn profile_sheet(scientist: Scientist, edit tx: Tx, chosen: sql.Where<Casts>) -> csv.Writer {
+  names = tx.all<CastName>(
+    "select * from {scientist.casts().where(chosen)} order by station, number, vessel"
+  )
+  profiles = tx.all<CastLevel>("select * from {scientist.bins(chosen)} order by top_dbar")
+    .group_by(each => each.cast_id)
+
   var sheet = csv.Writer.for_programs(',')
   sheet.write_row([
     "cruise", "station", "number", "vessel", "top_dbar", "bottom_dbar", "good_scans",
@@ -99,25 +94,30 @@ fn profile_sheet(rows: [SheetRow]) -> csv.Writer {
     "is_inversion",
   ])
 
-  for SheetRow { cruise, station, number, vessel, level } in rows {
-    sheet.write_row([
-      "{cruise}",
-      "{station}",
-      "{number}",
-      "{vessel}",
-      "{level.top_dbar}",
-      "{level.bottom_dbar}",
-      "{level.good_scans}",
-      "{level.pressure_dbar}",
-      "{level.temperature_c}",
-      "{level.conductivity_s_m}",
-      "{level.salinity}",
-      "{level.potential_density_kg_m3}",
-      if level.is_inversion { "1" } else { "0" },
-    ])
+  for name in names {
+    levels = profiles.get(name.id) else continue  // Its profile is empty.
+    for each in levels { write_level(edit sheet, name, each.level) }
   }
 
   sheet
+}
+
+fn write_level(edit sheet: csv.Writer, cast: CastName, level: Level) {
+  sheet.write_row([
+    "{cast.cruise}",
+    "{cast.station}",
+    "{cast.number}",
+    "{cast.vessel}",
+    "{level.top_dbar}",
+    "{level.bottom_dbar}",
+    "{level.good_scans}",
+    "{level.pressure_dbar}",
+    "{level.temperature_c}",
+    "{level.conductivity_s_m}",
+    "{level.salinity}",
+    "{level.potential_density_kg_m3}",
+    if level.is_inversion { "1" } else { "0" },
+  ])
 }
 
 // Shows which scans the cast's profile left out, so that a scientist can judge its settings.

@@ -44,6 +44,7 @@ test "a cruise's sheet has its own casts' profiles, in order" {
   with_server(() => {
     ((ann, ship), (_, other_ship)) = (lab_at_sea("ann"), lab_at_sea("other"))
     _ = upload_cast(other_ship, "A1", 2)
+    expect upload_cast(ship, "A2", 1, "{scenes.header}1,10,3.5\n").int_at("counts.bins") == 0
     ids = [upload_cast(ship, "B2", 1).text_at("id"), upload_cast(ship, "A1", 1).text_at("id")]
     each_cast = ids.map(id => ann.get("/casts/{id}/profile.csv").body)
     expect ann.get("/cruises/jan/profiles.csv").body.lines()
