@@ -9,6 +9,11 @@ test "columns are found by name, and others are ignored" {
   ]
 }
 
+test "other columns are ignored even if they share a name" {
+  text = "pressure_dbar,flag,temperature_c,flag,conductivity_s_m,flag\n1.25,0,10,0,3.5,0\n"
+  expect read_csv(text) == [Scan { pressure: 1.25, temperature: 10, conductivity: 3.5 }]
+}
+
 test "a cast with a row that can't be read exactly is refused" {
   row = each("1,2", "1,2,3,4", "1,,3", "1,NaN,3", "1.0000001,2,3", "1000001,2,3", "1,\"2,3")
   expect read_csv("{header}1,2,3\n{row}\n") fails error.Error { status: 400, .. }
