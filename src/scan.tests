@@ -1,3 +1,5 @@
+import random
+
 const header: Str = "pressure_dbar,temperature_c,conductivity_s_m\n"
 
 test "columns are found by name, and others are ignored" {
@@ -28,6 +30,34 @@ test "any scans read back as they were written" (first: Scan, rest: List<Scan>) 
   scans = [first] + rest
   rows = scans.map(scan => "{scan.pressure},{scan.temperature},{scan.conductivity}\n")
   expect read_csv(header + rows.join("")) == scans
+}
+
+// There are few names, so that they often repeat. Some are nearly those of the readings.
+const other_names: [Str] = ["flag", "", "Pressure_dbar", "temperature_c2", "a,\"b\""]
+type OtherName = Int where 0 <= it < other_names.size
+
+test "no other columns change what's read, wherever they are and whatever they hold" (
+  scan: Scan,
+  others: List<(OtherName, Text)>,
+  seed: u64,
+) {
+  var columns: List<(Text, Text)> = [
+    ("pressure_dbar", "{scan.pressure}"),
+    ("temperature_c", "{scan.temperature}"),
+    ("conductivity_s_m", "{scan.conductivity}"),
+  ]
+
+  for (name, cell) in others { columns.push((other_names[name], cell)) }
+  var rng = random.new(seed), sheet = csv.Writer.for_programs(',')
+  rng.shuffle(edit columns)
+  sheet.write_row(columns.map(column => column.0))
+  sheet.write_row(columns.map(column => column.1))
+  expect read_csv(sheet.take_text()) == [scan]
+}
+
+test "a cast with two columns for one reading is refused, since either could be meant" {
+  repeated = each("pressure_dbar", "temperature_c", "conductivity_s_m")
+  expect read_csv("{repeated},{header}1,2,3,4\n") fails error.Error { status: 400, .. }
 }
 
 fn in_range(pressure: Reading, temperature: Reading, conductivity: Reading) -> Bool {
