@@ -72,9 +72,10 @@ A session's token or a ship's key is sent as a bearer token. A manager is also a
 `station` is optional. Lists of scientists, vessels, cruises and casts take `limit`, and the last
 page's `next` as `after`.
 
-An upload has the columns `pressure_dbar`, `temperature_c` (ITS-90) and `conductivity_s_m` (S/m, not
-mS/cm), with its scans in the order that they were measured. Other columns are ignored. A reading
-has at most 6 decimal places, and a cast at most 200,000 scans and 20 MiB.
+An upload is CSV in UTF-8. It has one each of the columns `pressure_dbar`, `temperature_c` (ITS-90)
+and `conductivity_s_m` (S/m, not mS/cm), with its scans in the order that they were measured. Other
+columns are ignored. A reading has at most 6 decimal places, and a cast at most 200,000 scans, 1,000
+columns and 20 MiB.
 
 ## A cruise's settings
 | Setting | Default | Range | Meaning |

@@ -25,37 +25,61 @@ pub fn read_csv(text: Str) -> List<Scan> {
   read_rows(text) catch csv.ParseError(malformed) { fail malformed.error() }
 }
 
+// csv.named_reader would refuse a repeated name, even among the columns that are ignored.
 fn read_rows(text: Str) -> List<Scan> {
-  var reader = csv.named_reader(text, ',', max_cells: max_columns), scans = List<Scan>()
+  var reader = csv.reader(text, ','), scans = List<Scan>()
+  reader.max_cells = max_columns
+  if not reader.next() { fail no_scans() }
+  width = reader.row.size
+  pressure = find_column(reader.row, "pressure_dbar")
+  temperature = find_column(reader.row, "temperature_c")
+  conductivity = find_column(reader.row, "conductivity_s_m")
+
   while reader.next() {
+    if reader.row.size != width {
+      fail csv.ParseError { line: reader.line, kind: :wrong_cell_count }
+    }
+
     if scans.size == max_scans {
       fail error.new(413, "A cast can have at most {max_scans} scans.", code: "too_many_scans")
     }
 
     scans.push(Scan {
-      pressure: read_cell(reader, "pressure_dbar"),
-      temperature: read_cell(reader, "temperature_c"),
-      conductivity: read_cell(reader, "conductivity_s_m"),
+      pressure: read_cell(reader, pressure),
+      temperature: read_cell(reader, temperature),
+      conductivity: read_cell(reader, conductivity),
     })
   }
 
-  if scans.is_empty() {
-    fail error.bad_request("The cast has no scans.", code: "no_scans")
-  }
-
+  if scans.is_empty() { fail no_scans() }
   scans
 }
 
+fn no_scans() -> error.Error {
+  error.bad_request("The cast has no scans.", code: "no_scans")
+}
+
+data Column { name: Literal, at: Int }
+
+fn find_column(header: [Text], name: Literal) -> Column {
+  at = header.find_where(each => each == name)
+    else fail error.bad_request("The cast has no column {name}.", code: "missing_column")
+  if header.count(each => each == name) > 1 {
+    fail error.bad_request("The cast has more than one column {name}.", code: "repeated_column")
+  }
+
+  Column { name, at }
+}
+
 // csv.decode would refuse an exponent, and scripts print a conductivity in air as 5e-05.
-fn read_cell(reader: csv.Reader, column: Literal) -> Reading {
-  cell = reader.get(column)
-    else fail error.bad_request("The cast has no column {column}.", code: "missing_column")
+fn read_cell(reader: csv.Reader, column: Column) -> Reading {
+  cell = reader.row[column.at]
   if Fixed.read(cell.trim()) is some(number) and Reading.of(number) is some(reading) {
     return reading
   }
 
   fail error.bad_request(
-    "On line {reader.line}, {column} must be a number within ±1000000, with at most 6 places.",
+    "On line {reader.line}, {column.name} must be a number within ±1000000, with at most 6 places.",
     code: "bad_reading",
   )
 }
