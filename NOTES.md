@@ -8,15 +8,33 @@ SPEC.md is silent on these. Each says what the program does for now.
   that has moved to TEOS-10 will see small differences.
 - **What is "too far from its neighbours"?** More than a limit from the median of the scans around
   it, in pressure, temperature or conductivity. A steep but steady gradient is therefore kept.
+- **What if wild readings come close together?** Where they're most of a neighbourhood, they're its
+  median. So by default, 15 °C three times running in 10 °C water is averaged, as is the middle one
+  of 15, 10, 15, 10, 15. More `neighbours` removes them. On a steep gradient, a spike can also take
+  good scans with it: 19, 18, 17, 30, 15, 14 °C loses the 18 and the 17.
 - **Should a steep gradient be kept at the very start or end of a cast?** It isn't. The first and
   last `neighbours` scans are compared with a median from further in, so 20, 17, 14, 11, 8 °C keeps
   only the 14. Sparing them would let a wild first or last scan into an average.
 - **Should the soak and the upcast be left out?** They aren't: every good scan is binned, whichever
   way the instrument was moving. A ship that wants only the downcast uploads only that.
+- **Should scans in air be left out?** Only those below 0 dbar are. If the sensor reads 0.05 dbar on
+  deck, 200 scans there take the top bin's salinity from 31.9 to 2.5, and nothing is flagged. A
+  least conductivity or pressure in the settings would leave them out.
 - **What about a reading that no sea could give,** such as -99 °C, or a negative pressure on deck?
   Its scan is set aside as out of range, and is neither a good scan nor anyone's neighbour.
+- **Should one unreadable reading cost a whole cast?** It does, with 400 and its line. That includes
+  a blank, `nan`, Sea-Bird's bad flag `-9.990e-29`, and an unrounded float such as `5.25e-05`. The
+  service could round such floats, and set the other scans aside as out of range.
 - **Are two bins "consecutive" across a gap?** Yes. If the bins between them had too few scans, the
   two emitted bins are still compared.
+- **Should a sheet be refused while its casts wait to be reprocessed?** It isn't, unless they have
+  different settings. So a script that changes the settings, reprocesses and downloads at once gets
+  the old profiles, and nothing in the sheet says so. It has to wait until no cast `is_queued`.
+- **Should an invitation need the manager's password, as a key does?** It doesn't, it outlasts a
+  change of password, and it can't be listed or revoked. So whoever steals a manager's session has a
+  week in which to join as a manager, and can then make keys.
+- **Should removing a manager revoke the keys that they made?** It doesn't, so that no ship is cut
+  off at sea. But if they kept a copy, they can upload until someone revokes it.
 
 ## Rules that must always hold
 1. A bin is in my profile only if it holds at least my minimum of good scans, and every such bin is.
@@ -52,4 +70,3 @@ SPEC.md is silent on these. Each says what the program does for now.
 - An invitation works once, for a week, and only while the manager who made it is in the lab.
 - A manager can't remove themselves. There's no password reset: a manager removes that person and
   invites them again, so a lab should have two managers.
-- A vessel's key works until it's revoked, even if the manager who made it is removed.
