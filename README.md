@@ -93,18 +93,21 @@ columns and 20 MiB.
 src/profile.stet):
 - A scan in range is a spike exactly when one of its readings is further than the limit from the
   median of itself and its nearest neighbours in range. Every other scan in range is good.
-- A reading that's over the limit above all the cast's others, or below them all, is never averaged,
-  if at least two other scans are in range.
+- A lone wild reading is never averaged. That's one that's higher than all the cast's others, or
+  lower, by more than the limit, where at least two other scans are in range.
 - A scan is kept, however steep the gradient, if it has its full number of neighbours on each side,
   all in range, and each reading only rises or only falls across them.
 - A bin is emitted exactly when it holds at least the minimum of good scans.
 - Its pressure, temperature and conductivity are the means, to the nearest millionth, of just the
-  good scans inside its bounds. So no spike is in any average.
+  good scans inside its bounds. So no scan that was removed as a spike is in any average.
 - Its salinity and density are what the seawater formulas give for those means.
 - Bins lie on the fixed grid, from the surface down, and no scan is in two.
 - A bin is flagged exactly when its density is lower than that of the emitted bin above it by more
   than the threshold.
 - A cast's counts of scans, spikes, scans out of range, bins and inversions are exact.
+
+A good scan is only one that's in range and agrees with its neighbours, so it can still be wrong.
+A burst of over `neighbours` wild scans can be averaged, as can scans in air at 0 dbar or more.
 
 The proofs begin once the CSV is read, and stop before the profile is stored. They take the range of
 a scan and the seawater formulas as given, and don't show that processing finishes.
@@ -132,5 +135,6 @@ spikes and of scans out of range are right.
   a lab's casts, cruises, settings and vessels, and outsiders have to be sent the same bytes. It
   doesn't compare how long replies take, and a refusal does tell that an account's name is taken.
 - That uploads and reprocessing survive retries, crashes and each other.
+- That listing, downloading, uploading or deleting casts reads a lab's rows only a few times over.
 
 NOTES.md has the open questions, and the smaller rules.
