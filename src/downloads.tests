@@ -1,14 +1,8 @@
 import keys
 import server/scenarios
-import ./scenes { lab_at_sea, sample_cast, upload_cast, with_server }
+import ./scenes { column, lab_at_sea, sample_cast, upload_cast, with_server }
 
 with scenarios, keys.Keys, KeyChecks = scenes.test_keys()
-
-fn column(sheet: Str, name: Str) -> List<Text> {
-  var reader = csv.named_reader(sheet, ','), cells = List<Text>()
-  while reader.next() { cells.push(reader.get(name) else panic("no such column")) }
-  cells
-}
 
 test "a profile's sheet has each bin's values under their own names" {
   with_server(() => {

@@ -4,7 +4,7 @@ import server/scenarios { Reply, TestClient, becomes_true, wait }
 import server/test_db
 import ./casts { Cast }
 import ./profile { Level, Settings }
-import ./scenes { lab_at_sea, sample_cast, upload_cast, with_server }
+import ./scenes { column, lab_at_sea, plain_cast, sample_cast, upload_cast, with_server }
 
 with scenarios, keys.Keys, KeyChecks = scenes.test_keys()
 
@@ -127,11 +127,28 @@ test "a reader sees a whole old profile or a whole new one, and never a sheet of
   })
 }
 
-// A job that has read its settings then waits, since it has to delete the old bins.
-fn hold_bins(time: Duration) {
+// For `time`, a job for a cast at `station` waits once it has read its settings, since it has to
+// delete the old bins. The lab's later jobs and writes wait behind it.
+fn while_bins_are_held(station: Str, time: Duration, scene: concurrent fn()) {
+  _ = tasks.map_index(2, i => {
+    if i == 0 {
+      hold_bins(station, time)
+    } else {
+      wait(200ms)
+      scene()
+    }
+
+    i
+  })
+}
+
+fn hold_bins(station: Str, time: Duration) {
   with db.Pool = db.new_pool(), db.Db = test_db.of_scene() {
     db.transaction_no_retry(tx => {
-      _ = tx.execute_all<Int>(db.unchecked("select good_scans from bin for update"))
+      _ = tx.execute_all<Int>(db.unchecked("""
+        select good_scans from bin
+        where cast_id in (select id from ctd_cast where station = {station}) for update
+        """))
       wait(time)
     })
   }
@@ -141,23 +158,61 @@ test "a request that comes while a cast's job is running isn't lost" {
   with_server(() => {
     (ann, ship) = lab_at_sea("ann")
     _ = upload_cast(ship, "A1", 1)
-    _ = tasks.map_index(2, i => {
-      if i == 0 {
-        hold_bins(2s)
-        return i
-      }
-
-      wait(200ms)
+    while_bins_are_held("A1", 2s, () => {
       expect ann.post("/cruises/jan/reprocess", "").int_at("queued") == 1
       wait(1s)
       expect listed(ann)[0].is_queued and all_settings(ann) == [Settings {}]
       expect ann.patch("/cruises/jan/settings", coarse).status() == 200
       expect ann.post("/cruises/jan/reprocess", "").status() == 202
-      i
     })
 
     finish(ann)
     expect all_settings(ann) == [json.decode<Settings>(coarse)]
+  })
+}
+
+fn is_refused_as_queued(reply: Reply) -> Bool {
+  reply.status() == 409 and reply.contains(`"reprocessing"`) and reply.contains("again shortly")
+}
+
+test "a download straight after reprocessing is refused, and then has the new profiles" {
+  with_server(() => {
+    (ann, ship) = lab_at_sea("ann")
+    ids = ["A", "B"].map(station => upload_cast(ship, station, 1, plain_cast).text_at("id"))
+    _ = ann.patch("/cruises/jan/settings", `{"bin_size":2}`)
+    expect column(ann.get("/cruises/jan/profiles.csv").body, "station") == ["A", "A", "B", "B"]
+
+    while_bins_are_held("A", 2s, () => {
+      _ = ann.post("/cruises/jan/reprocess", "")
+      expect listed(ann).map(cast => cast.is_queued) == [true, true]
+      expect is_refused_as_queued(ann.get("/cruises/jan/profiles.csv"))
+      for id in ids {
+        expect is_refused_as_queued(ann.get("/casts/{id}/profile.csv"))
+        expect is_refused_as_queued(ann.get("/casts/{id}/scans.csv"))
+        expect ann.get("/casts/{id}").status() == 200
+      }
+    })
+
+    finish(ann)
+    expect column(ann.get("/cruises/jan/profiles.csv").body, "bottom_dbar")
+      == ["2.000000", "2.000000"]
+  })
+}
+
+test "a station that's done can be downloaded while another is queued" {
+  with_server(() => {
+    ((ann, ship), (other, _)) = (lab_at_sea("ann"), lab_at_sea("other"))
+    ids = ["A", "B"].map(station => upload_cast(ship, station, 1, plain_cast).text_at("id"))
+    _ = ann.patch("/cruises/jan/settings", `{"bin_size":2}`)
+    while_bins_are_held("B", 2s, () => {
+      _ = ann.post("/cruises/jan/reprocess", "")
+      wait(1s)
+      expect listed(ann).map(cast => cast.is_queued) == [false, true]
+      expect is_refused_as_queued(ann.get("/cruises/jan/profiles.csv"))
+      expect column(ann.get("/cruises/jan/profiles.csv?station=A").body, "bottom_dbar")
+        == ["2.000000"]
+      expect other.get("/casts/{ids[1]}/profile.csv").status() == 404
+    })
   })
 }
 

@@ -1,5 +1,6 @@
 // Helpers for tests that run the real server beside an empty database, on a simulated network and
 // clock.
+import csv
 import json
 import keys { FakeKeys }
 import server/db { Schema }
@@ -83,6 +84,24 @@ pub const sample_cast: Str = """
   3.2,10,3.52
   """
 
+// Two bins of three good scans.
+pub const plain_cast: Str = """
+  pressure_dbar,temperature_c,conductivity_s_m
+  0.2,10,3.5
+  0.5,10,3.5
+  0.8,10,3.5
+  1.2,10,3.5
+  1.5,10,3.5
+  1.8,10,3.5
+  """
+
 pub fn upload_cast(ship: TestClient, station: Str, number: Int, csv: Str = sample_cast) -> Reply {
   ship.put("/cruises/jan/stations/{station}/casts/{number}", csv, :text)
+}
+
+// Returns the cells in one column of a downloaded sheet.
+pub fn column(sheet: Str, name: Str) -> List<Text> {
+  var reader = csv.named_reader(sheet, ','), cells = List<Text>()
+  while reader.next() { cells.push(reader.get(name) else panic("no such column")) }
+  cells
 }
