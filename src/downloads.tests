@@ -1,5 +1,7 @@
+import json
 import keys
-import server/scenarios
+import server/scenarios { Reply, TestClient }
+import server/test_db
 import ./scenes { column, lab_at_sea, sample_cast, upload_cast, with_server }
 
 with scenarios, keys.Keys, KeyChecks = scenes.test_keys()
@@ -68,3 +70,79 @@ test "another lab can download nothing of a cast" {
     expect column(other.get("/cruises/jan/profiles.csv").body, "station").is_empty()
   })
 }
+
+type Cruise = jan | feb
+type Station = north | south
+data Drawn { cruise: Cruise, station: Station, has_bins: Bool, is_tuned: Bool, is_queued: Bool }
+type DrawnCasts = List<Drawn> where it.size <= 5
+
+fn upload_drawn(manager: TestClient, ship: TestClient, number: Int, cast: Drawn) -> Text {
+  cruise = "/cruises/{cast.cruise.name}"
+  min_scans = if cast.is_tuned { 2 } else { 3 }
+  _ = manager.patch("{cruise}/settings", json.object().put("min_scans", min_scans).finish())
+  scans = scenes.header + "1,10,3.5\n".repeat(if cast.has_bins { 3 } else { 1 })
+  ship.put("{cruise}/stations/{cast.station.name}/casts/{number}", scans, :text).text_at("id")
+}
+
+// It has no job, so it stays queued.
+fn leave_queued(id: Str) {
+  with db.Pool = db.new_pool(), db.Db = test_db.of_scene() {
+    db.transaction(tx => {
+      tx.must_change(db.unchecked("update ctd_cast set is_queued = true where id::text = {id}"))
+    })
+  }
+}
+
+// Returns the path of every download, and whether it covers a queued cast.
+fn every_download(drawn: [Drawn], ids: [Text]) -> List<(Text, Bool)> {
+  var all = List<(Text, Bool)>()
+  for at, cast in drawn {
+    for sheet in ["profile.csv", "scans.csv"] {
+      all.push(("/casts/{ids[at]}/{sheet}", cast.is_queued))
+    }
+  }
+
+  for cruise in Cruise.all {
+    path = "/cruises/{cruise.name}/profiles.csv"
+    queued = drawn.filter(cast => cast.is_queued and cast.cruise == cruise)
+    all.push((copy path, not queued.is_empty()))
+    for station in Station.all {
+      all.push(("{path}?station={station.name}", queued.any(cast => cast.station == station)))
+    }
+  }
+
+  all
+}
+
+test "a download is refused exactly when it covers a queued cast, whichever are queued" (
+  first: Drawn,
+  rest: DrawnCasts,
+) {
+  set_time_limit(120s)
+  with_server(() => {
+    ((ann, ship), (other, other_ship)) = (lab_at_sea("ann"), lab_at_sea("other"))
+    _ = ann.post("/cruises", `{"code":"feb"}`)
+    drawn = [Drawn { ..first, is_queued: true }] + rest
+    ids = List.filled_by(drawn.size, at => upload_drawn(ann, ship, at, drawn[at]))
+    _ = upload_drawn(other, other_ship, 0, Drawn { ..first, cruise: :jan })
+    downloads = every_download(drawn, ids)
+    before = downloads.map(((path, _)) => (ann.get(path), other.get(path)))
+
+    for at, cast in drawn {
+      if cast.is_queued { leave_queued(ids[at]) }
+    }
+
+    for at, (path, is_queued) in downloads {
+      reply = ann.get(path)
+      expect if is_queued {
+        scenes.is_refused_as_queued(reply)
+      } else {
+        is_same(reply, before[at].0)
+      }
+
+      expect is_same(other.get(path), before[at].1)
+    }
+  })
+}
+
+fn is_same(a: Reply, b: Reply) -> Bool { a.status() == b.status() and a.body == b.body }

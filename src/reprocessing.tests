@@ -4,7 +4,9 @@ import server/scenarios { Reply, TestClient, becomes_true, wait }
 import server/test_db
 import ./casts { Cast }
 import ./profile { Level, Settings }
-import ./scenes { column, lab_at_sea, plain_cast, sample_cast, upload_cast, with_server }
+import ./scenes {
+  column, is_refused_as_queued, lab_at_sea, plain_cast, sample_cast, upload_cast, with_server,
+}
 
 with scenarios, keys.Keys, KeyChecks = scenes.test_keys()
 
@@ -109,7 +111,10 @@ test "a reader sees a whole old profile or a whole new one, and never a sheet of
         if i % 2 == 0 {
           _ = checked_settings(ann, id)
         } else {
-          sheets.push(ann.get("/cruises/jan/profiles.csv"))
+          was_queued = listed(ann).any(cast => cast.is_queued)
+          sheet = ann.get("/cruises/jan/profiles.csv")
+          expect not (was_queued and sheet.body == before)
+          sheets.push(sheet)
         }
       }
 
@@ -121,7 +126,7 @@ test "a reader sees a whole old profile or a whole new one, and never a sheet of
     after = ann.get("/cruises/jan/profiles.csv").body
     for sheets in seen {
       for sheet in sheets {
-        expect sheet.status() == 409 or sheet.body == before or sheet.body == after
+        expect is_refused_as_queued(sheet) or sheet.body == before or sheet.body == after
       }
     }
   })
@@ -169,10 +174,6 @@ test "a request that comes while a cast's job is running isn't lost" {
     finish(ann)
     expect all_settings(ann) == [json.decode<Settings>(coarse)]
   })
-}
-
-fn is_refused_as_queued(reply: Reply) -> Bool {
-  reply.status() == 409 and reply.contains(`"reprocessing"`) and reply.contains("again shortly")
 }
 
 test "a download straight after reprocessing is refused, and then has the new profiles" {

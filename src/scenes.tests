@@ -105,3 +105,7 @@ pub fn column(sheet: Str, name: Str) -> List<Text> {
   while reader.next() { cells.push(reader.get(name) else panic("no such column")) }
   cells
 }
+
+pub fn is_refused_as_queued(reply: Reply) -> Bool {
+  reply.status() == 409 and reply.contains(`"reprocessing"`) and reply.contains("again shortly")
+}
