@@ -27,9 +27,6 @@ SPEC.md is silent on these. Each says what the program does for now.
   service could round such floats, and set the other scans aside as out of range.
 - **Are two bins "consecutive" across a gap?** Yes. If the bins between them had too few scans, the
   two emitted bins are still compared.
-- **Should a sheet be refused while its casts wait to be reprocessed?** It isn't, unless they have
-  different settings. So a script that changes the settings, reprocesses and downloads at once gets
-  the old profiles, and nothing in the sheet says so. It has to wait until no cast `is_queued`.
 - **Should an invitation need the manager's password, as a key does?** It doesn't, it outlasts a
   change of password, and it can't be listed or revoked. So whoever steals a manager's session has a
   week in which to join as a manager, and can then make keys.
@@ -46,6 +43,7 @@ SPEC.md is silent on these. Each says what the program does for now.
 6. Nobody outside my lab sees or changes its casts, and a ship's key can only upload.
 7. A raw cast is stored once and never altered, and its profile always matches the settings that are
    shown with it.
+8. No download holds anything from a cast that's waiting to be reprocessed.
 
 ## Other rules
 - A scan is in range from 0 to 10,000 dbar, -2.5 to 40 °C and 0 to 9 S/m. A reading that's blank,
@@ -62,8 +60,10 @@ SPEC.md is silent on these. Each says what the program does for now.
   different ones get 409 until a manager deletes the cast.
 - New settings apply to later uploads at once, and to stored casts when the cruise is reprocessed.
   A queued cast keeps its old profile until its turn, and then takes the settings of that moment.
-- A sheet of many casts is refused if they have different settings (409), or over 200,000 bins in
-  all (422). In a sheet, `is_inversion` is 1 or 0.
+- A download is refused first for access, and then if any cast that it covers is queued (409), even
+  one with an empty profile. A sheet of many casts is then refused if they have different settings
+  (409), and last if they have over 200,000 bins in all (422).
+- In a sheet, `is_inversion` is 1 or 0.
 - A code for a vessel, a cruise or a station has 1 to 64 letters, digits, `.`, `_` or `-`, and
   begins with a letter or a digit. Its case matters.
 - An account belongs to one lab, and its name is unique across all labs.

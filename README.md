@@ -72,6 +72,9 @@ A session's token or a ship's key is sent as a bearer token. A manager is also a
 `station` is optional. Lists of scientists, vessels, cruises and casts take `limit`, and the last
 page's `next` as `after`.
 
+A download gets 409 `reprocessing` while any cast that it would cover is queued, so a script should
+try again shortly. With `station`, only that station's casts count.
+
 An upload is CSV in UTF-8. It has one each of the columns `pressure_dbar`, `temperature_c` (ITS-90)
 and `conductivity_s_m` (S/m, not mS/cm), with its scans in the order that they were measured. Other
 columns are ignored. A reading has at most 6 decimal places, and a cast at most 200,000 scans, 1,000
@@ -131,6 +134,7 @@ spikes and of scans out of range are right.
 - That what's stored, shown and downloaded is the profile of the raw cast under the settings shown
   with it, also for someone who reads during reprocessing. One test runs the largest cast through
   the built server.
+- That a download is refused exactly when it would cover a queued cast.
 - Signing in, and that every route keeps labs and roles apart. One scene is played with and without
   a lab's casts, cruises, settings and vessels, and outsiders have to be sent the same bytes. It
   doesn't compare how long replies take, and a refusal does tell that an account's name is taken.

@@ -27,8 +27,19 @@ pub fn add_routes(edit router: http.Router<Text>) {
 // A sheet is built in memory. This is about twice what one cast can have.
 const max_sheet_bins = 200_000
 
-fn download_profile(scientist: Scientist, edit tx: Tx, id: Uuid) -> Response {
+// A queued cast still has its old profile, and nothing in a sheet would show that.
+fn still_queued() -> error.Error {
+  error.conflict("A cast is waiting to be reprocessed. Try again shortly.", code: "reprocessing")
+}
+
+fn find_unqueued(scientist: Scientist, edit tx: Tx, id: Uuid) -> Cast {
   cast = casts.find(scientist, edit tx, id)
+  if cast.is_queued { fail still_queued() }
+  cast
+}
+
+fn download_profile(scientist: Scientist, edit tx: Tx, id: Uuid) -> Response {
+  cast = find_unqueued(scientist, edit tx, id)
   sheets.download("{file_stem(cast)}_profile.csv", profile_sheet(scientist, edit tx, "id = {id}"))
 }
 
@@ -39,17 +50,20 @@ fn download_cruise(
   filter: Filter,
 ) -> Response {
   chosen = casts.on_cruise(scientist, edit tx, cruise, filter)
-  check_fits_one_sheet(edit tx, scientist.casts().where(chosen))
+  check_can_be_one_sheet(edit tx, scientist.casts().where(chosen))
   sheets.download("{cruise}_profiles.csv", profile_sheet(scientist, edit tx, chosen))
 }
 
-data Extent is Row { bins: Int, different_settings: Int }
+data Extent is Row { queued: Int, bins: Int, different_settings: Int }
 
-fn check_fits_one_sheet(edit tx: Tx, chosen: sql.Rows<Casts>) {
+fn check_can_be_one_sheet(edit tx: Tx, chosen: sql.Rows<Casts>) {
   extent = row.required(tx.one<Extent>("""
-    select coalesce(sum(bins), 0)::bigint as bins, count(distinct settings) as different_settings
+    select count(*) filter (where is_queued) as queued,
+      coalesce(sum(bins), 0)::bigint as bins, count(distinct settings) as different_settings
     from {chosen}
     """))
+
+  if extent.queued > 0 { fail still_queued() }
 
   // Nothing in the sheet would show that its casts were cleaned in different ways.
   if extent.different_settings > 1 {
@@ -122,7 +136,7 @@ fn write_level(edit sheet: csv.Writer, cast: CastName, level: Level) {
 
 // Shows which scans the cast's profile left out, so that a scientist can judge its settings.
 fn download_scans(scientist: Scientist, edit tx: Tx, id: Uuid) -> Response {
-  cast = casts.find(scientist, edit tx, id)
+  cast = find_unqueued(scientist, edit tx, id)
   raw_csv = row.required(tx.one<Text>("select raw_csv from {scientist.casts()} where id = {id}"))
 
   var sheet = csv.Writer.for_programs(',')

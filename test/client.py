@@ -47,6 +47,11 @@ def call(method, path, token, body=None, expect=200):
     return json.loads(text)
 
 
+def sql(statement):
+    command = ["psql", "-XAt", "-d", os.environ["DATABASE_URL"], "-c", statement]
+    return subprocess.run(command, check=True, stdout=subprocess.PIPE, text=True).stdout.strip()
+
+
 def set_up_lab(name):
     """Returns the tokens of a new lab's manager and ship. Every lab uses the same codes."""
     lab = {"setup_code": SETUP_CODE, "lab": name, "name": name, "password": PASSWORD}

@@ -7,7 +7,7 @@ from collections import defaultdict
 from decimal import Decimal
 from fractions import Fraction
 
-from client import call, serving, set_up_lab
+from client import call, serving, set_up_lab, sql
 
 MAX_SCANS = 200_000
 MAX_BODY = 20 << 20
@@ -95,6 +95,10 @@ def run():
     assert len(call("GET", "/cruises/jan/profiles.csv", ann)) == 200_000
     call("PUT", f"{casts}/3", key, as_csv(scans[:1]), 201)
     call("GET", "/cruises/jan/profiles.csv", ann, expect=422)
+
+    # A queued cast is reported ahead of the size. This one has no job, so it stays queued.
+    sql("update ctd_cast set is_queued = true where number = 3")
+    call("GET", "/cruises/jan/profiles.csv", ann, expect=409)
 
     # One lab's bins don't count toward another's limit, even where their settings are the same.
     bo, bo_key = set_up_lab("bo")

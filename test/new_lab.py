@@ -3,20 +3,13 @@
 
 Until Postgres next takes its statistics, it plans as if that lab had one cast.
 """
-import os
-import subprocess
 import time
 
-from client import call, serving, set_up_lab
+from client import call, serving, set_up_lab, sql
 
 CASTS = 1_000
 BINS_PER_CAST = 2
 DEEP_BINS = 1_000
-
-
-def sql(statement):
-    command = ["psql", "-XAt", "-d", os.environ["DATABASE_URL"], "-c", statement]
-    return subprocess.run(command, check=True, stdout=subprocess.PIPE, text=True).stdout.strip()
 
 
 def rows_read_so_far():
