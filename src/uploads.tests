@@ -1,8 +1,10 @@
 import keys
 import tasks
-import server/scenarios { anonymous }
+import server/scenarios { TestClient, anonymous }
 import server/test_db
-import ./scenes { add_ship, header, lab_at_sea, new_lab, sample_cast, upload_cast, with_server }
+import ./scenes {
+  add_ship, column, header, lab_at_sea, new_lab, plain_cast, sample_cast, upload_cast, with_server,
+}
 
 with scenarios, keys.Keys, KeyChecks = scenes.test_keys()
 
@@ -69,6 +71,60 @@ test "a cast that can't be read is refused with its line, and nothing is stored"
     expect upload_cast(ship, "A1", 1, "note,{header}\0,1,10,3.5\n").status() == 400
     expect ship.call_with_bytes("PUT", "/cruises/jan/stations/A1/casts/1", [255]).status() == 400
     expect stored() == [["0", "0"]]
+  })
+}
+
+fn check_one_missing_temperature(ann: TestClient, id: Str) {
+  expect ann.get("/casts/{id}").json_at("cast.counts")
+    == `{"scans":7,"spikes":0,"out_of_range":1,"bins":2,"inversions":0}`
+  sheet = ann.get("/casts/{id}/profile.csv").body
+  expect column(sheet, "good_scans") == ["3", "3"]
+  expect column(sheet, "temperature_c") == ["10.000000", "10.000000"]
+  expect ann.get("/casts/{id}/scans.csv").body.lines().last() == "1.900000,,3.500000,out_of_range"
+}
+
+test "a cast with a missing reading is stored, and that scan is set aside" {
+  with_server(() => {
+    (ann, ship) = lab_at_sea("ann")
+    missing = each("nan", "", "NaN", "NA", "-9.990e-29", "-9.99E-029")
+    reply = upload_cast(ship, "A1", 1, "{plain_cast}\n1.9,{missing},3.5")
+    expect reply.status() == 201
+    check_one_missing_temperature(ann, reply.text_at("id"))
+
+    expect ann.post("/cruises/jan/reprocess", "").int_at("queued") == 1
+    scenarios.wait(10s)
+    check_one_missing_temperature(ann, reply.text_at("id"))
+  })
+}
+
+// Returns the good scans, the pressure and the temperature of a cold cast's one bin.
+fn cold_bin(ann: TestClient, ship: TestClient, second_temperature: Str) -> List<Text> {
+  scans = "0.2,0.3,2.9\n0.4,{second_temperature},2.9\n0.5,0.3,2.9\n0.8,0.3,2.9\n"
+  reply = upload_cast(ship, "A1", 1, "{header}{scans}")
+  expect reply.status() == 201
+  sheet = ann.get("/casts/{reply.text_at("id")}/profile.csv").body
+  ["good_scans", "pressure_dbar", "temperature_c"].flat_map(name => column(sheet, name))
+}
+
+test "Sea-Bird's bad flag isn't taken for 0, even in water where that would be no spike" {
+  with_server(() => {
+    (ann, ship) = lab_at_sea("ann")
+    expect cold_bin(ann, ship, "-9.990e-29") == ["3", "0.500000", "0.300000"]
+  })
+}
+
+test "a cast with a bad reading, or with no whole scan, is refused and leaves its number free" {
+  with_server(() => {
+    (_, ship) = lab_at_sea("ann")
+    for bad in ["abc", "inf", "1000001"] {
+      refused = upload_cast(ship, "A1", 1, "{plain_cast}\n1.9,{bad},3.5")
+      expect refused.status() == 400 and refused.contains(`"bad_reading"`)
+    }
+
+    no_whole_scan = upload_cast(ship, "A1", 1, "{header}0.2,,3.5\nnan,10,3.5\n")
+    expect no_whole_scan.status() == 400 and no_whole_scan.contains(`"no_scans"`)
+    expect stored() == [["0", "0"]]
+    expect upload_cast(ship, "A1", 1, plain_cast).status() == 201
   })
 }
 
