@@ -6,7 +6,7 @@ import random
 import server/scenarios { TestClient, becomes_true, kill, start }
 import ./casts { Cast }
 import ./despike
-import ./profile { Level, Settings }
+import ./profile { Counts, Level, Settings }
 import ./scan { Fixed, Scan }
 import ./scenes { lab_at_sea, upload_cast, with_server }
 
@@ -44,10 +44,9 @@ fn coastal_cast(seed: CastSeed) -> List<Scan> {
   scans
 }
 
-fn as_csv(scans: [Scan]) -> Text {
-  rows = scans.map(each => "{each.pressure},{each.temperature},{each.conductivity}\n")
-  scenes.header + rows.join("")
-}
+fn as_row(scan: Scan) -> Text { "{scan.pressure},{scan.temperature},{scan.conductivity}" }
+
+fn as_csv(scans: [Scan]) -> Text { scenes.header + scans.map(as_row).join("\n") }
 
 // Most settings would leave that cast with one bin or none.
 fn likely_settings(seed: u64) -> Settings {
@@ -145,5 +144,56 @@ test "what's stored and shown is the profile of each raw cast under its settings
       for stored in model { check_cast(ann, stored) }
       check_cruise(ann, model)
     }
+  })
+}
+
+const missing_cells: [Str] = [
+  "", " ", "nan", "NaN", " NAN ", "NA", "na", "\"\"", "-9.990e-29", " -9.99E-029", "-999e-31",
+  "-.0999e-27", "-0.0000000000000000000000000000999", "-09.9900e-00029",
+]
+
+// Returns a row as a ship might write it and as scans.csv shows it, with 1 to 3 readings missing.
+fn with_gaps(edit rng: random.Rng, scan: Scan) -> (Text, Text) {
+  var sent = as_row(scan).split(',').map(cell => "{cell}"), shown = copy sent
+  for _ in 0..=rng.below(3) {
+    at = rng.below(3)
+    sent[at] = missing_cells[rng.below(missing_cells.size)]
+    shown[at] = ""
+  }
+
+  (sent.join(","), "{shown.join(",")},out_of_range")
+}
+
+// The water is near 0 °C and begins at the surface, so a gap that was read as 0 would be averaged.
+test "scans with missing readings change nothing else about a cast, wherever they are" (seed: u64) {
+  set_time_limit(120s)
+  with_server(() => {
+    (ann, ship) = lab_at_sea("ann")
+    _ = set_settings(ann, likely_settings(seed))
+    scans = coastal_cast(seed % 4).map(scan => Scan { ..scan, temperature: scan.temperature - 12 })
+    whole = upload_cast(ship, "A1", 1, as_csv(scans))
+    judged = ann.get("/casts/{whole.text_at("id")}/scans.csv").body
+
+    var rng = random.new(seed), rows = scans.map(as_row)
+    var expected = judged.lines()[1..].map(line => "{line}")
+    gaps = 1 + rng.below(100)
+    for _ in 0..gaps {
+      like = scans[rng.below(scans.size)]
+      (sent, shown) = with_gaps(edit rng, like)
+      at = rng.below(rows.size + 1)
+      rows.insert(at, sent)
+      expected.insert(at, shown)
+    }
+
+    gappy = upload_cast(ship, "A1", 2, scenes.header + rows.join("\n"))
+    expect gappy.status() == 201
+    counts = json.decode<Counts>(whole.json_at("counts"))
+    expect json.decode<Counts>(gappy.json_at("counts"))
+      == Counts { ..counts, scans: counts.scans + gaps, out_of_range: counts.out_of_range + gaps }
+
+    path = "/casts/{gappy.text_at("id")}"
+    expect ann.get(path).json_at("profile")
+      == ann.get("/casts/{whole.text_at("id")}").json_at("profile")
+    expect ann.get("{path}/scans.csv").body.lines()[1..].join("\n") == expected.join("\n")
   })
 }
