@@ -22,9 +22,7 @@ SPEC.md is silent on these. Each says what the program does for now.
   least conductivity or pressure in the settings would leave them out.
 - **What about a reading that no sea could give,** such as -99 °C, or a negative pressure on deck?
   Its scan is set aside as out of range, and is neither a good scan nor anyone's neighbour.
-- **Should one unreadable reading cost a whole cast?** It does, with 400 and its line. That includes
-  a blank, `nan`, Sea-Bird's bad flag `-9.990e-29`, and an unrounded float such as `5.25e-05`. The
-  service could round such floats, and set the other scans aside as out of range.
+- **Should an unrounded reading cost a whole cast?** One such as `5.25e-05` does, with 400.
 - **Are two bins "consecutive" across a gap?** Yes. If the bins between them had too few scans, the
   two emitted bins are still compared.
 - **Should an invitation need the manager's password, as a key does?** It doesn't, it outlasts a
@@ -44,10 +42,12 @@ SPEC.md is silent on these. Each says what the program does for now.
 7. A raw cast is stored once and never altered, and its profile always matches the settings that are
    shown with it.
 8. No download holds anything from a cast that's waiting to be reprocessed.
+9. A missing reading is never taken for a number, and its scan is never in an average.
 
 ## Other rules
-- A scan is in range from 0 to 10,000 dbar, -2.5 to 40 °C and 0 to 9 S/m. A reading that's blank,
-  isn't a number, has over 6 places or is beyond ±1,000,000 gets the whole upload refused.
+- A scan is in range from 0 to 10,000 dbar, -2.5 to 40 °C and 0 to 9 S/m.
+- A row of only commas is a scan with every reading missing, but an empty line isn't a scan.
+- A cast whose complete scans are all out of range is stored. Only one with none gets `no_scans`.
 - A spike in any one reading removes the whole scan. Near an end of a cast, a scan takes its missing
   neighbours from the other side. In a short cast with two middle readings, a spike has to be too
   far from both, so a cast of one or two scans has no spikes.

@@ -13,11 +13,11 @@ pub const deepest_index = 100_000
 pub data Bin { top: Fixed, bottom: Fixed, good_scans: Int, mean: Scan }
 
 pub spec fn counts_toward(judged: Judged, top: Fixed, bottom: Fixed) -> Bool {
-  judged.verdict is :good and top <= judged.scan.pressure < bottom
+  judged.if_good() is some(scan) and top <= scan.pressure < bottom
 }
 
 pub spec fn scans_between(cast: [Judged], top: Fixed, bottom: Fixed) -> [Scan] {
-  cast.filter(judged => counts_toward(judged, top, bottom)).map(judged => judged.scan)
+  cast.filter(judged => counts_toward(judged, top, bottom)).filter_map(judged => judged.if_good())
 }
 
 // Whether `mean` is total / count, to the nearest millionth.
@@ -85,17 +85,17 @@ fn group_by_bin(cast: [Judged], size: BinSize) -> List<List<Scan>> {
   }
 
   claim every judged in cast {
-    if judged.verdict is :good { judged.scan.pressure < size * result.size }
+    if judged.if_good() is some(scan) { scan.pressure < size * result.size }
   }
 
   claim result.sum(scans => scans.size) == cast.count(judged => judged.verdict is :good)
 
   var groups = List<List<Scan>>()
   for judged in cast {
-    if judged.verdict is not :good { continue }
-    index = judged.scan.pressure.units / size.units
+    scan = judged.if_good() else continue
+    index = scan.pressure.units / size.units
     groups.grow_to(index + 1, [])
-    groups[index].push(judged.scan)
+    groups[index].push(scan)
   }
 
   groups

@@ -1,7 +1,8 @@
 import ./despike { Verdict }
+import ./scan { RawScan }
 
 fn judged(pressure: Reading, temperature: Reading = 10, verdict: Verdict = :good) -> Judged {
-  Judged { scan: Scan { pressure, temperature, conductivity: 3.5 }, verdict }
+  Judged { raw: RawScan { pressure, temperature, conductivity: 3.5 }, verdict }
 }
 
 fn tops(cast: [Judged], size: BinSize, min_scans: MinScans) -> List<Fixed> {

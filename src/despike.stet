@@ -1,5 +1,5 @@
 // Decides which of a cast's scans are good.
-import ./scan { Fixed, Reading, Scan }
+import ./scan { Fixed, RawScan, Reading, Scan }
 
 part proofs/despike
 
@@ -16,16 +16,24 @@ pub data Limits {
 
 pub type Verdict = good | spike | out_of_range
 
-pub data Judged { scan: Scan, verdict: Verdict }
-  where (verdict is :out_of_range) == not scan.is_in_range()
+pub data Judged { raw: RawScan, verdict: Verdict }
+  where (verdict is :out_of_range) == (raw.if_in_range() is none)
+
+pub fn Judged.if_good(self) -> Scan? {
+  if @verdict is :good { @raw.if_in_range() } else { none }
+}
+
+pub spec fn those_in_range(scans: [RawScan]) -> [Scan] {
+  scans.filter_map(raw => raw.if_in_range())
+}
 
 // The scan at `at` with the nearest scans in range on each side. Where one side has too few, the
 // other makes up for it.
-pub spec fn neighbourhood(scans: [Scan], at: Int, neighbours: Neighbours) -> [Scan] {
-  before = scans[..at].filter(scan => scan.is_in_range())
-  after = scans[at + 1..].filter(scan => scan.is_in_range())
+pub spec fn neighbourhood(scans: [RawScan], at: Int, neighbours: Neighbours) -> [Scan] {
+  before = those_in_range(scans[..at])
+  after = those_in_range(scans[at + 1..])
   before.last_items(neighbours + max(neighbours - after.size, 0))
-    + [scans[at]]
+    + those_in_range(scans[at..at + 1])
     + after.first_items(neighbours + max(neighbours - before.size, 0))
 }
 
@@ -46,25 +54,25 @@ pub spec fn stands_out(scan: Scan, around: [Scan], limits: Limits) -> Bool {
 }
 
 // Scans that are out of range are set aside first, so that they can't hide a spike beside them.
-pub fn judge(scans: [Scan], limits: Limits) -> List<Judged> {
+pub fn judge(scans: [RawScan], limits: Limits) -> List<Judged> {
   claim result.size == scans.size
-  claim every at, judged in result { judged.scan == scans[at] }
-  claim every at, scan in scans {
+  claim every at, judged in result { judged.raw == scans[at] }
+  claim every at, raw in scans {
     around = neighbourhood(scans, at, limits.neighbours)
     match result[at].verdict {
-      :out_of_range => not scan.is_in_range()
-      :spike => scan.is_in_range() and stands_out(scan, around, limits)
-      :good => scan.is_in_range() and not stands_out(scan, around, limits)
+      :out_of_range => raw.if_in_range() is none
+      :spike => raw.if_in_range() is some(scan) and stands_out(scan, around, limits)
+      :good => raw.if_in_range() is some(scan) and not stands_out(scan, around, limits)
     }
   }
 
-  in_range = scans.filter(scan => scan.is_in_range())
+  in_range = scans.filter_map(raw => raw.if_in_range())
   var all = List<Judged>(), position = 0
-  for at, scan in scans {
-    invariant position == scans[..at].filter(each => each.is_in_range()).size
+  for at, raw in scans {
+    invariant position == those_in_range(scans[..at]).size
 
     var verdict = Verdict.out_of_range
-    if scan.is_in_range() {
+    if raw.if_in_range() is some(scan) {
       window = window_around(in_range, position, limits.neighbours)
       proof splits_at(scans, at)
       prove window == neighbourhood(scans, at, limits.neighbours)
@@ -72,7 +80,7 @@ pub fn judge(scans: [Scan], limits: Limits) -> List<Judged> {
       position += 1
     }
 
-    all.push(Judged { scan, verdict })
+    all.push(Judged { raw, verdict })
   }
 
   all
@@ -107,9 +115,8 @@ fn jumps(scan: Scan, window: [Scan], limit: Jump, reading: pure fn(Scan) -> Read
 
 // ## What despiking must never do
 
-spec fn others_in_range(scans: [Scan], at: Int) -> [Scan] {
-  scans[..at].filter(scan => scan.is_in_range())
-    + scans[at + 1..].filter(scan => scan.is_in_range())
+spec fn others_in_range(scans: [RawScan], at: Int) -> [Scan] {
+  those_in_range(scans[..at]) + those_in_range(scans[at + 1..])
 }
 
 spec fn is_wild(reading: Reading, others: [Reading], limit: Jump) -> Bool {
@@ -117,10 +124,9 @@ spec fn is_wild(reading: Reading, others: [Reading], limit: Jump) -> Bool {
 }
 
 // One reading that's far above or below all the others is never averaged, even at an end of a cast.
-pub proof fn wild_scan_is_removed(scans: [Scan], at: Int, limits: Limits) {
-  require 0 <= at < scans.size
+pub proof fn wild_scan_is_removed(scans: [RawScan], at: Int, scan: Scan, limits: Limits) {
+  require 0 <= at < scans.size, scans[at].if_in_range() == some(scan)
 
-  spec scan = scans[at]
   spec others = others_in_range(scans, at)
 
   require others.size >= 2
@@ -135,9 +141,9 @@ pub proof fn wild_scan_is_removed(scans: [Scan], at: Int, limits: Limits) {
   claim judge(scans, limits)[at].verdict is not :good
 
   spec n = limits.neighbours
-  wild_is_far(scans, at, n, each => each.pressure, limits.max_pressure_jump)
-  wild_is_far(scans, at, n, each => each.temperature, limits.max_temperature_jump)
-  wild_is_far(scans, at, n, each => each.conductivity, limits.max_conductivity_jump)
+  wild_is_far(scans, at, scan, n, each => each.pressure, limits.max_pressure_jump)
+  wild_is_far(scans, at, scan, n, each => each.temperature, limits.max_temperature_jump)
+  wild_is_far(scans, at, scan, n, each => each.conductivity, limits.max_conductivity_jump)
 }
 
 spec fn is_steady(readings: [Reading]) -> Bool {
@@ -153,14 +159,15 @@ spec fn is_steady(readings: [Reading]) -> Bool {
 }
 
 // A thermocline is never taken for a spike, however steep, unless it's at an end (NOTES.md).
-pub proof fn gradient_is_kept(scans: [Scan], at: Int, limits: Limits) {
+pub proof fn gradient_is_kept(scans: [RawScan], at: Int, limits: Limits) {
   spec n = limits.neighbours
 
   require n <= at < scans.size - n
 
-  spec layer = scans[at - n..at + n + 1]
+  require scans[at - n..at + n + 1].all(raw => raw.if_in_range() is not none)
 
-  require layer.all(each => each.is_in_range())
+  spec layer = those_in_range(scans[at - n..at + n + 1])
+
   require is_steady(layer.map(each => each.pressure))
   require is_steady(layer.map(each => each.temperature))
   require is_steady(layer.map(each => each.conductivity))

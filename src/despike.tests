@@ -1,4 +1,5 @@
 import random
+import ./raw_scans { as_raw }
 
 fn at_temperature(temperature: Reading) -> Scan {
   Scan { pressure: 10, temperature, conductivity: 3.5 }
@@ -6,7 +7,7 @@ fn at_temperature(temperature: Reading) -> Scan {
 
 // A character for each scan: . if it's good, ^ for a spike and x if it's out of range.
 fn picture(scans: [Scan], limits: Limits) -> Text {
-  marks = judge(scans, limits).map(judged => match judged.verdict {
+  marks = judge(scans.map(as_raw), limits).map(judged => match judged.verdict {
     :good => "."
     :spike => "^"
     :out_of_range => "x"
@@ -52,12 +53,13 @@ fn is_far_by_sorting(readings: [Reading], at: Int, neighbours: Int, limit: Fixed
 }
 
 fn check_against_sorting(scans: [Scan], limits: Limits) {
-  kept = judge(scans, limits).filter(judged => judged.verdict != :out_of_range)
-  expect kept.map(judged => judged.scan) == scans.filter(scan => scan.is_in_range())
+  kept = judge(scans.map(as_raw), limits).filter(judged => judged.verdict != :out_of_range)
+  in_range = scans.filter(scan => scan.is_in_range())
+  expect kept.map(judged => judged.raw) == in_range.map(as_raw)
   channels = [
-    (kept.map(each => each.scan.pressure), limits.max_pressure_jump),
-    (kept.map(each => each.scan.temperature), limits.max_temperature_jump),
-    (kept.map(each => each.scan.conductivity), limits.max_conductivity_jump),
+    (in_range.map(each => each.pressure), limits.max_pressure_jump),
+    (in_range.map(each => each.temperature), limits.max_temperature_jump),
+    (in_range.map(each => each.conductivity), limits.max_conductivity_jump),
   ]
 
   for at, judged in kept {

@@ -1,5 +1,6 @@
 // Spreadsheets of profiles and of raw scans. They're written for programs, with no byte-order mark
-// and no escapes, which is safe because a cell is only ever a number, a code or a fixed word.
+// and no escapes, which is safe because a cell is only ever a number, a code, a fixed word or
+// empty.
 import csv
 import error
 import sql { Row }
@@ -14,7 +15,7 @@ import ./casts { Cast, Filter }
 import ./code { CruiseCode, StationCode, VesselCode }
 import ./despike
 import ./profile { Level }
-import ./scan
+import ./scan { Reading }
 
 pub fn add_routes(edit router: http.Router<Text>) {
   router.with(http.Options { cpu: 10s }, group => {
@@ -143,12 +144,16 @@ fn download_scans(scientist: Scientist, edit tx: Tx, id: Uuid) -> Response {
   sheet.write_row(["pressure_dbar", "temperature_c", "conductivity_s_m", "verdict"])
   for judged in despike.judge(scan.read_csv(raw_csv), cast.settings.value.despike) {
     sheet.write_row([
-      "{judged.scan.pressure}",
-      "{judged.scan.temperature}",
-      "{judged.scan.conductivity}",
+      as_cell(judged.raw.pressure),
+      as_cell(judged.raw.temperature),
+      as_cell(judged.raw.conductivity),
       judged.verdict.name,
     ])
   }
 
   sheets.download("{file_stem(cast)}_scans.csv", sheet)
+}
+
+fn as_cell(reading: Reading?) -> Text {
+  if reading is some(value) { "{value}" } else { "" }
 }

@@ -7,6 +7,7 @@ import server/scenarios { TestClient, becomes_true, kill, start }
 import ./casts { Cast }
 import ./despike
 import ./profile { Counts, Level, Settings }
+import ./raw_scans { as_raw }
 import ./scan { Fixed, Scan }
 import ./scenes { lab_at_sea, upload_cast, with_server }
 
@@ -69,7 +70,7 @@ fn set_settings(ann: TestClient, wanted: Settings) -> Settings {
 }
 
 fn check_cast(ann: TestClient, stored: Stored) {
-  scans = coastal_cast(stored.seed)
+  scans = coastal_cast(stored.seed).map(as_raw)
   made = profile.process(scans, stored.settings)
   shown = ann.get("/casts/{stored.id}")
   cast = json.decode<Cast>(shown.json_at("cast"))
@@ -93,7 +94,7 @@ fn check_cruise(ann: TestClient, model: [Stored]) {
   }
 
   rows = model.flat_map(stored => {
-    profile.process(coastal_cast(stored.seed), stored.settings).levels.map(level => {
+    profile.process(coastal_cast(stored.seed).map(as_raw), stored.settings).levels.map(level => {
       "jan,A1,{stored.number},tern,{level.top_dbar},{level.bottom_dbar},{level.good_scans},"
         + "{level.pressure_dbar},{level.temperature_c},{level.conductivity_s_m},"
         + "{level.salinity},{level.potential_density_kg_m3},{Int(level.is_inversion)}"

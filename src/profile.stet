@@ -3,7 +3,7 @@ import json { Json }
 import sql { Row }
 import ./binning { Bin, BinSize, MinScans, counts_toward, is_mean_of, scans_between }
 import ./despike { Judged }
-import ./scan { Fixed, Reading, Scan }
+import ./scan { Fixed, RawScan, Reading, Scan }
 import ./seawater { Derived, Water }
 
 // In kg/m³.
@@ -40,7 +40,7 @@ pub Counts is Row
 
 pub data Profile { levels: List<Level>, counts: Counts }
 
-pub fn process(scans: [Scan], settings: Settings) -> Profile {
+pub fn process(scans: [RawScan], settings: Settings) -> Profile {
   spec judged = despike.judge(scans, settings.despike)
 
   claim result.levels == levels_of(judged, settings)
@@ -48,7 +48,7 @@ pub fn process(scans: [Scan], settings: Settings) -> Profile {
   // A scientist picks the casts to look at by these.
   claim result.counts.scans == scans.size
   claim result.counts.spikes == judged.count(each => each.verdict is :spike)
-  claim result.counts.out_of_range == scans.count(scan => not scan.is_in_range())
+  claim result.counts.out_of_range == scans.count(raw => raw.if_in_range() is none)
   claim result.counts.bins == result.levels.size
   claim result.counts.inversions == result.levels.count(level => level.is_inversion)
 

@@ -1,11 +1,13 @@
+import ./raw_scans { as_raw }
+
 // Three scans in each bin, at 10 °C, so the water that conducts less is lighter.
-fn cast_of(layers: [(Reading, Reading)]) -> List<Scan> {
+fn cast_of(layers: [(Reading, Reading)]) -> List<RawScan> {
   layers.flat_map(((pressure, conductivity)) => {
-    List.filled(3, Scan { pressure, temperature: 10, conductivity })
+    List.filled(3, RawScan { pressure, temperature: 10, conductivity })
   })
 }
 
-fn flags(scans: [Scan], settings: Settings) -> List<Bool> {
+fn flags(scans: [RawScan], settings: Settings) -> List<Bool> {
   process(scans, settings).levels.map(level => level.is_inversion)
 }
 
@@ -24,7 +26,7 @@ test "a fall of just the threshold isn't flagged" {
 }
 
 test "a bin that isn't emitted is compared with nothing" {
-  light = Scan { pressure: 1.5, temperature: 10, conductivity: 3.46 }
+  light = RawScan { pressure: 1.5, temperature: 10, conductivity: 3.46 }
   scans = cast_of([(0.5, 3.5)]) + [light] + cast_of([(2.5, 3.501)])
   expect flags(scans, Settings { inversion_threshold: 0 }) == [false, false]
   expect flags(scans, Settings { inversion_threshold: 0, min_scans: 1 }) == [false, true, false]
@@ -32,8 +34,8 @@ test "a bin that isn't emitted is compared with nothing" {
 
 // Whether the second of two layers is flagged. Each is a temperature and a conductivity.
 fn is_unstable(upper: (Reading, Reading), lower: (Reading, Reading)) -> Bool {
-  scans = List.filled(3, Scan { pressure: 2.5, temperature: upper.0, conductivity: upper.1 })
-    + List.filled(3, Scan { pressure: 40.5, temperature: lower.0, conductivity: lower.1 })
+  scans = List.filled(3, RawScan { pressure: 2.5, temperature: upper.0, conductivity: upper.1 })
+    + List.filled(3, RawScan { pressure: 40.5, temperature: lower.0, conductivity: lower.1 })
   flags(scans, Settings {})[1]
 }
 
@@ -50,9 +52,9 @@ test is_unstable {
 test "a spike leaves the profile as if the scan had never been taken" {
   calm = cast_of([(0.5, 3.5), (1.5, 3.51), (2.5, 3.52)])
   wild = each(
-    Scan { pressure: 1.5, temperature: 25, conductivity: 3.51 },
-    Scan { pressure: 1.5, temperature: 10, conductivity: 0.2 },
-    Scan { pressure: 500, temperature: 10, conductivity: 3.51 },
+    RawScan { pressure: 1.5, temperature: 25, conductivity: 3.51 },
+    RawScan { pressure: 1.5, temperature: 10, conductivity: 0.2 },
+    RawScan { pressure: 500, temperature: 10, conductivity: 3.51 },
   )
 
   var spiked = copy calm
@@ -62,7 +64,12 @@ test "a spike leaves the profile as if the scan had never been taken" {
   expect profile.counts == Counts { scans: 10, spikes: 1, out_of_range: 0, bins: 3, inversions: 0 }
 }
 
-test "any cast can be processed with any settings" (scans: List<Scan>, settings: Settings) {
+test "any cast can be processed with any settings" (
+  whole: List<Scan>,
+  others: List<RawScan>,
+  settings: Settings,
+) {
+  scans = whole.map(as_raw) + others
   profile = process(scans, settings)
   good_scans = scans.size - profile.counts.spikes - profile.counts.out_of_range
   expect profile.levels.sum(level => level.good_scans) <= good_scans

@@ -1,5 +1,6 @@
 // A raw cast's scans, and the CSV in which ships send them.
 import csv
+import decimal
 import error
 
 // Readings are exact, so a pressure on a bin's bound, or a jump of just the limit, always falls on
@@ -11,6 +12,9 @@ pub type Reading = Fixed where -1_000_000 <= it <= 1_000_000
 // Pressure is in dbar, temperature in °C (ITS-90), and conductivity in S/m.
 pub data Scan { pressure: Reading, temperature: Reading, conductivity: Reading }
 
+// A scan as the ship sent it, with none for a reading that's missing.
+pub data RawScan { pressure: Reading?, temperature: Reading?, conductivity: Reading? }
+
 // More than two hours at 24 scans a second.
 pub const max_scans = 200_000
 const max_columns = 1_000
@@ -20,14 +24,30 @@ pub fn Scan.is_in_range(self) -> Bool {
   0 <= @pressure <= 10_000 and -2.5 <= @temperature <= 40 and 0 <= @conductivity <= 9
 }
 
+pub fn RawScan.has_missing_reading(self) -> Bool {
+  @pressure is none or @temperature is none or @conductivity is none
+}
+
+// Returns the scan, unless a reading is missing or out of range. Only these are compared and
+// averaged.
+pub fn RawScan.if_in_range(self) -> Scan? {
+  scan = Scan {
+    pressure: try @pressure,
+    temperature: try @temperature,
+    conductivity: try @conductivity,
+  }
+
+  if scan.is_in_range() { scan } else { none }
+}
+
 // Reads the scans in the order that they were measured, and ignores any other columns.
-pub fn read_csv(text: Str) -> List<Scan> {
+pub fn read_csv(text: Str) -> List<RawScan> {
   read_rows(text) catch csv.ParseError(malformed) { fail malformed.error() }
 }
 
 // csv.named_reader would refuse a repeated name, even among the columns that are ignored.
-fn read_rows(text: Str) -> List<Scan> {
-  var reader = csv.reader(text, ','), scans = List<Scan>()
+fn read_rows(text: Str) -> List<RawScan> {
+  var reader = csv.reader(text, ','), scans = List<RawScan>()
   reader.max_cells = max_columns
   if not reader.next() { fail no_scans() }
   width = reader.row.size
@@ -44,19 +64,19 @@ fn read_rows(text: Str) -> List<Scan> {
       fail error.new(413, "A cast can have at most {max_scans} scans.", code: "too_many_scans")
     }
 
-    scans.push(Scan {
+    scans.push(RawScan {
       pressure: read_cell(reader, pressure),
       temperature: read_cell(reader, temperature),
       conductivity: read_cell(reader, conductivity),
     })
   }
 
-  if scans.is_empty() { fail no_scans() }
+  if scans.all(scan => scan.has_missing_reading()) { fail no_scans() }
   scans
 }
 
 fn no_scans() -> error.Error {
-  error.bad_request("The cast has no scans.", code: "no_scans")
+  error.bad_request("The cast has no scans with all three readings.", code: "no_scans")
 }
 
 data Column { name: Literal, at: Int }
@@ -72,14 +92,27 @@ fn find_column(header: [Text], name: Literal) -> Column {
 }
 
 // csv.decode would refuse an exponent, and scripts print a conductivity in air as 5e-05.
-fn read_cell(reader: csv.Reader, column: Column) -> Reading {
-  cell = reader.row[column.at]
-  if Fixed.read(cell.trim()) is some(number) and Reading.of(number) is some(reading) {
-    return reading
-  }
+fn read_cell(reader: csv.Reader, column: Column) -> Reading? {
+  cell = reader.row[column.at].trim()
+  if Fixed.read(cell) is some(number) and Reading.of(number) is some(reading) { return reading }
+  if is_missing(cell) { return none }
 
   fail error.bad_request(
     "On line {reader.line}, {column.name} must be a number within ±1000000, with at most 6 places.",
     code: "bad_reading",
   )
+}
+
+fn is_missing(cell: Str) -> Bool {
+  cell.is_empty()
+    or cell.equals_no_case_ascii("nan")
+    or cell.equals_no_case_ascii("na")
+    or is_bad_flag(cell)
+}
+
+// Sea-Bird's software writes -9.99e-29 in place of a reading that it has rejected.
+fn is_bad_flag(cell: Str) -> Bool {
+  number = decimal.split(cell) else return false
+  (digits, exponent) = number.significant()
+  number.is_negative and digits == "999" and exponent == -31
 }

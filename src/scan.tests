@@ -1,4 +1,5 @@
 import random
+import ./raw_scans { as_raw }
 
 const header: Str = "pressure_dbar,temperature_c,conductivity_s_m\n"
 
@@ -6,19 +7,34 @@ test "columns are found by name, and others are ignored" {
   text =
     "conductivity_s_m,oxygen,pressure_dbar,temperature_c\r\n3.5,x, 1.25,-1.5\r\n5e-05,,-0.2,99\r\n"
   expect read_csv(text) == [
-    Scan { pressure: 1.25, temperature: -1.5, conductivity: 3.5 },
-    Scan { pressure: -0.2, temperature: 99, conductivity: 0.00005 },
+    RawScan { pressure: 1.25, temperature: -1.5, conductivity: 3.5 },
+    RawScan { pressure: -0.2, temperature: 99, conductivity: 0.00005 },
   ]
 }
 
 test "other columns are ignored even if they share a name" {
   text = "pressure_dbar,flag,temperature_c,flag,conductivity_s_m,flag\n1.25,0,10,0,3.5,0\n"
-  expect read_csv(text) == [Scan { pressure: 1.25, temperature: 10, conductivity: 3.5 }]
+  expect read_csv(text) == [RawScan { pressure: 1.25, temperature: 10, conductivity: 3.5 }]
 }
 
 test "a cast with a row that can't be read exactly is refused" {
-  row = each("1,2", "1,2,3,4", "1,,3", "1,NaN,3", "1.0000001,2,3", "1000001,2,3", "1,\"2,3")
+  row = each(
+    "1,2",
+    "1,2,3,4",
+    "1,inf,3",
+    "1,-nan,3",
+    "1,N/A,3",
+    ",abc,3",
+    "1.0000001,2,3",
+    "1000001,2,3",
+    "1,\"2,3",
+  )
   expect read_csv("{header}1,2,3\n{row}\n") fails error.Error { status: 400, .. }
+}
+
+test "a row with no readings at all is still a scan" {
+  expect read_csv("{header},,\n1,2,3\n")[0]
+    == RawScan { pressure: none, temperature: none, conductivity: none }
 }
 
 test "a cast needs its three columns and a scan" {
@@ -29,7 +45,7 @@ test "a cast needs its three columns and a scan" {
 test "any scans read back as they were written" (first: Scan, rest: List<Scan>) {
   scans = [first] + rest
   rows = scans.map(scan => "{scan.pressure},{scan.temperature},{scan.conductivity}\n")
-  expect read_csv(header + rows.join("")) == scans
+  expect read_csv(header + rows.join("")) == scans.map(as_raw)
 }
 
 // There are few names, so that they often repeat. Some are nearly those of the readings.
@@ -52,7 +68,7 @@ test "no other columns change what's read, wherever they are and whatever they h
   rng.shuffle(edit columns)
   sheet.write_row(columns.map(column => column.0))
   sheet.write_row(columns.map(column => column.1))
-  expect read_csv(sheet.take_text()) == [scan]
+  expect read_csv(sheet.take_text()) == [as_raw(scan)]
 }
 
 test "a cast with two columns for one reading is refused, since either could be meant" {

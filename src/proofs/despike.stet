@@ -1,12 +1,12 @@
 // The lemmas behind despike's claims.
 part of despike
 
-proof fn splits_at(scans: [Scan], at: Int) {
-  require 0 <= at < scans.size, scans[at].is_in_range()
-  claim scans.filter(each => each.is_in_range())
-    == scans[..at].filter(each => each.is_in_range())
-      + [scans[at]]
-      + scans[at + 1..].filter(each => each.is_in_range())
+proof fn splits_at(scans: [RawScan], at: Int) {
+  require 0 <= at < scans.size
+  claim those_in_range(scans)
+    == those_in_range(scans[..at])
+      + those_in_range(scans[at..at + 1])
+      + those_in_range(scans[at + 1..])
 }
 
 // This is why `jumps` needs no sort.
@@ -40,23 +40,25 @@ proof fn count_above(sorted: [Reading], at: Int, bound: Fixed) {
 }
 
 proof fn wild_is_far(
-  scans: [Scan],
+  scans: [RawScan],
   at: Int,
+  scan: Scan,
   n: Neighbours,
   reading: fn(Scan) -> Reading,
   limit: Jump,
 ) {
-  require 0 <= at < scans.size, others_in_range(scans, at).size >= 2
-  claim if is_wild(reading(scans[at]), others_in_range(scans, at).map(reading), limit) {
-    is_far_from_median(reading(scans[at]), neighbourhood(scans, at, n).map(reading), limit)
+  require 0 <= at < scans.size, scans[at].if_in_range() == some(scan)
+  require others_in_range(scans, at).size >= 2
+  claim if is_wild(reading(scan), others_in_range(scans, at).map(reading), limit) {
+    is_far_from_median(reading(scan), neighbourhood(scans, at, n).map(reading), limit)
   }
 
-  own = reading(scans[at])
+  own = reading(scan)
   others = others_in_range(scans, at).map(reading)
   if not is_wild(own, others, limit) { return }
 
-  before = scans[..at].filter(scan => scan.is_in_range())
-  after = scans[at + 1..].filter(scan => scan.is_in_range())
+  before = those_in_range(scans[..at])
+  after = those_in_range(scans[at + 1..])
   left = before.last_items(n + max(n - after.size, 0)).map(reading)
   right = after.first_items(n + max(n - before.size, 0)).map(reading)
   prove others == before.map(reading) + after.map(reading)
@@ -81,15 +83,10 @@ proof fn is_outvoted(own: Reading, left: [Reading], right: [Reading], limit: Jum
   }
 }
 
-proof fn neighbourhood_is_layer(scans: [Scan], at: Int, n: Neighbours) {
+proof fn neighbourhood_is_layer(scans: [RawScan], at: Int, n: Neighbours) {
   require n <= at < scans.size - n
-  require scans[at - n..at + n + 1].all(each => each.is_in_range())
-  claim neighbourhood(scans, at, n) == scans[at - n..at + n + 1]
-
-  spec left = scans[at - n..at]
-  spec right = scans[at + 1..at + n + 1]
-  filter_all(left, each => each.is_in_range())
-  filter_all(right, each => each.is_in_range())
+  require scans[at - n..at + n + 1].all(raw => raw.if_in_range() is not none)
+  claim neighbourhood(scans, at, n) == those_in_range(scans[at - n..at + n + 1])
 }
 
 proof fn middle_is_median(readings: [Reading], middle: Int, limit: Jump) {
