@@ -113,6 +113,32 @@ test "Sea-Bird's bad flag isn't taken for 0, even in water where that would be n
   })
 }
 
+test "any other tiny number is a reading of 0" {
+  with_server(() => {
+    (ann, ship) = lab_at_sea("ann")
+    expect cold_bin(ann, ship, "1e-30") == ["4", "0.475000", "0.225000"]
+  })
+}
+
+test "an unrounded reading is rounded for every rule, but a retry is compared as it was sent" {
+  with_server(() => {
+    (ann, ship) = lab_at_sea("ann")
+    _ = ann.patch("/cruises/jan/settings", `{"min_scans":1}`)
+    for number, (sent, shown) in [("5.25e-05", "0.000052"), ("5.35e-05", "0.000054")] {
+      reply = upload_cast(ship, "A1", number, "{header}0.9999996,10.100000000000001,{sent}")
+      expect reply.status() == 201
+      path = "/casts/{reply.text_at("id")}"
+      expect ann.get("{path}/scans.csv").body.lines()[1] == "1.000000,10.100000,{shown},good"
+      expect column(ann.get("{path}/profile.csv").body, "top_dbar") == ["1.000000"]
+    }
+
+    for (temperature, status) in [("10.100000000000001", 200), ("10.1", 409)] {
+      again = upload_cast(ship, "A1", 0, "{header}0.9999996,{temperature},5.25e-05")
+      expect again.status() == status
+    }
+  })
+}
+
 test "a cast with a bad reading, or with no whole scan, is refused and leaves its number free" {
   with_server(() => {
     (_, ship) = lab_at_sea("ann")
