@@ -48,6 +48,78 @@ test "any scans read back as they were written" (first: Scan, rest: List<Scan>) 
   expect read_csv(header + rows.join("")) == scans.map(as_raw)
 }
 
+// Returns what a cell is read as, as text, or "missing" or "refused".
+fn read_as(cell: Str) -> Text {
+  scans = read_csv("{header}1,2,3\n1,{cell},3\n") catch error.Error { status: 400, .. } {
+    return "refused"
+  }
+
+  if scans[1].temperature is some(reading) { "{reading}" } else { "missing" }
+}
+
+// Writes digits × 10^-places with any of the points, zeros, signs and exponents that it could have.
+fn spell(edit rng: random.Rng, is_negative: Bool, digits: Str, places: Int) -> Text {
+  zeros = rng.below(3)
+  padded = "0".repeat(rng.below(3)) + digits + "0".repeat(zeros)
+  usual_point = padded.size - zeros - places
+  point = if usual_point >= 0 and rng.below(2) == 0 {
+    usual_point
+  } else {
+    rng.below(padded.size + 1)
+  }
+
+  exponent = usual_point - point
+
+  var text = "{if is_negative { "-" } else { ["", "+"][rng.below(2)] }}{padded[..point]}"
+  if point < padded.size or rng.below(2) == 0 { text.add(".{padded[point..]}") }
+  if exponent != 0 {
+    sign = if exponent < 0 { "-" } else { ["", "+"][rng.below(2)] }
+    text.add("{["e", "E"][rng.below(2)]}{sign}{exponent.abs().zero_pad(1 + rng.below(5))}")
+  }
+
+  text
+}
+
+type ExtraPlaces = Int where 1 <= it <= 20
+
+// Each number is an integer's digits, so that plain division says what's nearest. Most are on a
+// tie or next to one, and some are at 0 or at the limit.
+test "a number is read as the nearest millionth, however it's written" (
+  drawn: Reading,
+  extra_places: ExtraPlaces,
+  seed: u64,
+) {
+  var rng = random.new(seed)
+  millionth = i128(Int(10).pow(extra_places / 2)) * Int(10).pow(extra_places - extra_places / 2)
+  for near in [drawn.units.abs(), rng.below(40_000_000), 0, 1, 999_999, 1_000_000_000_000] {
+    for rest in [0, 1, millionth / 2 - 1, millionth / 2, millionth / 2 + 1, millionth - 1] {
+      exact = near * millionth + rest
+      (below, twice_rest) = (Int(exact / millionth), 2 * (exact % millionth))
+      is_up = twice_rest > millionth or (twice_rest == millionth and below % 2 == 1)
+      nearest = Fixed.units(below + Int(is_up))
+      for is_negative in [false, true] {
+        cell = spell(edit rng, is_negative, "{exact}", 6 + extra_places)
+        signed = if is_negative { -nearest } else { nearest }
+        expect read_as(cell) == if nearest > 1_000_000 { "refused" } else { "{signed}" }
+      }
+    }
+  }
+}
+
+test "the bad flag is missing however it's written, and the numbers near it are 0" (seed: u64) {
+  var rng = random.new(seed)
+  expect read_as(spell(edit rng, true, "999", 31)) == "missing"
+  for (is_negative, digits, places) in [
+    (false, "999", 31),
+    (true, "999", 30),
+    (true, "999", 32),
+    (true, "998", 31),
+    (true, "99900000000000000000001", 51),
+  ] {
+    expect read_as(spell(edit rng, is_negative, digits, places)) == "0.000000"
+  }
+}
+
 // There are few names, so that they often repeat. Some are nearly those of the readings.
 const other_names: [Str] = ["flag", "", "Pressure_dbar", "temperature_c2", "a,\"b\""]
 type OtherName = Int where 0 <= it < other_names.size
