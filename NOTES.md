@@ -22,7 +22,9 @@ SPEC.md is silent on these. Each says what the program does for now.
   least conductivity or pressure in the settings would leave them out.
 - **What about a reading that no sea could give,** such as -99 °C, or a negative pressure on deck?
   Its scan is set aside as out of range, and is neither a good scan nor anyone's neighbour.
-- **Should an unrounded reading cost a whole cast?** One such as `5.25e-05` does, with 400.
+- **Should a near miss of the bad flag be missing too?** Only exactly -9.99e-29 is. A script that
+  prints it with `%.18e` writes `-9.989999999999999992e-29`, and a 32-bit float changes it too. That
+  is rounded to 0, and is averaged if the readings around it are within the jump limit of 0.
 - **Are two bins "consecutive" across a gap?** Yes. If the bins between them had too few scans, the
   two emitted bins are still compared.
 - **Should an invitation need the manager's password, as a key does?** It doesn't, it outlasts a
@@ -46,6 +48,7 @@ SPEC.md is silent on these. Each says what the program does for now.
 
 ## Other rules
 - A scan is in range from 0 to 10,000 dbar, -2.5 to 40 °C and 0 to 9 S/m.
+- `-nan` and `N/A` aren't missing readings, so they get the whole upload refused.
 - A row of only commas is a scan with every reading missing, but an empty line isn't a scan.
 - A cast whose complete scans are all out of range is stored. Only one with none gets `no_scans`.
 - A spike in any one reading removes the whole scan. Near an end of a cast, a scan takes its missing

@@ -77,13 +77,14 @@ try again shortly. With `station`, only that station's casts count.
 
 An upload is CSV in UTF-8. It has one each of the columns `pressure_dbar`, `temperature_c` (ITS-90)
 and `conductivity_s_m` (S/m, not mS/cm), with its scans in the order that they were measured. Other
-columns are ignored. A reading has at most 6 decimal places, and a cast at most 200,000 scans, 1,000
-columns and 20 MiB.
+columns are ignored. A cast has at most 200,000 scans, 1,000 columns and 20 MiB.
 
 A reading is missing if, apart from spaces around it, it's empty, `nan` or `NA` in any case, or
 exactly Sea-Bird's bad flag, -9.99e-29. Its scan counts as out of range, and `scans.csv` shows an
 empty cell for it. If every scan has a missing reading, the upload gets 400 `no_scans`. Any other
-text, or a number beyond ±1,000,000, gets 400 `bad_reading`.
+number is rounded to the nearest millionth, with a tie going to the even digit, and that's the
+reading for every rule. Other text, or a number that's then beyond ±1,000,000, gets 400
+`bad_reading`.
 
 ## A cruise's settings
 | Setting | Default | Range | Meaning |

@@ -91,14 +91,19 @@ fn find_column(header: [Text], name: Literal) -> Column {
   Column { name, at }
 }
 
-// csv.decode would refuse an exponent, and scripts print a conductivity in air as 5e-05.
+// Returns none for a missing reading.
 fn read_cell(reader: csv.Reader, column: Column) -> Reading? {
   cell = reader.row[column.at].trim()
-  if Fixed.read(cell) is some(number) and Reading.of(number) is some(reading) { return reading }
+
+  // Most cells need no rounding, and this is the fastest way to read those.
+  if Fixed.read(cell) is some(exact) and Reading.of(exact) is some(reading) { return reading }
+
+  // This comes before rounding, which would take the bad flag for 0.
   if is_missing(cell) { return none }
+  if read_rounded(cell) is some(number) and Reading.of(number) is some(reading) { return reading }
 
   fail error.bad_request(
-    "On line {reader.line}, {column.name} must be a number within ±1000000, with at most 6 places.",
+    "On line {reader.line}, {column.name} must be a number within ±1000000, empty, nan or NA.",
     code: "bad_reading",
   )
 }
@@ -115,4 +120,21 @@ fn is_bad_flag(cell: Str) -> Bool {
   number = decimal.split(cell) else return false
   (digits, exponent) = number.significant()
   number.is_negative and digits == "999" and exponent == -31
+}
+
+// Rounds to the nearest millionth, with a tie going to the even digit. It works on the digits as
+// they're written, since a float would move a tie. Returns none if the number doesn't fit.
+fn read_rounded(cell: Str) -> Fixed? {
+  number = try decimal.split(cell)
+  (digits, exponent) = number.significant()
+  extra_places = max(-exponent - Fixed.places, 0)
+  if extra_places > digits.size { return Fixed(0) }
+
+  cut = digits.size - extra_places
+  (kept, dropped) = (try "0{digits[..cut]}".to_int(), digits[cut..])
+  var units = try decimal.from_digits(kept, exponent + extra_places, Fixed.places)
+
+  // The digits don't end in a zero, so they compare as text just as they do as a fraction.
+  if dropped > "5" or (dropped == "5" and units % 2 == 1) { units = try units.checked_add(1) }
+  Fixed.units(if number.is_negative { -units } else { units })
 }

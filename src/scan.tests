@@ -17,18 +17,8 @@ test "other columns are ignored even if they share a name" {
   expect read_csv(text) == [RawScan { pressure: 1.25, temperature: 10, conductivity: 3.5 }]
 }
 
-test "a cast with a row that can't be read exactly is refused" {
-  row = each(
-    "1,2",
-    "1,2,3,4",
-    "1,inf,3",
-    "1,-nan,3",
-    "1,N/A,3",
-    ",abc,3",
-    "1.0000001,2,3",
-    "1000001,2,3",
-    "1,\"2,3",
-  )
+test "a cast with a row that can't be read is refused" {
+  row = each("1,2", "1,2,3,4", "1,inf,3", "1,-nan,3", "1,N/A,3", ",abc,3", "1000001,2,3", "1,\"2,3")
   expect read_csv("{header}1,2,3\n{row}\n") fails error.Error { status: 400, .. }
 }
 
@@ -55,6 +45,25 @@ fn read_as(cell: Str) -> Text {
   }
 
   if scans[1].temperature is some(reading) { "{reading}" } else { "missing" }
+}
+
+test read_as {
+  "0.0000005"                      => "0.000000"
+  "0.0000015"                      => "0.000002"
+  "-0.0000025"                     => "-0.000002"
+  "0.0000005{"0".repeat(10_000)}1" => "0.000001"
+  "-0.0000004"                     => "0.000000"
+  "-1000000.0000005"               => "-1000000.000000"
+  "1000000.00000051"               => "refused"
+  "9223372036854.7758075"          => "refused"  // It rounds up to one more than an Int holds.
+  "1e-99999999999999999999"        => "0.000000"
+  "0e99999999999999999999"         => "0.000000"
+  "1e99999999999999999999"         => "refused"
+  "1{"0".repeat(10_000)}e-10000"   => "1.000000"
+  "\tnA "                          => "missing"
+  "."                              => "refused"
+  "1e"                             => "refused"
+  "1 0"                            => "refused"
 }
 
 // Writes digits × 10^-places with any of the points, zeros, signs and exponents that it could have.

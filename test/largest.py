@@ -64,6 +64,38 @@ def check_profile(rows, scans):
     assert [row["is_inversion"] == "1" for row in rows] == [False] + falls and any(falls)
 
 
+def check_unrounded_cast(scans):
+    """Uploads floats as a script prints them, with gaps, and compares with Python's rounding."""
+    manager, key = set_up_lab("cy")
+    rng = random.Random(2)
+    missing = ["", "nan", "NA", "-9.990e-29"]
+
+    def cell(value):
+        if rng.random() < 0.01:
+            return rng.choice(missing)
+        return format((value + rng.choice([0.5, rng.random()])) / MILLION, rng.choice(["", ".20e"]))
+
+    rows = [[cell(value) for value in scan] for scan in scans]
+    body = "\n".join(",".join(row) for row in [COLUMNS] + rows)
+    cast = "/casts/" + call("PUT", "/cruises/jan/stations/A1/casts/1", key, body, 201)["id"]
+
+    rounded = [
+        [None if text in missing else round(Decimal(text) * MILLION) for text in row]
+        for row in rows
+    ]
+    shown = [
+        [Decimal(row[name]) * MILLION if row[name] else None for name in COLUMNS]
+        for row in call("GET", f"{cast}/scans.csv", manager)
+    ]
+    assert shown == rounded
+    whole = [scan for scan in rounded if None not in scan]
+    check_profile(call("GET", f"{cast}/profile.csv", manager), whole)
+
+    # One reading may be nearly all of an upload.
+    longest = ",".join(COLUMNS) + "\n1,10,3." + "3" * (MAX_BODY - 100)
+    call("PUT", "/cruises/jan/stations/A1/casts/2", key, longest, 201)
+
+
 def reprocess(ann, settings):
     call("PATCH", "/cruises/jan/settings", ann, settings)
     call("POST", "/cruises/jan/reprocess", ann, expect=202)
@@ -105,6 +137,8 @@ def run():
     call("PATCH", "/cruises/jan/settings", bo, call("GET", "/cruises/jan/settings", ann))
     call("PUT", f"{casts}/1", bo_key, as_csv(scans[:1]), 201)
     assert len(call("GET", "/cruises/jan/profiles.csv", bo)) == 1
+
+    check_unrounded_cast(scans)
 
 
 with serving():
