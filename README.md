@@ -102,6 +102,8 @@ reading for every rule. Other text, or a number that's then beyond ±1,000,000, 
 src/profile.stet):
 - A scan in range is a spike exactly when one of its readings is further than the limit from the
   median of itself and its nearest neighbours in range. Every other scan in range is good.
+- A scan with a missing reading is counted as out of range and is never averaged. Every other scan
+  is judged just as it would be without that one.
 - A lone wild reading is never averaged. That's one that's higher than all the cast's others, or
   lower, by more than the limit, where at least two other scans are in range.
 - A scan is kept, however steep the gradient, if it has its full number of neighbours on each side,
@@ -133,7 +135,8 @@ The database doesn't despike or average again, so it can't tell that the means a
 spikes and of scans out of range are right.
 
 **Only tested:**
-- Reading an upload, and which scans are in range.
+- Reading an upload, which includes which cells are missing and how a number is rounded, and which
+  scans are in range.
 - The seawater formulas, against UNESCO's check values, brackish check values, a shelf cast by
   TEOS-10, and a plain version from fresh water to salt. All of those were written from memory of
   their sources, so compare one real cast with your present tools.

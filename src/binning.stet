@@ -17,7 +17,11 @@ pub spec fn counts_toward(judged: Judged, top: Fixed, bottom: Fixed) -> Bool {
 }
 
 pub spec fn scans_between(cast: [Judged], top: Fixed, bottom: Fixed) -> [Scan] {
-  cast.filter(judged => counts_toward(judged, top, bottom)).filter_map(judged => judged.if_good())
+  cast.filter_map(judged => if counts_toward(judged, top, bottom) {
+    judged.if_good()
+  } else {
+    none
+  })
 }
 
 // Whether `mean` is total / count, to the nearest millionth.

@@ -115,6 +115,38 @@ fn jumps(scan: Scan, window: [Scan], limit: Jump, reading: pure fn(Scan) -> Read
 
 // ## What despiking must never do
 
+// A scan with a missing reading is never averaged, and each other scan is judged as it would be if
+// that one had never been taken.
+pub proof fn gap_changes_nothing(
+  before: [RawScan],
+  gap: RawScan,
+  after: [RawScan],
+  limits: Limits,
+) {
+  require gap.pressure is none or gap.temperature is none or gap.conductivity is none
+  require before.size + after.size < Size.max_items()
+
+  spec with_gap = judge(before + [gap] + after, limits)
+  spec without = judge(before + after, limits)
+
+  claim with_gap[before.size].verdict is :out_of_range
+  claim every at in 0..before.size { with_gap[at] == without[at] }
+  claim every at in before.size..before.size + after.size { with_gap[at + 1] == without[at] }
+
+  spec n = limits.neighbours
+  prove every at in 0..before.size {
+    neighbourhood(before + [gap] + after, at, n) == neighbourhood(before + after, at, n)
+  } by {
+    gap_is_no_neighbour(before, gap, after, at, n)
+  }
+
+  prove every at in before.size..before.size + after.size {
+    neighbourhood(before + [gap] + after, at + 1, n) == neighbourhood(before + after, at, n)
+  } by {
+    gap_is_no_neighbour(before, gap, after, at, n)
+  }
+}
+
 spec fn others_in_range(scans: [RawScan], at: Int) -> [Scan] {
   those_in_range(scans[..at]) + those_in_range(scans[at + 1..])
 }

@@ -31,6 +31,15 @@ pub fn RawScan.has_missing_reading(self) -> Bool {
 // Returns the scan, unless a reading is missing or out of range. Only these are compared and
 // averaged.
 pub fn RawScan.if_in_range(self) -> Scan? {
+  // No number ever stands in for a missing reading.
+  claim every scan: Scan {
+    (result == some(scan))
+      == (scan.is_in_range()
+        and @pressure == some(scan.pressure)
+        and @temperature == some(scan.temperature)
+        and @conductivity == some(scan.conductivity))
+  }
+
   scan = Scan {
     pressure: try @pressure,
     temperature: try @temperature,
