@@ -22,25 +22,14 @@ proof fn gap_is_no_neighbour(
 
   spec with_gap = before + [gap] + after
   spec without = before + after
-  spec moved = if at < before.size { at } else { at + 1 }
   if at < before.size {
     prove with_gap[..at] == without[..at]
     prove with_gap[at + 1..] == before[at + 1..] + [gap] + after
     prove without[at + 1..] == before[at + 1..] + after
-    gap_is_left_out(before[at + 1..], gap, after)
   } else {
-    prove with_gap[moved + 1..] == without[at + 1..]
-    prove with_gap[..moved] == before + [gap] + after[..at - before.size]
+    prove with_gap[..at + 1] == before + [gap] + after[..at - before.size]
     prove without[..at] == before + after[..at - before.size]
-    gap_is_left_out(before, gap, after[..at - before.size])
   }
-
-  prove with_gap[moved..moved + 1] == without[at..at + 1]
-}
-
-proof fn gap_is_left_out(before: [RawScan], gap: RawScan, after: [RawScan]) {
-  require gap.if_in_range() is none
-  claim those_in_range(before + [gap] + after) == those_in_range(before + after)
 }
 
 // This is why `jumps` needs no sort.
