@@ -1,7 +1,11 @@
 import keys
 import tasks
-import server/scenarios { day, kill, start, wait }
-import ./scenes { add_colleague, new_invitation, new_lab, with_server }
+import server/scenarios { Reply, day, kill, start, wait }
+import server/test_db
+import ./scenes {
+  add_colleague, change_password, new_invitation, new_lab, password_of, post_invitation,
+  with_server,
+}
 
 with scenarios, Keys, keys.KeyChecks = scenes.test_keys()
 
@@ -20,6 +24,46 @@ test "an invitation lets one person into its lab, in its role" {
     di = add_colleague(ann, "di", "scientist")
     expect di.get("/me").text_at("lab") == "ann's lab"
     expect di.post("/invitations", `{"role":"scientist"}`).status() == 403
+  })
+}
+
+fn is_forbidden(reply: Reply, code: Str) -> Bool {
+  reply.status() == 403 and reply.contains("\"{code}\"")
+}
+
+test "a session alone can't make an invitation, which takes a manager's own password" {
+  with_server(() => {
+    ann = new_lab("ann")
+    role = each("scientist", "manager")
+    expect ann.post("/invitations", json.object().put("role", role).finish()).status() == 400
+    expect is_forbidden(post_invitation(ann, role, "a guess"), "bad_password")
+    expect test_db.rows("select count(*) from invitation") == [["0"]]
+
+    made = post_invitation(ann, role, password_of("ann"))
+    expect made.status() == 201
+    expect ["bo", "cy"].map(name => scenes.join(name, made.text_at("code")).status()) == [201, 403]
+
+    di = add_colleague(ann, "di", "scientist")
+    expect post_invitation(di, role, password_of("di")).status() == 403
+  })
+}
+
+test "a new password cancels that person's unused invitations, and nothing else" {
+  with_server(() => {
+    (ann, ship) = scenes.lab_at_sea("ann")
+    bo = add_colleague(ann, "bo", "manager")
+    (used, unused) = (new_invitation(ann, "scientist"), new_invitation(ann, "manager"))
+    from_bo = new_invitation(bo, "scientist")
+    cy = scenarios.as_user("cy").with_login(scenes.join("cy", used))
+
+    expect is_forbidden(change_password(ann, "a guess", "a newer secret"), "bad_password")
+    expect test_db.rows("select count(*) from invitation") == [["2"]]
+    expect change_password(ann, password_of("ann"), "a newer secret").status() == 200
+
+    expect is_forbidden(scenes.join("di", unused), "bad_code")
+    expect scenes.join("di", from_bo).status() == 201
+    expect cy.get("/me").status() == 200
+    expect scenes.upload_cast(ship, "A1", 1).status() == 201
   })
 }
 

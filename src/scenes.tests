@@ -32,6 +32,15 @@ pub fn log_in(name: Str, password: Str) -> Reply {
   anonymous().post("/login", json.object().put("name", name).put("password", password).finish())
 }
 
+pub fn change_password(person: TestClient, password: Str, new_password: Str) -> Reply {
+  body = json.object().put("password", password).put("new_password", new_password)
+  person.post("/password", body.finish())
+}
+
+pub fn post_invitation(manager: TestClient, role: Str, password: Str) -> Reply {
+  manager.post("/invitations", json.object().put("role", role).put("password", password).finish())
+}
+
 pub fn new_invitation(manager: TestClient, role: Str) -> Text {
   manager.post("/invitations", json.object().put("role", role).finish()).text_at("code")
 }
