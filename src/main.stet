@@ -5,6 +5,7 @@ import cores
 import settings
 import system
 import server/account
+import server/api_keys_sql
 import server/config
 import server/db { Db }
 import server/http
@@ -21,6 +22,11 @@ import ./reprocessing
 import ./sessions
 import ./uploads
 import ./vessels
+
+// An invitation or a key outlasts the session that makes it, so a stolen session alone mustn't be
+// enough. These two each claim that they check the password first.
+claim never uses access.Manager.invitations except [people.invite]
+claim never uses api_keys_sql.add except [vessels.add_key]
 
 fn add_routes(edit router: http.Router<Text>) {
   // A repeated write is recognized by the names in it, or does no harm.

@@ -28,6 +28,8 @@ data NewInvitation is Json { role: Role }
 
 // The service sends no mail, so the manager hands the code over.
 fn invite(manager: Manager, edit tx: Tx, new: NewInvitation) -> Response {
+  claim before access.Manager.invitations(_) { members.confirm_caller returned _ }
+
   code = auth.new_token()
   tx.execute("""
     insert into {manager.invitations()} (code_hash, role, invited_by, expires_at)

@@ -1,6 +1,6 @@
 import keys
 import tasks
-import server/scenarios { Reply, day, kill, start, wait }
+import server/scenarios { Reply, TestClient, as_user, day, kill, start, wait }
 import server/test_db
 import ./scenes {
   add_colleague, change_password, new_invitation, new_lab, password_of, post_invitation,
@@ -54,7 +54,7 @@ test "a new password cancels that person's unused invitations, and nothing else"
     bo = add_colleague(ann, "bo", "manager")
     (used, unused) = (new_invitation(ann, "scientist"), new_invitation(ann, "manager"))
     from_bo = new_invitation(bo, "scientist")
-    cy = scenarios.as_user("cy").with_login(scenes.join("cy", used))
+    cy = as_user("cy").with_login(scenes.join("cy", used))
 
     expect is_forbidden(change_password(ann, "a guess", "a newer secret"), "bad_password")
     expect test_db.rows("select count(*) from invitation") == [["2"]]
@@ -99,5 +99,107 @@ test "when two managers remove each other at once, one stays" {
     statuses = tasks.map_index(2, i => managers[i].delete("/scientists/{ids[1 - i]}").status())
     expect statuses.count(status => status == 204) == 1
     expect managers.map(manager => manager.get("/me").status()).sorted() == [200, 401]
+  })
+}
+
+type Who = ann | bo
+type Step = invite(Who) | guess_to_invite(Who) | new_password(Who) | guess_to_change(Who) | join(u8)
+type Steps = List<Step> where it.size <= 8
+
+data Invitation { code: Text, maker: Who, is_live: Bool }
+
+test "an invitation works only while the password that was given for it is its maker's" (
+  steps: Steps,
+) {
+  set_time_limit(120s)
+  with_server(() => {
+    ann = new_lab("ann")
+    var managers = [copy ann, add_colleague(ann, "bo", "manager")]
+    var passwords = [password_of("ann"), password_of("bo")], model = List<Invitation>()
+    for at, step in [Step.invite(:ann), Step.invite(:bo)] + steps {
+      match step {
+        :invite(who) => {
+          made = post_invitation(managers[Int(who)], "manager", passwords[Int(who)])
+          expect made.status() == 201
+          model.push(Invitation { code: made.text_at("code"), maker: who, is_live: true })
+        }
+        :guess_to_invite(who) => {
+          refused = post_invitation(managers[Int(who)], "manager", passwords[1 - Int(who)])
+          expect is_forbidden(refused, "bad_password")
+        }
+        :new_password(who) => {
+          changed = change_password(managers[Int(who)], passwords[Int(who)], "password number {at}")
+          managers[Int(who)] = as_user(who.name).with_login(changed)
+          passwords[Int(who)] = "password number {at}"
+          for edit invitation in model {
+            if invitation.maker == who { invitation.is_live = false }
+          }
+        }
+        :guess_to_change(who) => {
+          refused = change_password(managers[Int(who)], "a guess", "the thief's password")
+          expect is_forbidden(refused, "bad_password")
+        }
+        :join(pick) => {
+          edit invitation = model[Int(pick) % model.size]
+          check_joining("early{at}", invitation)
+          invitation.is_live = false
+        }
+      }
+    }
+
+    for at, invitation in model { check_joining("late{at}", invitation) }
+    expect test_db.rows("select count(*) from invitation") == [["0"]]
+  })
+}
+
+fn check_joining(name: Str, invitation: Invitation) {
+  reply = scenes.join(name, invitation.code)
+  expect if invitation.is_live { reply.status() == 201 } else { is_forbidden(reply, "bad_code") }
+}
+
+// Ann changes her password at about the moment that a thief, who has the old one, uses it to
+// invite.
+fn race_with_new_password(ann: TestClient, head_start: Duration) {
+  thief = as_user("thief").with_login(scenes.log_in("ann", password_of("ann")))
+  replies = tasks.map_index(2, i => {
+    if i == 0 {
+      wait(max(head_start, 0s))
+      change_password(ann, password_of("ann"), "a newer secret")
+    } else {
+      wait(max(0s - head_start, 0s))
+      post_invitation(thief, "manager", password_of("ann"))
+    }
+  })
+
+  expect replies[0].status() == 200
+  if replies[1].status() == 201 {
+    expect is_forbidden(scenes.join("thief", replies[1].text_at("code")), "bad_code")
+  } else {
+    expect replies[1].status() == 401 or is_forbidden(replies[1], "bad_password")
+  }
+
+  expect test_db.rows("select count(*) from invitation") == [["0"]]
+}
+
+test "an invitation that's made as the password changes doesn't outlast it" {
+  set_time_limit(120s)
+  with_server(() => {
+    ann = new_lab("ann")
+    head_start = 500us * each(-4..=4)
+    simulate(only: [], () => race_with_new_password(ann, head_start))
+  })
+}
+
+test "nor does one that waits for the lab's lock, with its password already checked" {
+  with_server(() => {
+    (ann, ship) = scenes.lab_at_sea("ann")
+    _ = scenes.upload_cast(ship, "A1", 1)
+    head_start = each(-500ms, 500ms)
+    scenes.while_bins_are_held("A1", 2500ms, () => {
+      _ = ann.post("/cruises/jan/reprocess", "")
+      wait(1s)
+      expect ann.get("/cruises/jan/casts").contains(`"is_queued":true`)
+      race_with_new_password(ann, head_start)
+    })
   })
 }

@@ -1,11 +1,10 @@
 import keys
 import tasks
 import server/scenarios { Reply, TestClient, becomes_true, wait }
-import server/test_db
 import ./casts { Cast }
 import ./profile { Level, Settings }
 import ./scenes {
-  column, is_refused_as_queued, lab_at_sea, plain_cast, sample_cast, upload_cast, with_server,
+  column, is_refused_as_queued, lab_at_sea, plain_cast, sample_cast, upload_cast, while_bins_are_held, with_server,
 }
 
 with scenarios, keys.Keys, KeyChecks = scenes.test_keys()
@@ -130,33 +129,6 @@ test "a reader sees a whole old profile or a whole new one, and never a sheet of
       }
     }
   })
-}
-
-// For `time`, a job for a cast at `station` waits once it has read its settings, since it has to
-// delete the old bins. The lab's later jobs and writes wait behind it.
-fn while_bins_are_held(station: Str, time: Duration, scene: concurrent fn()) {
-  _ = tasks.map_index(2, i => {
-    if i == 0 {
-      hold_bins(station, time)
-    } else {
-      wait(200ms)
-      scene()
-    }
-
-    i
-  })
-}
-
-fn hold_bins(station: Str, time: Duration) {
-  with db.Pool = db.new_pool(), db.Db = test_db.of_scene() {
-    db.transaction_no_retry(tx => {
-      _ = tx.execute_all<Int>(db.unchecked("""
-        select good_scans from bin
-        where cast_id in (select id from ctd_cast where station = {station}) for update
-        """))
-      wait(time)
-    })
-  }
 }
 
 test "a request that comes while a cast's job is running isn't lost" {

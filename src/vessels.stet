@@ -45,6 +45,8 @@ data NewKey is Json { label: Text, password: Password }
 
 // A key outlasts the session that makes it, so a stolen session alone mustn't be enough.
 fn add_key(caller: SignedIn<Text>, request: Request, vessel: VesselCode, new: NewKey) -> Response {
+  claim before api_keys_sql.add() { members.confirm_caller returned _ }
+
   members.confirm_caller(request, caller, new.password, accounts)
   idempotency_sql.write(request, caller, tx => {
     manager = access.admit_manager(copy caller, edit tx)
