@@ -27,9 +27,6 @@ SPEC.md is silent on these. Each says what the program does for now.
   is rounded to 0, and is averaged if the readings around it are within the jump limit of 0.
 - **Are two bins "consecutive" across a gap?** Yes. If the bins between them had too few scans, the
   two emitted bins are still compared.
-- **Should an invitation need the manager's password, as a key does?** It doesn't, it outlasts a
-  change of password, and it can't be listed or revoked. So whoever steals a manager's session has a
-  week in which to join as a manager, and can then make keys.
 - **Should removing a manager revoke the keys that they made?** It doesn't, so that no ship is cut
   off at sea. But if they kept a copy, they can upload until someone revokes it.
 
@@ -45,6 +42,8 @@ SPEC.md is silent on these. Each says what the program does for now.
    shown with it.
 8. No download holds anything from a cast that's waiting to be reprocessed.
 9. A missing reading is never taken for a number, and its scan is never in an average.
+10. An invitation works only if its maker gave their password for it (unless it was made before that
+    was asked for), and hasn't changed that password since.
 
 ## Other rules
 - A scan is in range from 0 to 10,000 dbar, -2.5 to 40 °C and 0 to 9 S/m.
@@ -71,5 +70,7 @@ SPEC.md is silent on these. Each says what the program does for now.
   begins with a letter or a digit. Its case matters.
 - An account belongs to one lab, and its name is unique across all labs.
 - An invitation works once, for a week, and only while the manager who made it is in the lab.
+- Someone who isn't a manager gets 403 for an invitation, before their password is looked at. Wrong
+  passwords for invitations and for keys count toward one limit on guessing.
 - A manager can't remove themselves. There's no password reset: a manager removes that person and
   invites them again, so a lab should have two managers.

@@ -62,7 +62,7 @@ A session's token or a ship's key is sent as a bearer token. A manager is also a
 | | `GET /casts/:id/profile.csv` | Downloads that profile |
 | | `GET /cruises/:cruise/profiles.csv?station=` | Downloads many profiles in one sheet |
 | | `GET /casts/:id/scans.csv` | Downloads each scan, as `good`, `spike` or `out_of_range` |
-| Manager | `POST /invitations` `{role}` | Returns a `code` for a new `scientist` or `manager` |
+| Manager | `POST /invitations` `{role, password}` | Returns a `code` for a new `scientist` or `manager` |
 | | `DELETE /scientists/:id` | Removes someone |
 | | `POST /vessels` `{code}` | Adds a vessel |
 | | `POST /vessels/:vessel/keys` `{label, password}` | Returns a `key`, which is shown once |
@@ -71,6 +71,9 @@ A session's token or a ship's key is sent as a bearer token. A manager is also a
 
 `station` is optional. Lists of scientists, vessels, cruises and casts take `limit`, and the last
 page's `next` as `after`.
+
+Changing a password ends that person's sessions and cancels their unused invitations. It leaves the
+ships' keys, and the people who have already joined.
 
 A download gets 409 `reprocessing` while any cast that it would cover is queued, so a script should
 try again shortly. With `station`, only that station's casts count.
@@ -123,6 +126,10 @@ A burst of over `neighbours` wild scans can be averaged, as can scans in air at 
 The proofs begin once the CSV is read, and stop before the profile is stored. They take the range of
 a scan and the seawater formulas as given, and don't show that processing finishes.
 
+**Also proved:** an invitation or a ship's key is only made after the library's check of a password
+has passed (src/main.stet, src/people.stet, src/vessels.stet). That it's the caller's own password
+is only tested.
+
 **Checked by the database** whenever a cast or its bins are written (src/database.stet). A write
 that breaks one of these is rolled back:
 - Each bin lies on the grid of its cast's settings, has its mean pressure inside its bounds, and has
@@ -147,6 +154,7 @@ spikes and of scans out of range are right.
 - Signing in, and that every route keeps labs and roles apart. One scene is played with and without
   a lab's casts, cruises, settings and vessels, and outsiders have to be sent the same bytes. It
   doesn't compare how long replies take, and a refusal does tell that an account's name is taken.
+- That a new password cancels that person's invitations and no others, even one that's being made.
 - That uploads and reprocessing survive retries, crashes and each other.
 - That listing, downloading, uploading or deleting casts reads a lab's rows only a few times over.
 

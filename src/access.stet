@@ -55,7 +55,7 @@ pub Scientist is verbs.Caller<Text> {
   }
 }
 
-pub check Manager { pub readonly scientist: Scientist }
+pub check Manager { pub readonly scientist: Scientist, pub readonly caller: SignedIn<Text> }
 
 pub Manager is verbs.Caller<Text> {
   checks = ["in a lab", "manager"]
@@ -64,9 +64,9 @@ pub Manager is verbs.Caller<Text> {
 }
 
 pub fn admit_manager(take by: SignedIn<Text>, edit tx: Tx) -> Manager {
-  scientist = Scientist.admit(by, (), edit tx)
+  scientist = Scientist.admit(copy by, (), edit tx)
   if scientist.role is not :manager { fail error.forbidden() }
-  Manager { scientist }
+  Manager { scientist, caller: by }
 }
 
 pub fn Manager.id(self) -> Str { @scientist.id }
@@ -124,8 +124,14 @@ pub fn Manager.invitations(self) -> sql.Writable<Invitations> {
   Invitations.writable(@scientist.lab)
 }
 
+// Locks the lab, and deletes the unused invitations that the caller made.
+pub fn cancel_invitations(by: SignedIn<Text>, edit tx: Tx) {
+  maker = Scientist.admit(copy by, (), edit tx)
+  tx.execute("delete from {Invitations.writable(maker.lab)} where invited_by = {maker.id}")
+}
+
 fn bad_invitation() -> error.Error {
-  error.new(403, "That invitation is unknown, used or expired.", code: "bad_code")
+  error.new(403, "That invitation is unknown, used, canceled or expired.", code: "bad_code")
 }
 
 pub fn check_invitation(code_hash: [u8; 32]) {

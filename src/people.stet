@@ -7,6 +7,7 @@ import server/account { Password }
 import server/auth
 import server/db { Page, Tx }
 import server/http { Anyone, Request, Response }
+import server/idempotency_sql
 import server/members
 import server/members_sql
 import server/rate
@@ -16,26 +17,35 @@ import ./database { accounts }
 import ./sessions
 
 pub fn add_routes(edit router: http.Router<Text>) {
-  router.change("POST /invitations", invite)
-  router.with(members.slow, group => group.write("POST /join", join))
+  router.with(members.slow, group => {
+    group.write("POST /invitations", invite)
+    group.write("POST /join", join)
+  })
+
   router.query("GET /scientists", list_scientists)
   router.change("DELETE /scientists/:id", remove_scientist)
 }
 
 const invitation_lifetime = 168h
 
-data NewInvitation is Json { role: Role }
+data NewInvitation is Json { role: Role, password: Password }
 
 // The service sends no mail, so the manager hands the code over.
-fn invite(manager: Manager, edit tx: Tx, new: NewInvitation) -> Response {
+fn invite(asking: Manager, request: Request, new: NewInvitation) -> Response {
   claim before access.Manager.invitations(_) { members.confirm_caller returned _ }
 
-  code = auth.new_token()
-  tx.execute("""
-    insert into {manager.invitations()} (code_hash, role, invited_by, expires_at)
-    values ({code.hash}, {new.role}, {manager.id()}, now() + {invitation_lifetime})
-    """)
-  http.json_with_token(201, "code", code)
+  members.confirm_caller(request, asking.caller, new.password, accounts)
+
+  // If the password has changed since that check, the session has ended, and this gets 401.
+  idempotency_sql.write(request, asking.caller, tx => {
+    manager = access.admit_manager(copy asking.caller, edit tx)
+    code = auth.new_token()
+    tx.execute("""
+      insert into {manager.invitations()} (code_hash, role, invited_by, expires_at)
+      values ({code.hash}, {new.role}, {manager.id()}, now() + {invitation_lifetime})
+      """)
+    http.json_with_token(201, "code", code)
+  })
 }
 
 type Joins {}

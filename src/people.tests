@@ -48,6 +48,31 @@ test "a session alone can't make an invitation, which takes a manager's own pass
   })
 }
 
+// Returns the status of each of eleven guesses, and whether it waited. They take `paths` in turn.
+fn guess_often(manager: TestClient, paths: [Str]) -> List<(Int, Bool)> {
+  List.filled_by(11, i => {
+    path = paths[i % paths.size]
+    field = if path == "/invitations" { "role" } else { "label" }
+    guess = json.object().put(field, "manager").put("password", "a guess")
+    began = Clock.now()
+    status = manager.post(path, guess.finish()).status()
+    (status, Clock.now() - began > 1s)
+  })
+}
+
+test "guessing is slowed for an invitation just as for a key, and they share one count" {
+  with_server(() => {
+    (ann, _) = scenes.lab_at_sea("ann")
+    paths = ["/vessels/tern/keys", "/invitations"]
+    tried = each(paths[..1], paths[1..], paths[..])
+    guesses = guess_often(ann, tried)
+    expect guesses[..5].all(guess => guess == (403, false))
+    expect guesses[5..10].all(guess => guess == (403, true))
+    expect guesses[10].0 == 429
+    expect post_invitation(ann, "manager", password_of("ann")).status() == 429
+  })
+}
+
 test "a new password cancels that person's unused invitations, and nothing else" {
   with_server(() => {
     (ann, ship) = scenes.lab_at_sea("ann")

@@ -4,7 +4,8 @@ import server/scenarios { Reply, TestClient, becomes_true, wait }
 import ./casts { Cast }
 import ./profile { Level, Settings }
 import ./scenes {
-  column, is_refused_as_queued, lab_at_sea, plain_cast, sample_cast, upload_cast, while_bins_are_held, with_server,
+  column, is_refused_as_queued, lab_at_sea, plain_cast, sample_cast, upload_cast,
+  while_bins_are_held, with_server,
 }
 
 with scenarios, keys.Keys, KeyChecks = scenes.test_keys()

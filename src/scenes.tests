@@ -43,7 +43,7 @@ pub fn post_invitation(manager: TestClient, role: Str, password: Str) -> Reply {
 }
 
 pub fn new_invitation(manager: TestClient, role: Str) -> Text {
-  manager.post("/invitations", json.object().put("role", role).finish()).text_at("code")
+  post_invitation(manager, role, password_of(manager.name)).text_at("code")
 }
 
 pub fn join(name: Str, code: Str) -> Reply {

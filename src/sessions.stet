@@ -39,9 +39,17 @@ fn log_out(caller: SignedIn<Text>, request: Request) -> Response {
 data NewPassword is Json { password: Password, new_password: Password }
 
 fn change_password(caller: SignedIn<Text>, request: Request, sent: NewPassword) -> Response {
-  members.new_password(request, caller, sent.password, sent.new_password, accounts, (_, member) => {
-    welcome(200, member.id)
-  })
+  members.new_password(
+    request,
+    caller,
+    sent.password,
+    sent.new_password,
+    accounts,
+    (tx, member) => {
+      access.cancel_invitations(caller, edit tx)
+      welcome(200, member.id)
+    },
+  )
 }
 
 data Me is Json { id: Text, role: Role, lab: Text }
