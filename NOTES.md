@@ -70,6 +70,8 @@ SPEC.md is silent on these. Each says what the program does for now.
   begins with a letter or a digit. Its case matters.
 - An account belongs to one lab, and its name is unique across all labs.
 - An invitation works once, for a week, and only while the manager who made it is in the lab.
+- An invitation that was made without a password survives the upgrade only if its maker still has a
+  session from before it. Nothing else shows that their password hasn't changed since (rule 10).
 - Someone who isn't a manager gets 403 for an invitation, before their password is looked at. Wrong
   passwords for invitations and for keys count toward one limit on guessing.
 - A manager can't remove themselves. There's no password reset: a manager removes that person and

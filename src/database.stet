@@ -175,5 +175,17 @@ pub Migrations is db.Schema {
         create trigger bin_is_final before update on bin for each row execute function refuse_edit()
         """,
     ).ignorable(),
+
+    // Older builds kept a manager's invitations after a new password, and didn't record when that
+    // was set. But it did end their sessions, so an older session shows that it's unchanged.
+    db.step(
+      "cancel_invitations_of_old_passwords",
+      """
+        delete from invitation where not exists (
+          select from st_session
+          where who = invitation.invited_by
+            and born <= invitation.expires_at - interval '168 hours')
+        """,
+    ).ignorable(),
   ]
 }

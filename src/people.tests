@@ -2,6 +2,7 @@ import keys
 import tasks
 import server/scenarios { Reply, TestClient, as_user, day, kill, start, wait }
 import server/test_db
+import ./main
 import ./scenes {
   add_colleague, change_password, new_invitation, new_lab, password_of, post_invitation,
   with_server,
@@ -226,5 +227,34 @@ test "nor does one that waits for the lab's lock, with its password already chec
       expect ann.get("/cruises/jan/casts").contains(`"is_queued":true`)
       race_with_new_password(ann, head_start)
     })
+  })
+}
+
+// Each manager made an invitation two days ago, whose code is their name. Ann's session is older
+// than that. Bo's is newer, as it would be after a new password, and Cy has none.
+const before_upgrade: [Sql] = [
+  "insert into lab values ('tenant:1', 'Coastal')",
+  """
+    insert into st_member (id, name, login_name, stamp)
+    select name, name, name, 'unused' from unnest(array['ann', 'bo', 'cy']) name
+    """,
+  "insert into st_seat (tenant, who, role) select 'tenant:1', id, 'manager' from st_member",
+  """
+    insert into invitation
+    select sha256(id::bytea), 'tenant:1', 'scientist', id, now() + interval '5 days' from st_member
+    """,
+  """
+    insert into st_session (sum, who, stamp, born, idle, ends)
+    select who::bytea, who, '', now() - age, 43200, now() + interval '20 days'
+    from (values ('ann', interval '49 hours'), ('bo', interval '47 hours')) sessions (who, age)
+    """,
+]
+
+test "an upgrade keeps an old invitation only if its maker's password is known to be unchanged" {
+  older = database.Migrations.steps[..16]
+  settings: [Str] = ["SETUP_CODE={scenes.setup_code}"]
+  test_db.run(main.main, older, settings: settings, inserts: before_upgrade, () => {
+    statuses = ["ann", "bo", "cy"].map(maker => scenes.join("from_{maker}", maker).status())
+    expect statuses == [201, 403, 403]
   })
 }
