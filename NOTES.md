@@ -3,32 +3,14 @@
 ## Open questions
 SPEC.md is silent on these. Each says what the program does for now.
 
-- **Which density?** Potential density at the surface, by EOS-80. Density in place grows with
-  pressure alone, by about 0.0045 kg/m³ for each dbar, and that would hide weak inversions. A lab
-  that has moved to TEOS-10 will see small differences.
-- **What is "too far from its neighbours"?** More than a limit from the median of the scans around
-  it, in pressure, temperature or conductivity. A steep but steady gradient is therefore kept.
-- **What if wild readings come close together?** Where they're most of a neighbourhood, they're its
-  median. So by default, 15 °C three times running in 10 °C water is averaged, as is the middle one
-  of 15, 10, 15, 10, 15. More `neighbours` removes them. On a steep gradient, a spike can also take
-  good scans with it: 19, 18, 17, 30, 15, 14 °C loses the 18 and the 17.
-- **Should a steep gradient be kept at the very start or end of a cast?** It isn't. The first and
-  last `neighbours` scans are compared with a median from further in, so 20, 17, 14, 11, 8 °C keeps
-  only the 14. Sparing them would let a wild first or last scan into an average.
 - **Should the soak and the upcast be left out?** They aren't: every good scan is binned, whichever
   way the instrument was moving. A ship that wants only the downcast uploads only that.
 - **Should scans in air be left out?** Only those below 0 dbar are. If the sensor reads 0.05 dbar on
   deck, 200 scans there take the top bin's salinity from 31.9 to 2.5, and nothing is flagged. A
   least conductivity or pressure in the settings would leave them out.
-- **What about a reading that no sea could give,** such as -99 °C, or a negative pressure on deck?
-  Its scan is set aside as out of range, and is neither a good scan nor anyone's neighbour.
 - **Should a near miss of the bad flag be missing too?** Only exactly -9.99e-29 is. A script that
   prints it with `%.18e` writes `-9.989999999999999992e-29`, and a 32-bit float changes it too. That
   is rounded to 0, and is averaged if the readings around it are within the jump limit of 0.
-- **Are two bins "consecutive" across a gap?** Yes. If the bins between them had too few scans, the
-  two emitted bins are still compared.
-- **Should removing a manager revoke the keys that they made?** It doesn't, so that no ship is cut
-  off at sea. But if they kept a copy, they can upload until someone revokes it.
 
 ## Rules that must always hold
 1. A bin is in my profile only if it holds at least my minimum of good scans, and every such bin is.
@@ -46,16 +28,29 @@ SPEC.md is silent on these. Each says what the program does for now.
     was asked for), and hasn't changed that password since.
 
 ## Other rules
-- A scan is in range from 0 to 10,000 dbar, -2.5 to 40 °C and 0 to 9 S/m.
+- A scan is in range from 0 to 10,000 dbar, -2.5 to 40 °C and 0 to 9 S/m. Any other is set
+  aside as out of range, and is neither a good scan nor anyone's neighbour.
 - `-nan` and `N/A` aren't missing readings, so they get the whole upload refused.
 - A row of only commas is a scan with every reading missing, but an empty line isn't a scan.
 - A cast whose complete scans are all out of range is stored. Only one with none gets `no_scans`.
+- A spike is more than a limit from the median of the scans around it, in pressure, temperature or
+  conductivity. A steep but steady gradient is therefore kept.
+- Where wild readings are most of a neighbourhood, they're its median. So by default, 15 °C three
+  times running in 10 °C water is averaged, as is the middle one of 15, 10, 15, 10, 15. More
+  `neighbours` removes them.
+- On a steep gradient, a spike can take good scans with it: 19, 18, 17, 30, 15, 14 °C loses the 18
+  and the 17.
+- A steep gradient at the very start or end of a cast isn't kept. The first and last `neighbours`
+  scans are compared with a median from further in, so 20, 17, 14, 11, 8 °C keeps only the 14.
 - A spike in any one reading removes the whole scan. Near an end of a cast, a scan takes its missing
   neighbours from the other side. In a short cast with two middle readings, a spike has to be too
   far from both, so a cast of one or two scans has no spikes.
+- Density is potential density at the surface, by EOS-80, since density in place grows with pressure
+  alone and would hide weak inversions.
 - Salinity (PSS-78) and density come from a bin's means, and are rounded to 4 places before
   densities are compared. Outside salinities of 2 to 42 the formulas are extrapolated, and a
   salinity below 0 is taken as 0.
+- Two emitted bins are consecutive, and are compared, even if those between them had too few scans.
 - A cast in which no bin has enough good scans is stored, with an empty profile.
 - A cruise has to be added before a ship uploads to it, and any of the lab's vessels then may.
 - A cast is known by its cruise, vessel, station and number. The same bytes again get 200, and
@@ -74,5 +69,6 @@ SPEC.md is silent on these. Each says what the program does for now.
   session from before it. Nothing else shows that their password hasn't changed since (rule 10).
 - Someone who isn't a manager gets 403 for an invitation, before their password is looked at. Wrong
   passwords for invitations and for keys count toward one limit on guessing.
+- A removed manager's keys work until someone revokes them, so that no ship is cut off at sea.
 - A manager can't remove themselves. There's no password reset: a manager removes that person and
   invites them again, so a lab should have two managers.

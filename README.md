@@ -82,6 +82,9 @@ An upload is CSV in UTF-8. It has one each of the columns `pressure_dbar`, `temp
 and `conductivity_s_m` (S/m, not mS/cm), with its scans in the order that they were measured. Other
 columns are ignored. A cast has at most 200,000 scans, 1,000 columns and 20 MiB.
 
+A ship should retry after 503. On a starved machine a large upload can get that, since the database
+ends a transaction that has been idle for 3 s. Sending the same bytes again is always safe.
+
 A reading is missing if, apart from spaces around it, it's empty, `nan` or `NA` in any case, or
 exactly Sea-Bird's bad flag, -9.99e-29. Its scan counts as out of range, and `scans.csv` shows an
 empty cell for it. If every scan has a missing reading, the upload gets 400 `no_scans`. Any other
