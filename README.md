@@ -83,7 +83,7 @@ and `conductivity_s_m` (S/m, not mS/cm), with its scans in the order that they w
 columns are ignored. A cast has at most 200,000 scans, 1,000 columns and 20 MiB.
 
 A ship should retry after 503. On a starved machine a large upload can get that, since the database
-ends a transaction that has been idle for 3 s. Sending the same bytes again is always safe.
+ends a transaction that has been idle for 3 s. Sending the same bytes again is safe.
 
 A reading is missing if, apart from spaces around it, it's empty, `nan` or `NA` in any case, or
 exactly Sea-Bird's bad flag, -9.99e-29. Its scan counts as out of range, and `scans.csv` shows an
@@ -129,9 +129,9 @@ A burst of over `neighbours` wild scans can be averaged, as can scans in air at 
 The proofs begin once the CSV is read, and stop before the profile is stored. They take the range of
 a scan and the seawater formulas as given, and don't show that processing finishes.
 
-**Also proved:** an invitation or a ship's key is only made after the library's check of a password
-has passed (src/main.stet, src/people.stet, src/vessels.stet). That it's the caller's own password
-is only tested.
+**Also proved:** the routes for invitations and for ships' keys only make one after a check of a
+password has passed (src/people.stet, src/vessels.stet). That it's the password which the caller
+sent, and is their own, is only tested.
 
 **Checked by the database** whenever a cast or its bins are written (src/database.stet). A write
 that breaks one of these is rolled back:

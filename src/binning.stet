@@ -13,14 +13,14 @@ pub const deepest_index = 100_000
 pub data Bin { top: Fixed, bottom: Fixed, good_scans: Int, mean: Scan }
 
 pub spec fn counts_toward(judged: Judged, top: Fixed, bottom: Fixed) -> Bool {
-  judged.if_good() is some(scan) and top <= scan.pressure < bottom
+  judged.verdict is :good
+    and judged.raw.if_in_range() is some(scan)
+    and top <= scan.pressure < bottom
 }
 
 pub spec fn scans_between(cast: [Judged], top: Fixed, bottom: Fixed) -> [Scan] {
-  cast.filter_map(judged => if counts_toward(judged, top, bottom) {
-    judged.if_good()
-  } else {
-    none
+  cast.filter_map(judged => {
+    if counts_toward(judged, top, bottom) { judged.raw.if_in_range() } else { none }
   })
 }
 

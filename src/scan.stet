@@ -24,7 +24,7 @@ pub fn Scan.is_in_range(self) -> Bool {
   0 <= @pressure <= 10_000 and -2.5 <= @temperature <= 40 and 0 <= @conductivity <= 9
 }
 
-pub fn RawScan.has_missing_reading(self) -> Bool {
+fn RawScan.has_missing_reading(self) -> Bool {
   @pressure is none or @temperature is none or @conductivity is none
 }
 
