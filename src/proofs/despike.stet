@@ -23,7 +23,6 @@ proof fn gap_is_no_neighbour(
   spec with_gap = before + [gap] + after
   spec without = before + after
   if at < before.size {
-    prove with_gap[..at] == without[..at]
     prove with_gap[at + 1..] == before[at + 1..] + [gap] + after
     prove without[at + 1..] == before[at + 1..] + after
   } else {
