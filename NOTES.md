@@ -1,16 +1,7 @@
 # Notes
 
 ## Open questions
-SPEC.md is silent on these. Each says what the program does for now.
-
-- **Should the soak and the upcast be left out?** They aren't: every good scan is binned, whichever
-  way the instrument was moving. A ship that wants only the downcast uploads only that.
-- **Should scans in air be left out?** Only those below 0 dbar are. If the sensor reads 0.05 dbar on
-  deck, 200 scans there take the top bin's salinity from 31.9 to 2.5, and nothing is flagged. A
-  least conductivity or pressure in the settings would leave them out.
-- **Should a near miss of the bad flag be missing too?** Only exactly -9.99e-29 is. A script that
-  prints it with `%.18e` writes `-9.989999999999999992e-29`, and a 32-bit float changes it too. That
-  is rounded to 0, and is averaged if the readings around it are within the jump limit of 0.
+None.
 
 ## Rules that must always hold
 1. A bin is in my profile only if it holds at least my minimum of good scans, and every such bin is.
@@ -20,17 +11,21 @@ SPEC.md is silent on these. Each says what the program does for now.
 5. An inversion is flagged between two consecutive bins of my profile exactly when the deeper one's
    density is lower than the shallower one's by more than my threshold.
 6. Nobody outside my lab sees or changes its casts, and a ship's key can only upload.
-7. A raw cast is stored once and never altered, and its profile always matches the settings that are
-   shown with it.
+7. A raw cast is stored once and never altered, and its profile, counts and verdicts always match
+   the settings and the trim that are shown with it.
 8. No download holds anything from a cast that's waiting to be reprocessed.
 9. A missing reading is never taken for a number, and its scan is never in an average.
 10. An invitation works only if its maker gave their password for it (unless it was made before that
     was asked for), and hasn't changed that password since.
+11. With `downcast.enabled`, no scan in my profile is shallower than one in it that was measured
+    earlier.
+12. Neither the `downcast` settings nor a trim changes which scans are spikes or out of range.
 
 ## Other rules
 - A scan is in range from 0 to 10,000 dbar, -2.5 to 40 °C and 0 to 9 S/m. Any other is set
   aside as out of range, and is neither a good scan nor anyone's neighbour.
 - `-nan` and `N/A` aren't missing readings, so they get the whole upload refused.
+- A near miss of the bad flag, such as `-9.989999999999999992e-29`, isn't missing. It's read as 0.
 - A row of only commas is a scan with every reading missing, but an empty line isn't a scan.
 - A cast whose complete scans are all out of range is stored. Only one with none gets `no_scans`.
 - A spike is more than a limit from the median of the scans around it, in pressure, temperature or
@@ -45,6 +40,11 @@ SPEC.md is silent on these. Each says what the program does for now.
 - A spike in any one reading removes the whole scan. Near an end of a cast, a scan takes its missing
   neighbours from the other side. In a short cast with two middle readings, a spike has to be too
   far from both, so a cast of one or two scans has no spikes.
+- With `downcast.enabled`, a scan that despiking kept is only good if it's on the way down. The
+  others are `in_air`, `soak`, `loop` or `upcast`. It's off by default, and then they're all good.
+- A cast that was stored before there were `downcast` settings counts as having their defaults.
+- Any of the lab's scientists may trim a cast, even a queued one, which stays queued. Its profile is
+  remade at once with its own settings. The trim lasts until it's replaced or the cast is deleted.
 - Density is potential density at the surface, by EOS-80, since density in place grows with pressure
   alone and would hide weak inversions.
 - Salinity (PSS-78) and density come from a bin's means, and are rounded to 4 places before
@@ -60,6 +60,8 @@ SPEC.md is silent on these. Each says what the program does for now.
 - A download is refused first for access, and then if any cast that it covers is queued (409), even
   one with an empty profile. A sheet of many casts is then refused if they have different settings
   (409), and last if they have over 200,000 bins in all (422).
+- Casts have different settings if any one setting differs, even `soak_depth` while `enabled` is
+  false. A trim isn't a setting.
 - In a sheet, `is_inversion` is 1 or 0.
 - A code for a vessel, a cruise or a station has 1 to 64 letters, digits, `.`, `_` or `-`, and
   begins with a letter or a digit. Its case matters.
