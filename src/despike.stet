@@ -1,4 +1,4 @@
-// Decides which of a cast's scans are good.
+// Finds a cast's spikes, and its scans that are out of range.
 import ./scan { Fixed, RawScan, Reading, Scan }
 
 part proofs/despike
@@ -14,7 +14,8 @@ pub data Limits {
   max_conductivity_jump: Jump = 0.05,
 }
 
-pub type Verdict = good | spike | out_of_range
+// The last four are only given later, to scans that were good here, by src/downcast.stet.
+pub type Verdict = good | spike | out_of_range | in_air | soak | loop | upcast
 
 pub data Judged { raw: RawScan, verdict: Verdict }
   where (verdict is :out_of_range) == (raw.if_in_range() is none)
@@ -63,6 +64,7 @@ pub fn judge(scans: [RawScan], limits: Limits) -> List<Judged> {
       :out_of_range => raw.if_in_range() is none
       :spike => raw.if_in_range() is some(scan) and stands_out(scan, around, limits)
       :good => raw.if_in_range() is some(scan) and not stands_out(scan, around, limits)
+      :in_air | :soak | :loop | :upcast => false
     }
   }
 

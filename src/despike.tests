@@ -11,6 +11,7 @@ fn picture(scans: [Scan], limits: Limits) -> Text {
     :good => "."
     :spike => "^"
     :out_of_range => "x"
+    :in_air | :soak | :loop | :upcast => panic("despiking doesn't pick the downcast")
   })
 
   marks.join("")
