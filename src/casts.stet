@@ -37,7 +37,7 @@ pub Cast is Row
 // Every column but the raw scans, which are large.
 pub const cast_columns: Sql = """
   id, cruise, station, number, vessel, uploaded_at, settings,
-  scans, spikes, out_of_range, bins, inversions, is_queued
+  scans, spikes, out_of_range, in_air, soak, loops, upcast, bins, inversions, is_queued
   """
 
 pub fn find(scientist: Scientist, edit tx: Tx, id: Uuid) -> Cast {

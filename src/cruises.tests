@@ -37,6 +37,12 @@ test "a setting that's out of range or misspelled changes nothing" {
       `{"inversion_threshold":-0.01}`,
       `{"despike":{"neighbours":0}}`,
       `{"despike":{"max_temperature_jump":0}}`,
+      `{"downcast":{"soak_depth":-1}}`,
+      `{"downcast":{"soak_depth":10000.000001}}`,
+      `{"downcast":{"min_conductivity":-0.000001}}`,
+      `{"downcast":{"min_conductivity":9.1}}`,
+      `{"downcast":{"enabled":null}}`,
+      `{"downcast":{"enable":true}}`,
       `{"bin_size":2,"minscans":1}`,
     ] {
       expect ann.patch(path, change).status() == 400

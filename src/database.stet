@@ -187,5 +187,56 @@ pub Migrations is db.Schema {
             and born <= invitation.expires_at - interval '168 hours')
         """,
     ).ignorable(),
+
+    // This isn't ignorable, since an older build would call the scans that are left out good.
+    db.step(
+      "add_cast_downcast_counts",
+      """
+        alter table ctd_cast
+          add column in_air bigint not null default 0,
+          add column soak bigint not null default 0,
+          add column loops bigint not null default 0,
+          add column upcast bigint not null default 0;
+        create or replace trigger cast_written
+          after insert or update of
+            settings, spikes, out_of_range, in_air, soak, loops, upcast, bins, inversions
+          on ctd_cast for each row execute function list_cast();
+        create or replace function check_profile() returns trigger language plpgsql as $$
+        declare
+          saved record;
+        begin
+          delete from unchecked_cast where id = new.id;
+          select bins, inversions,
+            scans - spikes - out_of_range - in_air - soak - loops - upcast as good,
+            least(spikes, out_of_range, in_air, soak, loops, upcast) as least_count,
+            in_air + soak + loops + upcast as not_downcast,
+            (settings -> 'downcast' ->> 'enabled')::boolean is true as picks_downcast,
+            (settings ->> 'min_scans')::bigint as min_scans,
+            (settings ->> 'bin_size')::numeric as bin_size,
+            (settings ->> 'inversion_threshold')::numeric as threshold
+          into saved from ctd_cast where id = new.id;
+          if found and (
+            select count(*) = saved.bins
+              and count(*) filter (where is_inversion) = saved.inversions
+              and saved.least_count >= 0
+              and (saved.picks_downcast or saved.not_downcast = 0)
+              and coalesce(sum(good_scans), 0) <= saved.good
+              and count(*) = count(*) filter (where
+                good_scans >= saved.min_scans
+                and 0 <= top_dbar and top_dbar <= pressure_dbar and pressure_dbar < bottom_dbar
+                and bottom_dbar - top_dbar = saved.bin_size
+                and mod(top_dbar, saved.bin_size) = 0
+                and is_inversion = (fall is not null and fall > saved.threshold))
+            from (
+              select *, lag(potential_density_kg_m3) over (order by top_dbar)
+                - potential_density_kg_m3 as fall
+              from bin where cast_id = new.id) level
+          ) is not true then
+            raise sqlstate '23R01' using constraint = tg_name;
+          end if;
+          return null;
+        end $$
+        """,
+    ),
   ]
 }

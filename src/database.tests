@@ -102,6 +102,24 @@ test "a cast's bins, counts and settings can't change without each other" {
   })
 }
 
+test "scans outside the downcast are in no bin, and are only counted while it's picked" {
+  with_sample_cast(() => {
+    enable: Sql =
+      "update ctd_cast set settings = jsonb_set(settings, array['downcast', 'enabled'], 'true')"
+    counts: List<Sql> = ["in_air", "soak", "loops", "upcast"]
+    for count in counts {
+      expect outcome(["update ctd_cast set {count} = 1"]) == out_of_step
+    }
+
+    expect outcome([enable]) == "saved"
+    for count in counts {
+      for (scans, expected) in [(2, out_of_step), (-1, out_of_step), (1, "saved"), (0, "saved")] {
+        expect outcome(["update ctd_cast set {count} = {scans}"]) == expected
+      }
+    }
+  })
+}
+
 test "a stored fall of just the threshold isn't an inversion" {
   with_sample_cast(() => {
     for (fall, expected) in [("0.03", out_of_step), ("0.0301", "saved")] {

@@ -1,16 +1,30 @@
+import keys
 import random
+import sql
+import server/scenarios
+import server/test_db
+import ./database
+import ./main
+import ./profile { Counts }
 import ./scan { RawScan }
+import ./scenes { lab_at_sea, with_server }
+import ./whole_cast {
+  bins, change, check_usual_downcast, counts, lab_picking_downcasts, reprocess_with, upload,
+  verdicts, whole_rows,
+}
+
+with scenarios, keys.Keys, KeyChecks = scenes.test_keys()
 
 fn good_at(pressure: Reading, conductivity: Reading = 3.5) -> Judged {
   Judged { raw: RawScan { pressure, temperature: 10, conductivity }, verdict: :good }
 }
 
-fn verdicts(cast: [Judged], options: Options) -> Text {
+fn names(cast: [Judged], options: Options) -> Text {
   pick(cast, options).map(judged => judged.verdict.name).join(" ")
 }
 
 fn picked(pressures: [Reading]) -> Text {
-  verdicts(pressures.map(pressure => good_at(pressure)), Options { enabled: true })
+  names(pressures.map(pressure => good_at(pressure)), Options { enabled: true })
 }
 
 test picked {
@@ -30,8 +44,8 @@ test picked {
 
 test "a scan in air is neither the start nor the bottom, and makes no loop" {
   cast = [good_at(6), good_at(1), good_at(0, 0.001999), good_at(9, 0), good_at(7, 0.002)]
-  expect verdicts(cast, Options { enabled: true }) == "soak good in_air in_air good"
-  expect verdicts(cast, Options { enabled: true, min_conductivity: 9 })
+  expect names(cast, Options { enabled: true }) == "soak good in_air in_air good"
+  expect names(cast, Options { enabled: true, min_conductivity: 9 })
     == "in_air in_air in_air in_air in_air"
 }
 
@@ -102,4 +116,127 @@ test "the downcast of any cast is the one that the steps give" (seed: u64) {
     expect made.map(judged => judged.verdict) == by_the_steps(cast, options)
     expect made.map(judged => judged.raw) == cast.map(judged => judged.raw)
   }
+}
+
+// ## On the server
+
+test "only a cast's downcast is averaged, or counts toward a bin's minimum" {
+  with_server(() => {
+    (ann, ship) = lab_picking_downcasts("ann")
+    cast = upload(ship, "A", whole_rows())
+    check_usual_downcast(ann, cast)
+
+    reprocess_with(ann, `{"min_scans":2}`)
+    expect bins(ann.get(cast)) == [(1, 2, 1.4), (3, 2, 3.5), (6, 2, 6.5)]
+    reprocess_with(ann, `{"min_scans":3}`)
+    expect bins(ann.get(cast)).is_empty()
+  })
+}
+
+const default_options: Str = `{"enabled":false,"soak_depth":5.000000,"min_conductivity":0.002000}`
+
+test "the downcast isn't picked until that's enabled and the cast is reprocessed" {
+  with_server(() => {
+    (ann, ship) = lab_at_sea("ann")
+    expect ann.get("/cruises/jan/settings").json_at("downcast") == default_options
+    change(ann, `{"min_scans":1}`)
+    cast = upload(ship, "A", whole_rows())
+    before = ann.get(cast)
+    expect counts(before)
+      == Counts { scans: 21, spikes: 0, out_of_range: 0, bins: 7, inversions: 0 }
+
+    changed = ann.patch("/cruises/jan/settings", `{"downcast":{"enabled":true}}`)
+    expect changed.json_at("downcast") == default_options.replace("false", "true")
+    expect ann.get(cast).body == before.body and verdicts(ann, cast) == "g".repeat(21)
+
+    reprocess_with(ann, `{}`)
+    check_usual_downcast(ann, cast)
+  })
+}
+
+test "the start is looked for once the cast has reached the soak's depth, if it ever does" {
+  with_server(() => {
+    (ann, ship) = lab_picking_downcasts("ann")
+    cast = upload(ship, "A", whole_rows())
+    for settings in [`{"downcast":{"soak_depth":5.5}}`, `{"downcast":{"soak_depth":7}}`] {
+      reprocess_with(ann, settings)
+      check_usual_downcast(ann, cast)
+    }
+
+    reprocess_with(ann, `{"downcast":{"soak_depth":6}}`)
+    expect verdicts(ann, cast) == "iiissssssssssssssgguu"
+    expect bins(ann.get(cast)) == [(6, 2, 6.35)]
+  })
+}
+
+test "a spike, or a scan that's out of range, takes no part in picking the downcast" {
+  with_server(() => {
+    (ann, ship) = lab_picking_downcasts("ann")
+    for at, (row, mark) in [("90,10,3.5", "^"), ("6.9,18,3.5", "^"), ("-1,10,3.5", "x")] {
+      var rows = whole_rows()
+      rows[10] = row
+      expect verdicts(ann, upload(ship, "A{at}", rows)) == "iiisssssgg{mark}gllggglguu"
+    }
+  })
+}
+
+test "a scan is in air only under the least conductivity, and a cast may be all in air" {
+  with_server(() => {
+    (ann, ship) = lab_picking_downcasts("ann")
+    fresh = upload(ship, "A", ["1,10,0.002", "2,10,0.002", "3,10,0.001999"])
+    expect verdicts(ann, fresh) == "ggi"
+
+    deck = upload(ship, "B", whole_rows()[..3])
+    expect verdicts(ann, deck) == "iii" and bins(ann.get(deck)).is_empty()
+  })
+}
+
+// These are the settings as the last build wrote them.
+const old_settings: Str =
+  `{"despike":{"neighbours":2,"max_pressure_jump":5.000000,"max_temperature_jump":0.500000,`
+    + `"max_conductivity_jump":0.050000},"bin_size":1.000000,"min_scans":3,`
+    + `"inversion_threshold":0.0300}`
+
+const old_cast: Str = "00000000-0000-4000-8000-000000000001"
+
+fn before_upgrade() -> List<Sql> {
+  raw_csv = scenes.header + "1.5,10,3.5\n".repeat(3)
+  [
+    "insert into lab values ('tenant:1', 'Coastal')",
+    "insert into st_member (id, name, login_name, stamp) values ('bo', 'bo', 'bo', 'unused')",
+    "insert into st_seat (tenant, who, role) values ('tenant:1', 'bo', 'manager')",
+    "insert into invitation values (sha256('code'), 'tenant:1', 'manager', 'bo', now() + '5 days')",
+    "insert into vessel (lab_id, code) values ('tenant:1', 'skua')",
+    "insert into cruise values ('tenant:1', 'jan', {old_settings}::text::jsonb)",
+    """
+      with added as (
+        insert into ctd_cast (id, lab_id, cruise, station, number, vessel, raw_csv, settings,
+          scans, spikes, out_of_range, bins, inversions)
+        select {old_cast}::text::uuid, lab_id, code, 'A', 1, 'skua', {raw_csv}, settings,
+          3, 0, 0, 1, 0
+        from cruise returning id)
+      insert into bin select id, 1, 2, 3, 1.5, 10, 3.5, 31.8571, 1024.5041, false from added
+      """,
+  ]
+}
+
+test "a cast from before the upgrade has the defaults, and shares a sheet with a new one" {
+  older = database.Migrations.steps[..17]
+  settings: [Str] = ["SETUP_CODE={scenes.setup_code}"]
+  test_db.run(main.main, older, settings: settings, inserts: before_upgrade(), () => {
+    ann = scenarios.as_user("ann").with_login(scenes.join("ann", "code"))
+    shown = ann.get("/casts/{old_cast}")
+    expect shown.json_at("cast.settings.downcast") == default_options
+    expect ann.get("/cruises/jan/settings").body == shown.json_at("cast.settings")
+    expect counts(shown) == Counts { scans: 3, spikes: 0, out_of_range: 0, bins: 1, inversions: 0 }
+    expect bins(shown) == [(1, 3, 1.5)] and verdicts(ann, "/casts/{old_cast}") == "ggg"
+
+    ship = scenes.add_ship(ann, "tern")
+    _ = scenes.upload_cast(ship, "B", 1, scenes.plain_cast)
+    expect scenes.column(ann.get("/cruises/jan/profiles.csv").body, "station") == ["A", "B", "B"]
+
+    change(ann, `{"downcast":{"enabled":true}}`)
+    _ = scenes.upload_cast(ship, "A", 1, scenes.plain_cast)
+    expect ann.get("/cruises/jan/profiles.csv?station=A").contains(`"mixed_settings"`)
+  })
 }

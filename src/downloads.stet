@@ -3,6 +3,7 @@
 // empty.
 import csv
 import error
+import json { AsText }
 import sql { Row }
 import uuid { Uuid }
 import server/db { Tx }
@@ -13,8 +14,7 @@ import server/verbs { Verbs }
 import ./access { Casts, Scientist }
 import ./casts { Cast, Filter }
 import ./code { CruiseCode, StationCode, VesselCode }
-import ./despike
-import ./profile { Level }
+import ./profile { Level, Settings }
 import ./scan { Reading }
 
 pub fn add_routes(edit router: http.Router<Text>) {
@@ -58,9 +58,12 @@ fn download_cruise(
 data Extent is Row { queued: Int, bins: Int, different_settings: Int }
 
 fn check_can_be_one_sheet(edit tx: Tx, chosen: sql.Rows<Casts>) {
+  // A cast that was stored before a group of settings existed has that group's defaults.
+  defaults = AsText(Settings {})
   extent = row.required(tx.one<Extent>("""
     select count(*) filter (where is_queued) as queued,
-      coalesce(sum(bins), 0)::bigint as bins, count(distinct settings) as different_settings
+      coalesce(sum(bins), 0)::bigint as bins,
+      count(distinct {defaults}::jsonb || settings) as different_settings
     from {chosen}
     """))
 
@@ -142,7 +145,7 @@ fn download_scans(scientist: Scientist, edit tx: Tx, id: Uuid) -> Response {
 
   var sheet = csv.Writer.for_programs(',')
   sheet.write_row(["pressure_dbar", "temperature_c", "conductivity_s_m", "verdict"])
-  for judged in despike.judge(scan.read_csv(raw_csv), cast.settings.value.despike) {
+  for judged in profile.judge(scan.read_csv(raw_csv), cast.settings.value) {
     sheet.write_row([
       as_cell(judged.raw.pressure),
       as_cell(judged.raw.temperature),

@@ -3,6 +3,7 @@ import json { Json }
 import sql { Row }
 import ./binning { Bin, BinSize, MinScans, counts_toward, is_mean_of, scans_between }
 import ./despike { Judged }
+import ./downcast
 import ./scan { Fixed, RawScan, Reading, Scan }
 import ./seawater { Derived, Water }
 
@@ -11,6 +12,7 @@ pub type Threshold = Derived where 0 <= it <= 100
 
 pub data Settings {
   despike: despike.Limits = despike.Limits {},
+  downcast: downcast.Options = downcast.Options {},
   bin_size: BinSize = 1,
   min_scans: MinScans = 3,
   inversion_threshold: Threshold = 0.03,
@@ -34,14 +36,30 @@ pub data Level {
 pub Level is Json
 pub Level is Row
 
-pub data Counts { scans: Int, spikes: Int, out_of_range: Int, bins: Int, inversions: Int }
+pub data Counts {
+  scans: Int,
+  spikes: Int,
+  out_of_range: Int,
+  in_air: Int = 0,
+  soak: Int = 0,
+  loops: Int = 0,
+  upcast: Int = 0,
+  bins: Int,
+  inversions: Int,
+}
+
 pub Counts is Json
 pub Counts is Row
 
 pub data Profile { levels: List<Level>, counts: Counts }
 
+// Gives each scan its verdict.
+pub fn judge(scans: [RawScan], settings: Settings) -> List<Judged> {
+  downcast.pick(despike.judge(scans, settings.despike), settings.downcast)
+}
+
 pub fn process(scans: [RawScan], settings: Settings) -> Profile {
-  spec judged = despike.judge(scans, settings.despike)
+  spec judged = judge(scans, settings)
 
   claim result.levels == levels_of(judged, settings)
 
@@ -49,19 +67,33 @@ pub fn process(scans: [RawScan], settings: Settings) -> Profile {
   claim result.counts.scans == scans.size
   claim result.counts.spikes == judged.count(each => each.verdict is :spike)
   claim result.counts.out_of_range == scans.count(raw => raw.if_in_range() is none)
+  claim result.counts.in_air == judged.count(each => each.verdict is :in_air)
+  claim result.counts.soak == judged.count(each => each.verdict is :soak)
+  claim result.counts.loops == judged.count(each => each.verdict is :loop)
+  claim result.counts.upcast == judged.count(each => each.verdict is :upcast)
   claim result.counts.bins == result.levels.size
   claim result.counts.inversions == result.levels.count(level => level.is_inversion)
 
   // The bins never hold more scans than were left after cleaning.
   claim result.levels.sum(level => level.good_scans)
-    <= result.counts.scans - result.counts.spikes - result.counts.out_of_range
+    <= result.counts.scans
+      - result.counts.spikes
+      - result.counts.out_of_range
+      - result.counts.in_air
+      - result.counts.soak
+      - result.counts.loops
+      - result.counts.upcast
 
-  cast = despike.judge(scans, settings.despike)
+  cast = judge(scans, settings)
   levels = levels_of(cast, settings)
   counts = Counts {
     scans: cast.size,
     spikes: cast.count(each => each.verdict is :spike),
     out_of_range: cast.count(each => each.verdict is :out_of_range),
+    in_air: cast.count(each => each.verdict is :in_air),
+    soak: cast.count(each => each.verdict is :soak),
+    loops: cast.count(each => each.verdict is :loop),
+    upcast: cast.count(each => each.verdict is :upcast),
     bins: levels.size,
     inversions: levels.count(level => level.is_inversion),
   }

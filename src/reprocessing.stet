@@ -67,6 +67,8 @@ fn reprocess(lab: Tenant, edit tx: Tx, id: Uuid) {
     update {job.casts()} set
       is_queued = false, settings = {AsText(settings)},
       spikes = {made.counts.spikes}, out_of_range = {made.counts.out_of_range},
+      in_air = {made.counts.in_air}, soak = {made.counts.soak},
+      loops = {made.counts.loops}, upcast = {made.counts.upcast},
       bins = {made.counts.bins}, inversions = {made.counts.inversions}
     where id = {id}
     """)

@@ -57,10 +57,11 @@ fn upload(
   cast = row.required(tx.execute_one<Cast>("""
     insert into {ship.own_casts()} (
       cruise, station, number, vessel, raw_csv, settings,
-      scans, spikes, out_of_range, bins, inversions)
+      scans, spikes, out_of_range, in_air, soak, loops, upcast, bins, inversions)
     values (
       {cruise}, {station}, {number}, {ship.vessel}, {raw_csv}, {AsText(settings)},
-      {counts.scans}, {counts.spikes}, {counts.out_of_range}, {counts.bins}, {counts.inversions})
+      {counts.scans}, {counts.spikes}, {counts.out_of_range}, {counts.in_air}, {counts.soak},
+      {counts.loops}, {counts.upcast}, {counts.bins}, {counts.inversions})
     returning {cast_columns}
     """))
   _ = tx.insert_all(access.bins_of(ship.own_casts()).under_parent(cast.id), made.levels)

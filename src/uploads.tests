@@ -18,7 +18,8 @@ test "an uploaded cast is processed with its cruise's settings" {
     first = upload_cast(ship, "A1", 1)
     expect first.status() == 201 and first.text_at("vessel") == "tern"
     expect first.json_at("counts")
-      == `{"scans":12,"spikes":1,"out_of_range":1,"bins":3,"inversions":1}`
+      == `{"scans":12,"spikes":1,"out_of_range":1,"in_air":0,"soak":0,"loops":0,"upcast":0,`
+        + `"bins":3,"inversions":1}`
 
     _ = ann.patch("/cruises/jan/settings", `{"min_scans":1}`)
     expect upload_cast(ship, "A1", 2).int_at("counts.bins") == 4
@@ -76,7 +77,8 @@ test "a cast that can't be read is refused with its line, and nothing is stored"
 
 fn check_one_missing_temperature(ann: TestClient, id: Str) {
   expect ann.get("/casts/{id}").json_at("cast.counts")
-    == `{"scans":7,"spikes":0,"out_of_range":1,"bins":2,"inversions":0}`
+    == `{"scans":7,"spikes":0,"out_of_range":1,"in_air":0,"soak":0,"loops":0,"upcast":0,`
+      + `"bins":2,"inversions":0}`
   sheet = ann.get("/casts/{id}/profile.csv").body
   expect column(sheet, "good_scans") == ["3", "3"]
   expect column(sheet, "temperature_c") == ["10.000000", "10.000000"]
