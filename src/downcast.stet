@@ -1,5 +1,7 @@
 // Picks the way down out of a cast that also has the deck, a soak and the way back.
-import ./despike { Judged, Verdict }
+import json { Json }
+import sql { Row }
+import ./despike { Judged }
 import ./scan { Fixed, Reading }
 
 // In dbar.
@@ -15,21 +17,45 @@ pub data Options {
   min_conductivity: MinConductivity = 0.002,
 }
 
+// Counts from 1, over all of a cast's scans.
+pub type ScanNumber = Int where it >= 1
+
+// Where a scientist says that one cast's downcast lies. Both ends are included.
+pub data Trim { first_scan: ScanNumber? = none, last_scan: ScanNumber? = none }
+pub Trim is Json { writes_null = true }
+pub Trim is Row
+
 // Takes a despiked cast, and leaves good only the scans of its downcast.
-pub fn pick(take cast: List<Judged>, options: Options) -> List<Judged> {
+pub fn pick(take cast: List<Judged>, options: Options, trim: Trim) -> List<Judged> {
   if not options.enabled { return cast }
 
-  wet = set_aside(cast, options.min_conductivity)
-  bottom = find_bottom(wet) else return wet
-  start = find_start(wet, bottom, options.soak_depth)
-  keep_descent(wet, start, bottom)
+  left = set_aside(cast, options.min_conductivity, trim)
+  bottom = find_bottom(left) else return left
+
+  // With a first scan, those before it are set aside already, so no more are soak.
+  start = if trim.first_scan is none { find_start(left, bottom, options.soak_depth) } else { 0 }
+  keep_descent(left, start, bottom)
 }
 
-fn set_aside(cast: [Judged], min_conductivity: MinConductivity) -> List<Judged> {
-  cast.map(judged => {
-    is_in_air = judged.if_good() is some(scan) and scan.conductivity < min_conductivity
-    if is_in_air { Judged { ..judged, verdict: :in_air } } else { judged }
-  })
+// Gives their verdicts to the scans that are in air, or outside the trim.
+fn set_aside(cast: [Judged], min_conductivity: MinConductivity, trim: Trim) -> List<Judged> {
+  var all = List<Judged>()
+  for at, judged in cast {
+    var verdict = judged.verdict
+    if judged.if_good() is some(scan) {
+      if scan.conductivity < min_conductivity {
+        verdict = :in_air
+      } else if trim.first_scan is some(first) and at + 1 < first {
+        verdict = :soak
+      } else if trim.last_scan is some(last) and at + 1 > last {
+        verdict = :upcast
+      }
+    }
+
+    all.push(Judged { raw: judged.raw, verdict })
+  }
+
+  all
 }
 
 // The position of the deepest good scan, or of the last of them in a tie.

@@ -4,6 +4,7 @@ import sql
 import server/scenarios
 import server/test_db
 import ./database
+import ./despike { Verdict }
 import ./main
 import ./profile { Counts }
 import ./scan { RawScan }
@@ -19,8 +20,8 @@ fn good_at(pressure: Reading, conductivity: Reading = 3.5) -> Judged {
   Judged { raw: RawScan { pressure, temperature: 10, conductivity }, verdict: :good }
 }
 
-fn names(cast: [Judged], options: Options) -> Text {
-  pick(cast, options).map(judged => judged.verdict.name).join(" ")
+fn names(cast: [Judged], options: Options, trim: Trim = Trim {}) -> Text {
+  pick(cast, options, trim).map(judged => judged.verdict.name).join(" ")
 }
 
 fn picked(pressures: [Reading]) -> Text {
@@ -49,6 +50,21 @@ test "a scan in air is neither the start nor the bottom, and makes no loop" {
     == "in_air in_air in_air in_air in_air"
 }
 
+fn trimmed(first_scan: ScanNumber?, last_scan: ScanNumber?) -> Text {
+  cast = [good_at(0, 0), good_at(6), good_at(1), good_at(3), good_at(8), good_at(7)]
+  names(cast, Options { enabled: true }, Trim { first_scan, last_scan })
+}
+
+test trimmed {
+  none, none => "in_air soak good good good upcast"
+  1, none    => "in_air good loop loop good upcast"  // The start is the first scan that's left.
+  4, none    => "in_air soak soak good good upcast"
+  6, 6       => "in_air soak soak soak soak good"
+  none, 4    => "in_air good upcast upcast upcast upcast"  // The soak is now the deepest.
+  3, 4       => "in_air soak good good upcast upcast"
+  1, 1       => "in_air upcast upcast upcast upcast upcast"
+}
+
 // ## A plain version, which follows the steps in README.md one by one
 
 data Numbered { number: Int, pressure: Reading, conductivity: Reading }
@@ -64,7 +80,7 @@ fn give(
   left.retain(scan => not fits(scan))
 }
 
-fn by_the_steps(cast: [Judged], options: Options) -> List<Verdict> {
+fn by_the_steps(cast: [Judged], options: Options, trim: Trim) -> List<Verdict> {
   var all = cast.map(judged => judged.verdict), left = List<Numbered>()
   if not options.enabled { return all }
   for at, judged in cast {
@@ -73,13 +89,16 @@ fn by_the_steps(cast: [Judged], options: Options) -> List<Verdict> {
   }
 
   give(edit all, edit left, :in_air, scan => scan.conductivity < options.min_conductivity)
+  give(edit all, edit left, :soak, scan => scan.number < (trim.first_scan else 1))
+  give(edit all, edit left, :upcast, scan => scan.number > (trim.last_scan else cast.size))
   if left.is_empty() { return all }
 
   bottom = left.sorted_by(scan => (-scan.pressure.units, -scan.number))[0].number
   give(edit all, edit left, :upcast, scan => scan.number > bottom)
 
   from = left.find_where(scan => scan.pressure >= options.soak_depth) else 0
-  start = left[from..].sorted_by(scan => (scan.pressure.units, -scan.number))[0].number
+  shallowest = left[from..].sorted_by(scan => (scan.pressure.units, -scan.number))[0]
+  start = if trim.first_scan is none { shallowest.number } else { left[0].number }
   give(edit all, edit left, :soak, scan => scan.number < start)
 
   descent = copy left
@@ -112,8 +131,15 @@ test "the downcast of any cast is the one that the steps give" (seed: u64) {
       min_conductivity: Fixed(rng.below(3)),
     }
 
-    made = pick(cast, options)
-    expect made.map(judged => judged.verdict) == by_the_steps(cast, options)
+    first = 1 + rng.below(cast.size + 1)
+    last = first + rng.below(cast.size + 1)
+    trim = Trim {
+      first_scan: if rng.below(3) == 0 { first } else { none },
+      last_scan: if rng.below(3) == 0 { last } else { none },
+    }
+
+    made = pick(cast, options, trim)
+    expect made.map(judged => judged.verdict) == by_the_steps(cast, options, trim)
     expect made.map(judged => judged.raw) == cast.map(judged => judged.raw)
   }
 }

@@ -14,6 +14,7 @@ import server/verbs { Verbs }
 import ./access { Casts, Scientist }
 import ./casts { Cast, Filter }
 import ./code { CruiseCode, StationCode, VesselCode }
+import ./downcast
 import ./profile { Level, Settings }
 import ./scan { Reading }
 
@@ -145,7 +146,7 @@ fn download_scans(scientist: Scientist, edit tx: Tx, id: Uuid) -> Response {
 
   var sheet = csv.Writer.for_programs(',')
   sheet.write_row(["pressure_dbar", "temperature_c", "conductivity_s_m", "verdict"])
-  for judged in profile.judge(scan.read_csv(raw_csv), cast.settings.value) {
+  for judged in profile.judge(scan.read_csv(raw_csv), cast.settings.value, downcast.Trim {}) {
     sheet.write_row([
       as_cell(judged.raw.pressure),
       as_cell(judged.raw.temperature),

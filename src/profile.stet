@@ -3,7 +3,7 @@ import json { Json }
 import sql { Row }
 import ./binning { Bin, BinSize, MinScans, counts_toward, is_mean_of, scans_between }
 import ./despike { Judged }
-import ./downcast
+import ./downcast { Trim }
 import ./scan { Fixed, RawScan, Reading, Scan }
 import ./seawater { Derived, Water }
 
@@ -54,12 +54,12 @@ pub Counts is Row
 pub data Profile { levels: List<Level>, counts: Counts }
 
 // Gives each scan its verdict.
-pub fn judge(scans: [RawScan], settings: Settings) -> List<Judged> {
-  downcast.pick(despike.judge(scans, settings.despike), settings.downcast)
+pub fn judge(scans: [RawScan], settings: Settings, trim: Trim) -> List<Judged> {
+  downcast.pick(despike.judge(scans, settings.despike), settings.downcast, trim)
 }
 
-pub fn process(scans: [RawScan], settings: Settings) -> Profile {
-  spec judged = judge(scans, settings)
+pub fn process(scans: [RawScan], settings: Settings, trim: Trim = Trim {}) -> Profile {
+  spec judged = judge(scans, settings, trim)
 
   claim result.levels == levels_of(judged, settings)
 
@@ -84,7 +84,7 @@ pub fn process(scans: [RawScan], settings: Settings) -> Profile {
       - result.counts.loops
       - result.counts.upcast
 
-  cast = judge(scans, settings)
+  cast = judge(scans, settings, trim)
   levels = levels_of(cast, settings)
   counts = Counts {
     scans: cast.size,
