@@ -9,5 +9,6 @@ limits src/main.stet
   only src/access may use server/tables
   only src/people may use members.allowed_by_app
   only src/reprocessing may use src/access.admit_job
+  only src/trims may use src/access.Scientist.trimmable_casts
   only src/vessels may use api_keys_sql.device_key_rights
   nobody may use db.unchecked

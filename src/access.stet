@@ -196,6 +196,7 @@ pub fn Scientist.mark_queued(self, edit tx: Tx, cruise: CruiseCode) -> List<Uuid
     """)
 }
 
+pub fn Scientist.trimmable_casts(self) -> sql.Writable<Casts> { Casts.writable(@lab) }
 pub fn Manager.deletable_casts(self) -> sql.Writable<Casts> { Casts.writable(@scientist.lab) }
 
 pub fn Ship.own_casts(self) -> sql.Writable<Casts> {

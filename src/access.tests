@@ -92,6 +92,10 @@ test "nobody outside a lab can tell what casts, cruises, settings or vessels it 
     id = worlds.secretly(owner: ann, outsiders, () => work_in_secret(ann, ship)).text_at("id")
 
     for sheet in ["profile.csv", "scans.csv"] { _ = bo.get("/casts/{id}/{sheet}") }
+    for body in [`{}`, `{"last_scan":12}`, `{"last_scan":13}`] {
+      _ = bo.put("/casts/{id}/trim", body)
+    }
+
     _ = bo.delete("/casts/{id}")
     for number in 1..=2 { _ = upload_cast(bo_ship, "A1", number, other_cast) }
     _ = bo_ship.put("/cruises/feb/stations/A1/casts/1", other_cast, :text)

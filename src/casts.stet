@@ -5,11 +5,14 @@ import sql { Row }
 import uuid { Uuid }
 import server/db { Page, Tx }
 import server/http
+import server/row
 import server/verbs { Verbs }
 import ./access { Casts, Manager, Paging, Scientist }
 import ./code { CruiseCode, StationCode, VesselCode }
 import ./cruises
+import ./downcast { Trim }
 import ./profile { Counts, Level, Settings }
+import ./scan
 
 pub fn add_routes(edit router: http.Router<Text>) {
   router.query("GET /cruises/:cruise/casts", list_casts)
@@ -17,8 +20,8 @@ pub fn add_routes(edit router: http.Router<Text>) {
   router.change("DELETE /casts/:id", delete_cast)
 }
 
-// `settings` are those that its profile was made with. It `is_queued` while it waits to be
-// reprocessed.
+// `settings` and `trim` are those that its profile was made with. It `is_queued` while it waits to
+// be reprocessed.
 pub data Cast {
   id: Uuid,
   cruise: CruiseCode,
@@ -27,6 +30,7 @@ pub data Cast {
   vessel: VesselCode,
   uploaded_at: Moment,
   settings: AsText<Settings>,
+  trim: Trim,
   counts: Counts,
   is_queued: Bool,
 }
@@ -36,7 +40,7 @@ pub Cast is Row
 
 // Every column but the raw scans, which are large.
 pub const cast_columns: Sql = """
-  id, cruise, station, number, vessel, uploaded_at, settings,
+  id, cruise, station, number, vessel, uploaded_at, settings, first_scan, last_scan,
   scans, spikes, out_of_range, in_air, soak, loops, upcast, bins, inversions, is_queued
   """
 
@@ -72,12 +76,38 @@ fn list_casts(
   tx.page<Cast>(rows, "station, number, vessel", paging.page())
 }
 
-data CastWithProfile is Json { cast: Cast, profile: List<Level> }
+pub data CastWithProfile is Json { cast: Cast, profile: List<Level> }
 
-fn show_cast(scientist: Scientist, edit tx: Tx, id: Uuid) -> CastWithProfile {
+pub fn show_cast(scientist: Scientist, edit tx: Tx, id: Uuid) -> CastWithProfile {
   cast = find(scientist, edit tx, id)
   bins = scientist.bins("id = {id}")
   CastWithProfile { cast, profile: tx.all<Level>("select * from {bins} order by top_dbar") }
+}
+
+// The bins, the counts, the settings and the trim change together, so a reader sees the old profile
+// or the new one.
+pub fn remake_profile(
+  edit tx: Tx,
+  casts: sql.Writable<Casts>,
+  id: Uuid,
+  settings: Settings,
+  trim: Trim,
+) {
+  raw_csv = row.required(tx.one<Text>("select raw_csv from {casts} where id = {id}"))
+  made = profile.process(scan.read_csv(raw_csv), settings, trim)
+
+  tx.must_change("""
+    update {casts} set
+      settings = {AsText(settings)}, first_scan = {trim.first_scan}, last_scan = {trim.last_scan},
+      spikes = {made.counts.spikes}, out_of_range = {made.counts.out_of_range},
+      in_air = {made.counts.in_air}, soak = {made.counts.soak},
+      loops = {made.counts.loops}, upcast = {made.counts.upcast},
+      bins = {made.counts.bins}, inversions = {made.counts.inversions}
+    where id = {id}
+    """)
+  bins = access.bins_of(casts).under_parent(id)
+  tx.execute("delete from {bins} where cast_id = {id}")
+  _ = tx.insert_all(bins, made.levels)
 }
 
 // This is how a wrong upload is put right, since a ship can't replace one.

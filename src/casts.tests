@@ -1,6 +1,5 @@
 import keys
 import server/scenarios { Reply }
-import ./scan
 import ./scenes { add_colleague, lab_at_sea, sample_cast, upload_cast, with_server }
 
 with scenarios, keys.Keys, KeyChecks = scenes.test_keys()

@@ -238,5 +238,15 @@ pub Migrations is db.Schema {
         end $$
         """,
     ),
+    db.step(
+      "add_cast_trim",
+      """
+        alter table ctd_cast
+          add column first_scan bigint,
+          add column last_scan bigint,
+          add constraint trim_fits check (
+            coalesce(first_scan, 1) between 1 and coalesce(last_scan, scans) and last_scan <= scans)
+        """,
+    ),
   ]
 }

@@ -120,6 +120,24 @@ test "scans outside the downcast are in no bin, and are only counted while it's 
   })
 }
 
+test "a stored trim lies within its cast's scans" {
+  with_sample_cast(() => {
+    changes: List<Sql> = [
+      "first_scan = 0",
+      "first_scan = 13",
+      "last_scan = 0",
+      "last_scan = 13",
+      "first_scan = 3, last_scan = 2",
+    ]
+
+    for change in changes {
+      expect outcome(["update ctd_cast set {change}"]).contains("trim_fits")
+    }
+
+    expect outcome(["update ctd_cast set first_scan = 1, last_scan = 12"]) == "saved"
+  })
+}
+
 test "a stored fall of just the threshold isn't an inversion" {
   with_sample_cast(() => {
     for (fall, expected) in [("0.03", out_of_step), ("0.0301", "saved")] {

@@ -168,6 +168,7 @@ test "the downcast isn't picked until that's enabled and the cast is reprocessed
     change(ann, `{"min_scans":1}`)
     cast = upload(ship, "A", whole_rows())
     before = ann.get(cast)
+    expect before.json_at("cast.trim") == `{"first_scan":null,"last_scan":null}`
     expect counts(before)
       == Counts { scans: 21, spikes: 0, out_of_range: 0, bins: 7, inversions: 0 }
 
@@ -254,6 +255,7 @@ test "a cast from before the upgrade has the defaults, and shares a sheet with a
     shown = ann.get("/casts/{old_cast}")
     expect shown.json_at("cast.settings.downcast") == default_options
     expect ann.get("/cruises/jan/settings").body == shown.json_at("cast.settings")
+    expect shown.json_at("cast.trim") == `{"first_scan":null,"last_scan":null}`
     expect counts(shown) == Counts { scans: 3, spikes: 0, out_of_range: 0, bins: 1, inversions: 0 }
     expect bins(shown) == [(1, 3, 1.5)] and verdicts(ann, "/casts/{old_cast}") == "ggg"
 

@@ -14,7 +14,6 @@ import server/verbs { Verbs }
 import ./access { Casts, Scientist }
 import ./casts { Cast, Filter }
 import ./code { CruiseCode, StationCode, VesselCode }
-import ./downcast
 import ./profile { Level, Settings }
 import ./scan { Reading }
 
@@ -146,7 +145,7 @@ fn download_scans(scientist: Scientist, edit tx: Tx, id: Uuid) -> Response {
 
   var sheet = csv.Writer.for_programs(',')
   sheet.write_row(["pressure_dbar", "temperature_c", "conductivity_s_m", "verdict"])
-  for judged in profile.judge(scan.read_csv(raw_csv), cast.settings.value, downcast.Trim {}) {
+  for judged in profile.judge(scan.read_csv(raw_csv), cast.settings.value, cast.trim) {
     sheet.write_row([
       as_cell(judged.raw.pressure),
       as_cell(judged.raw.temperature),

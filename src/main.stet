@@ -20,6 +20,7 @@ import ./labs { SetupCode }
 import ./people
 import ./reprocessing
 import ./sessions
+import ./trims
 import ./uploads
 import ./vessels
 
@@ -38,6 +39,7 @@ fn add_routes(edit router: http.Router<Text>) {
   cruises.add_routes(edit router)
   uploads.add_routes(edit router)
   casts.add_routes(edit router)
+  trims.add_routes(edit router)
   downloads.add_routes(edit router)
   reprocessing.add_routes(edit router)
   router.health("/healthz", () => true)

@@ -1,5 +1,5 @@
 // Makes a cruise's profiles again from its raw casts. A cruise may have hundreds, so each is a job.
-import json { AsText, Json }
+import json { Json }
 import sql { Row }
 import uuid { Uuid }
 import server/db { Tx }
@@ -9,10 +9,10 @@ import server/jobs_sql { Queue }
 import server/owned { Tenant }
 import server/verbs { Verbs }
 import ./access { Scientist }
+import ./casts
 import ./code { CruiseCode }
 import ./cruises
-import ./profile
-import ./scan
+import ./downcast { Trim }
 
 pub fn add_routes(edit router: http.Router<Text>) {
   router.change("POST /cruises/:cruise/reprocess", queue_cruise)
@@ -50,29 +50,17 @@ fn run_jobs() {
   }, options)
 }
 
-data RawCast is Row { cruise: CruiseCode, raw_csv: Text }
+data Waiting is Row { cruise: CruiseCode, trim: Trim }
 
-// The bins, the counts and the settings change together, so a reader sees the old profile or the
-// new one.
 fn reprocess(lab: Tenant, edit tx: Tx, id: Uuid) {
   job = access.admit_job(lab, edit tx)
 
   // The cast may have been deleted, or done by a try that ended in a crash.
-  raw = tx.one<RawCast>("select cruise, raw_csv from {job.casts()} where id = {id} and is_queued")
-    else return
-  settings = cruises.settings_of(edit tx, job.cruises(), raw.cruise)
-  made = profile.process(scan.read_csv(raw.raw_csv), settings)
-
-  tx.must_change("""
-    update {job.casts()} set
-      is_queued = false, settings = {AsText(settings)},
-      spikes = {made.counts.spikes}, out_of_range = {made.counts.out_of_range},
-      in_air = {made.counts.in_air}, soak = {made.counts.soak},
-      loops = {made.counts.loops}, upcast = {made.counts.upcast},
-      bins = {made.counts.bins}, inversions = {made.counts.inversions}
-    where id = {id}
+  cast = tx.execute_one<Waiting>("""
+    update {job.casts()} set is_queued = false where id = {id} and is_queued
+    returning cruise, first_scan, last_scan
     """)
-  bins = access.bins_of(job.casts()).under_parent(id)
-  tx.execute("delete from {bins} where cast_id = {id}")
-  _ = tx.insert_all(bins, made.levels)
+    else return
+  settings = cruises.settings_of(edit tx, job.cruises(), cast.cruise)
+  casts.remake_profile(edit tx, job.casts(), id, settings, cast.trim)
 }

@@ -2,6 +2,7 @@ import keys
 import tasks
 import server/scenarios { Reply, TestClient, becomes_true, wait }
 import ./casts { Cast }
+import ./scan
 import ./profile { Level, Settings }
 import ./scenes {
   column, is_refused_as_queued, lab_at_sea, plain_cast, sample_cast, upload_cast,

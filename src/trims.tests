@@ -1,0 +1,133 @@
+import keys
+import server/scenarios { Reply, TestClient, anonymous }
+import ./profile { Counts }
+import ./scenes { add_colleague, column, lab_at_sea, with_server }
+import ./whole_cast {
+  bins, change, check_usual_downcast, counts, lab_picking_downcasts, reprocess_with, rows_at, send,
+  upload, verdicts, whole_rows,
+}
+
+with scenarios, keys.Keys, KeyChecks = scenes.test_keys()
+
+const no_trim: Str = `{"first_scan":null,"last_scan":null}`
+const middle: Str = `{"first_scan":11,"last_scan":16}`
+
+fn trim(scientist: TestClient, cast: Str, body: Str) -> Reply {
+  reply = scientist.put("{cast}/trim", body)
+  expect reply.status() == 200 and reply.body == scientist.get(cast).body
+  reply
+}
+
+// Checks the whole cast as it is when trimmed to its middle.
+fn check_middle(scientist: TestClient, cast: Str) {
+  shown = scientist.get(cast)
+  expect shown.json_at("cast.trim") == middle
+  expect bins(shown) == [(2, 1, 2.5), (3, 2, 3.5), (4, 1, 4.5)]
+  expect verdicts(scientist, cast) == "iiisssssssggllgguuuuu"
+}
+
+test "a trim replaces the last one, and an empty one clears it" {
+  with_server(() => {
+    (ann, ship) = lab_picking_downcasts("ann")
+    cast = upload(ship, "A", rows_at([1, 2, 3, 4, 5, 6, 7]))
+    uploaded = ann.get(cast)
+    expect uploaded.json_at("cast.trim") == no_trim
+    expect verdicts(ann, cast) == "ssssggg" and bins(uploaded).size == 3
+
+    from_first = trim(ann, cast, `{"first_scan":1}`)
+    expect from_first.json_at("cast.trim") == `{"first_scan":1,"last_scan":null}`
+    expect counts(from_first)
+      == Counts { scans: 7, spikes: 0, out_of_range: 0, bins: 7, inversions: 0 }
+
+    to_sixth = trim(ann, cast, `{"last_scan":6}`)
+    expect to_sixth.json_at("cast.trim") == `{"first_scan":null,"last_scan":6}`
+    expect counts(to_sixth) == Counts { ..counts(from_first), soak: 4, upcast: 1, bins: 2 }
+
+    expect trim(ann, cast, each(`{}`, no_trim)).body == uploaded.body
+  })
+}
+
+test "a trim outlasts a retry and reprocessing, and doesn't mix a cruise's settings" {
+  with_server(() => {
+    (ann, ship) = lab_picking_downcasts("ann")
+    (cast, other) = (upload(ship, "A", whole_rows()), upload(ship, "B", whole_rows()))
+    trimmed = trim(ann, cast, middle)
+    check_middle(ann, cast)
+    check_usual_downcast(ann, other)
+    expect column(ann.get("/cruises/jan/profiles.csv").body, "station").join("") == "AAABBBBB"
+    listed = ann.get("/cruises/jan/casts")
+    expect listed.json_at("items.0.trim") == middle and listed.json_at("items.1.trim") == no_trim
+
+    retry = send(ship, "A", whole_rows())
+    expect retry.status() == 200 and retry.body == trimmed.json_at("cast")
+    expect ann.get(cast).body == trimmed.body
+    reprocess_with(ann, `{}`)
+    expect ann.get(cast).body == trimmed.body
+
+    on_deck = trim(ann, cast, `{"first_scan":1,"last_scan":3}`)
+    expect counts(on_deck).in_air == 3 and counts(on_deck).upcast == 18 and bins(on_deck).is_empty()
+  })
+}
+
+test "a trim uses the cast's own settings, and does nothing while they don't pick the downcast" {
+  with_server(() => {
+    (ann, ship) = lab_picking_downcasts("ann")
+    cast = upload(ship, "A", whole_rows())
+    change(ann, `{"bin_size":2}`)
+    expect trim(ann, cast, middle).json_at("cast.settings.bin_size") == "1.000000"
+    check_middle(ann, cast)
+
+    reprocess_with(ann, `{}`)
+    expect bins(ann.get(cast)) == [(2, 3, 3.166667), (4, 1, 4.5)]
+
+    reprocess_with(ann, `{"downcast":{"enabled":false}}`)
+    whole = ann.get(cast)
+    expect whole.json_at("cast.trim") == middle and verdicts(ann, cast) == "g".repeat(21)
+    expect bins(trim(ann, cast, `{"last_scan":1}`)) == bins(whole)
+  })
+}
+
+test "a trim's numbers count spikes and missing readings, but not empty lines" {
+  with_server(() => {
+    (ann, ship) = lab_picking_downcasts("ann")
+    cast = upload(ship, "A", [",,", "", "1,10,3.5", "2,30,3.5"] + rows_at([3, 4, 5]) + ["-1,10,0"])
+    _ = trim(ann, cast, `{"first_scan":4,"last_scan":5}`)
+    expect verdicts(ann, cast) == "xs^ggux"
+    _ = trim(ann, cast, `{"first_scan":3,"last_scan":7}`)
+    expect verdicts(ann, cast) == "xs^gggx"
+    expect ann.put("{cast}/trim", `{"last_scan":8}`).status() == 400
+  })
+}
+
+test "a trim that doesn't fit, or isn't from one of the lab's scientists, changes nothing" {
+  with_server(() => {
+    ((ann, ship), (other, _)) = (lab_picking_downcasts("ann"), lab_at_sea("other"))
+    cast = upload(ship, "A", whole_rows())
+    for body in [
+      `{"first_scan":0}`,
+      `{"first_scan":1.5}`,
+      `{"first_scan":22}`,
+      `{"last_scan":0}`,
+      `{"last_scan":22}`,
+      `{"last_scan":99999999999999999999}`,
+      `{"first_scan":12,"last_scan":11}`,
+      `{"first":12}`,
+      `null`,
+      "",
+    ] {
+      expect ann.put("{cast}/trim", body).status() == 400
+    }
+
+    // A refusal doesn't tell an outsider how long the cast is.
+    for body in [middle, `{"last_scan":22}`] {
+      expect other.put("{cast}/trim", body).status() == 404
+    }
+
+    for caller in [ship, anonymous()] { expect caller.put("{cast}/trim", middle).status() == 401 }
+    check_usual_downcast(ann, cast)
+    expect ann.get(cast).json_at("cast.trim") == no_trim
+
+    bo = add_colleague(ann, "bo", "scientist")
+    expect bins(trim(bo, cast, `{"first_scan":12,"last_scan":12}`)) == [(3, 1, 3.5)]
+  })
+}
