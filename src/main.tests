@@ -6,6 +6,7 @@ import random
 import server/scenarios { TestClient, becomes_true, kill, start }
 import ./casts { Cast }
 import ./despike
+import ./downcast { Trim }
 import ./profile { Counts, Level, Settings }
 import ./raw_scans { as_raw }
 import ./scan { Fixed, Scan }
@@ -17,17 +18,21 @@ with scenarios, keys.Keys, KeyChecks = scenes.test_keys()
 type Number = Int where 1 <= it <= 3
 type CastSeed = u64 where it <= 3
 
+// A cast has 60 scans, so some of these don't fit.
+type End = Int where 1 <= it <= 65
+
 type Action =
   | upload(Number, CastSeed)
   | tune(u64)
   | change(Settings)
+  | trim(Number, End?, End?)
   | reprocess
   | delete(Number)
   | crash
 
 type Actions = List<Action> where it.size <= 10
 
-data Stored { id: Text, number: Int, seed: CastSeed, settings: Settings }
+data Stored { id: Text, number: Int, seed: CastSeed, settings: Settings, trim: Trim = Trim {} }
 
 // It heaves on its way down from the deck, through noisy water with a few spikes.
 fn coastal_cast(seed: CastSeed) -> List<Scan> {
@@ -64,6 +69,17 @@ fn likely_settings(seed: u64) -> Settings {
   }
 }
 
+fn with_downcast(settings: Settings, seed: u64) -> Settings {
+  var rng = random.new(seed)
+  options = downcast.Options {
+    enabled: rng.below(4) > 0,
+    soak_depth: Fixed(0.5) * rng.below(14),
+    min_conductivity: 2.49 + Fixed(0.005) * rng.below(5),
+  }
+
+  Settings { ..settings, downcast: options }
+}
+
 fn set_settings(ann: TestClient, wanted: Settings) -> Settings {
   expect ann.patch("/cruises/jan/settings", json.encode(wanted)).status() == 200
   wanted
@@ -71,16 +87,19 @@ fn set_settings(ann: TestClient, wanted: Settings) -> Settings {
 
 fn check_cast(ann: TestClient, stored: Stored) {
   scans = coastal_cast(stored.seed).map(as_raw)
-  made = profile.process(scans, stored.settings)
+  made = profile.process(scans, stored.settings, stored.trim)
   shown = ann.get("/casts/{stored.id}")
   cast = json.decode<Cast>(shown.json_at("cast"))
-  expect cast.settings.value == stored.settings and cast.counts == made.counts
+  expect cast.settings.value == stored.settings and cast.trim == stored.trim
+  expect cast.counts == made.counts
   expect json.decode<List<Level>>(shown.json_at("profile")) == made.levels
 
   sheet = ann.get("/casts/{stored.id}/scans.csv").body
   expect scan.read_csv(sheet) == scans
   expect sheet.count(",spike") == made.counts.spikes
   expect sheet.count(",out_of_range") == made.counts.out_of_range
+  expect scenes.column(sheet, "verdict")
+    == profile.judge(scans, stored.settings, stored.trim).map(judged => "{judged.verdict.name}")
 }
 
 fn check_cruise(ann: TestClient, model: [Stored]) {
@@ -94,7 +113,8 @@ fn check_cruise(ann: TestClient, model: [Stored]) {
   }
 
   rows = model.flat_map(stored => {
-    profile.process(coastal_cast(stored.seed).map(as_raw), stored.settings).levels.map(level => {
+    scans = coastal_cast(stored.seed).map(as_raw)
+    profile.process(scans, stored.settings, stored.trim).levels.map(level => {
       "jan,A1,{stored.number},tern,{level.top_dbar},{level.bottom_dbar},{level.good_scans},"
         + "{level.pressure_dbar},{level.temperature_c},{level.conductivity_s_m},"
         + "{level.salinity},{level.potential_density_kg_m3},{Int(level.is_inversion)}"
@@ -104,7 +124,7 @@ fn check_cruise(ann: TestClient, model: [Stored]) {
   expect sheet.status() == 200 and sheet.body.lines()[1..].join("\n") == rows.join("\n")
 }
 
-test "what's stored and shown is the profile of each raw cast under its settings" (
+test "what's stored and shown is the profile of each raw cast under its settings and trim" (
   actions: Actions,
 ) {
   set_time_limit(120s)
@@ -123,8 +143,16 @@ test "what's stored and shown is the profile of each raw cast under its settings
             model.sort_by(stored => stored.number)
           }
         }
-        :tune(seed) => current = set_settings(ann, likely_settings(seed))
+        :tune(seed) => current = set_settings(ann, with_downcast(likely_settings(seed), seed))
         :change(wanted) => current = set_settings(ann, wanted)
+        :trim(number, first_scan, last_scan) => {
+          edit stored = model.first_where(each => each.number == number) else continue
+          trim = Trim { first_scan, last_scan }
+          fits = (first_scan else 1) <= (last_scan else 60) <= 60
+          reply = ann.put("/casts/{stored.id}/trim", json.encode(trim))
+          expect reply.status() == if fits { 200 } else { 400 }
+          if fits { stored.trim = trim }
+        }
         :reprocess => {
           expect ann.post("/cruises/jan/reprocess", "").int_at("queued") == model.size
           expect becomes_true(

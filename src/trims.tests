@@ -1,7 +1,11 @@
+import json
 import keys
-import server/scenarios { Reply, TestClient, anonymous }
-import ./profile { Counts }
-import ./scenes { add_colleague, column, lab_at_sea, with_server }
+import tasks
+import server/scenarios { Reply, TestClient, anonymous, becomes_true, wait }
+import ./casts { Cast }
+import ./profile { Counts, Level }
+import ./scan
+import ./scenes { add_colleague, column, lab_at_sea, while_bins_are_held, with_server }
 import ./whole_cast {
   bins, change, check_usual_downcast, counts, lab_picking_downcasts, reprocess_with, rows_at, send,
   upload, verdicts, whole_rows,
@@ -129,5 +133,93 @@ test "a trim that doesn't fit, or isn't from one of the lab's scientists, change
 
     bo = add_colleague(ann, "bo", "scientist")
     expect bins(trim(bo, cast, `{"first_scan":12,"last_scan":12}`)) == [(3, 1, 3.5)]
+  })
+}
+
+// Returns the cast, having checked that its profile is the whole cast's under what's shown with it.
+fn checked(shown: Reply) -> Cast {
+  cast = json.decode<Cast>(shown.json_at("cast"))
+  scans = scan.read_csv(scenes.header + whole_rows().join("\n"))
+  made = profile.process(scans, cast.settings.value, cast.trim)
+  expect cast.counts == made.counts
+  expect json.decode<List<Level>>(shown.json_at("profile")) == made.levels
+  cast
+}
+
+fn finish_reprocessing(scientist: TestClient, cast: Str) {
+  expect becomes_true(5m, () => {
+    shown = scientist.get(cast)
+    shown.end is :status(200) and not checked(shown).is_queued
+  })
+}
+
+// The trim waits for the lab's lock behind A's job, and gets it ahead of B's.
+test "a queued cast that's trimmed stays queued, and its job keeps the trim" {
+  with_server(() => {
+    (ann, ship) = lab_picking_downcasts("ann")
+    (_, cast) = (upload(ship, "A", whole_rows()), upload(ship, "B", whole_rows()))
+    change(ann, `{"bin_size":2}`)
+    while_bins_are_held("A", 2s, () => {
+      _ = ann.post("/cruises/jan/reprocess", "")
+      wait(1s)
+      trimmed = checked(ann.put("{cast}/trim", middle))
+      expect trimmed.is_queued and trimmed.settings.value.bin_size == 1 and trimmed.counts.bins == 3
+    })
+
+    finish_reprocessing(ann, cast)
+    expect bins(ann.get(cast)) == [(2, 3, 3.166667), (4, 1, 4.5)]
+  })
+}
+
+test "a trim that comes while its cast's job is running is applied to the new settings" {
+  with_server(() => {
+    (ann, ship) = lab_picking_downcasts("ann")
+    cast = upload(ship, "A", whole_rows())
+    change(ann, `{"bin_size":2}`)
+    while_bins_are_held("A", 2s, () => {
+      _ = ann.post("/cruises/jan/reprocess", "")
+      wait(1s)
+      expect not checked(trim(ann, cast, middle)).is_queued
+    })
+
+    expect bins(ann.get(cast)) == [(2, 3, 3.166667), (4, 1, 4.5)]
+  })
+}
+
+test "a profile matches what's shown with it, though people trim and reprocess at once" {
+  set_time_limit(120s)
+  with_server(() => {
+    (ann, ship) = lab_picking_downcasts("ann")
+    scientists = [ann, add_colleague(ann, "bo", "scientist")]
+    cast = upload(ship, "A", whole_rows())
+    change(ann, `{"bin_size":2}`)
+    sent = simulate(only: [], () => tasks.map_index(4, i => {
+      scientist = scientists[i % 2]
+      wanted = Trim { first_scan: 9 + i, last_scan: 16 + i }
+      wait(300us * i)
+      if i == 1 {
+        expect scientist.post("/cruises/jan/reprocess", "").status() == 202
+      }
+
+      expect checked(scientist.put("{cast}/trim", json.encode(wanted))).trim == wanted
+      for _ in 0..3 { _ = checked(scientist.get(cast)) }
+      wanted
+    }))
+
+    finish_reprocessing(ann, cast)
+    last = checked(ann.get(cast))
+    expect sent.has(last.trim) and last.settings.value.bin_size == 2
+  })
+}
+
+test "a trim is saved whole or not at all, whatever fails" {
+  set_time_limit(120s)
+  with_server(() => {
+    (ann, ship) = lab_picking_downcasts("ann")
+    cast = upload(ship, "A", whole_rows())
+    reply = simulate(() => ann.put("{cast}/trim", middle))
+    expect becomes_true(2m, () => ann.get(cast).end is :status(200))
+    now = json.encode(checked(ann.get(cast)).trim)
+    expect now == middle or (reply.end is not :status(200) and now == no_trim)
   })
 }

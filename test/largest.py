@@ -1,5 +1,7 @@
 #!/usr/bin/env python3
 """Runs the largest casts through the built server, and compares a profile with a plain version."""
+import itertools
+import math
 import random
 import statistics
 import time
@@ -33,15 +35,23 @@ def as_csv(scans, padding=0):
     return ",".join(COLUMNS) + ",note\n" + "".join(f"{row},{'x' * padding}\n" for row in rows)
 
 
-def plain_profile(scans):
-    """Returns each bin's top, count and means under the default settings."""
+def despiked(scans):
+    """Returns the positions of the scans that aren't spikes under the default settings."""
     limits = [5 * MILLION, 500_000, 50_000]
-    bins = defaultdict(list)
+    kept = []
     for i, scan in enumerate(scans):
         start = min(max(i - 2, 0), len(scans) - 5)
         medians = [statistics.median(channel) for channel in zip(*scans[start:start + 5])]
         if all(abs(value - median) <= limit for value, median, limit in zip(scan, medians, limits)):
-            bins[scan[0] // MILLION].append(scan)
+            kept.append(i)
+    return kept
+
+
+def plain_profile(good_scans):
+    """Returns each bin's top, count and means under the default settings."""
+    bins = defaultdict(list)
+    for scan in good_scans:
+        bins[scan[0] // MILLION].append(scan)
     return [
         (top, len(good), [round(Fraction(sum(channel), len(good))) for channel in zip(*good)])
         for top, good in sorted(bins.items())
@@ -49,7 +59,7 @@ def plain_profile(scans):
     ]
 
 
-def check_profile(rows, scans):
+def check_profile(rows, scans, good=None):
     got = [
         (
             Decimal(row["top_dbar"]),
@@ -58,7 +68,7 @@ def check_profile(rows, scans):
         )
         for row in rows
     ]
-    assert got == plain_profile(scans)
+    assert got == plain_profile(scans[i] for i in (despiked(scans) if good is None else good))
     densities = [Decimal(row["potential_density_kg_m3"]) for row in rows]
     falls = [above - below > Decimal("0.03") for above, below in zip(densities, densities[1:])]
     assert [row["is_inversion"] == "1" for row in rows] == [False] + falls and any(falls)
@@ -94,6 +104,62 @@ def check_unrounded_cast(scans):
     # One reading may be nearly all of an upload.
     longest = ",".join(COLUMNS) + "\n1,10,3." + "3" * (MAX_BODY - 100)
     call("PUT", "/cruises/jan/stations/A1/casts/2", key, longest, 201)
+
+
+def make_whole_cast():
+    """Returns the deck, a soak to 10 dbar, a descent in a swell and the way back."""
+    legs = [(2_000, 0, 0), (1_000, 0, 10), (3_000, 10, 10), (1_000, 10, 1), (100_000, 1, 4_000)]
+    legs.append((MAX_SCANS - sum(leg[0] for leg in legs), 4_000, 0))
+    depths = [begin + (end - begin) * i / count for count, begin, end in legs for i in range(count)]
+    scans = make_cast()
+    for i, (scan, depth) in enumerate(zip(scans, depths)):
+        scan[0] = round((depth + 0.6 + 0.5 * math.sin(i / 8)) * 100) * 10_000
+        if i < legs[0][0]:
+            scan[2] = 0
+    return scans
+
+
+def plain_verdicts(scans, kept, first_scan=None, last_scan=None):
+    """Follows README.md's steps, with the default settings."""
+    verdicts = ["spike"] * len(scans)
+    left = kept
+
+    def give(verdict, fits):
+        nonlocal left
+        for i in filter(fits, left):
+            verdicts[i] = verdict
+        left = [i for i in left if not fits(i)]
+
+    give("in_air", lambda i: scans[i][2] < 2_000)
+    give("soak", lambda i: first_scan and i + 1 < first_scan)
+    give("upcast", lambda i: last_scan and i + 1 > last_scan)
+    bottom = max(left, key=lambda i: (scans[i][0], i))
+    give("upcast", lambda i: i > bottom)
+    soaked = next((i for i in left if scans[i][0] >= 5 * MILLION), left[0])
+    start = min((i for i in left if i >= soaked), key=lambda i: (scans[i][0], -i))
+    give("soak", lambda i: not first_scan and i < start)
+    deepest = dict(zip(left, itertools.accumulate((scans[i][0] for i in left), max)))
+    give("loop", lambda i: scans[i][0] < deepest[i])
+    give("good", lambda i: True)
+    return verdicts
+
+
+def check_downcast():
+    """Picks the downcast of the longest cast, and trims it."""
+    manager, key = set_up_lab("di")
+    call("PATCH", "/cruises/jan/settings", manager, {"downcast": {"enabled": True}})
+    scans = make_whole_cast()
+    kept = despiked(scans)
+    cast = "/casts/" + call("PUT", "/cruises/jan/stations/A1/casts/1", key, as_csv(scans), 201)["id"]
+
+    for trim in [{}, {"first_scan": 20_000, "last_scan": 90_000}]:
+        if trim:
+            call("PUT", f"{cast}/trim", manager, trim)
+        verdicts = plain_verdicts(scans, kept, **trim)
+        assert set(verdicts) == {"spike", "in_air", "soak", "loop", "upcast", "good"}
+        assert [row["verdict"] for row in call("GET", f"{cast}/scans.csv", manager)] == verdicts
+        good = [i for i, verdict in enumerate(verdicts) if verdict == "good"]
+        check_profile(call("GET", f"{cast}/profile.csv", manager), scans, good)
 
 
 def reprocess(ann, settings):
@@ -139,6 +205,13 @@ def run():
     assert len(call("GET", "/cruises/jan/profiles.csv", bo)) == 1
 
     check_unrounded_cast(scans)
+    check_downcast()
+
+    # The largest trim: the longest upload, the widest window and the most bins.
+    call("PATCH", "/cruises/jan/settings", bo, {"downcast": {"enabled": True}})
+    cast = "/casts/" + call("PUT", f"{casts}/2", bo_key, largest, 201)["id"]
+    trimmed = call("PUT", f"{cast}/trim", bo, {"first_scan": 1, "last_scan": MAX_SCANS})
+    assert len(trimmed["profile"]) == 100_000
 
 
 with serving():

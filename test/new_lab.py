@@ -71,6 +71,7 @@ requests = [
     get(cast),
     get(f"{cast}/profile.csv"),
     get(f"{cast}/scans.csv"),
+    ("a trim", lambda: call("PUT", f"{cast}/trim", ann, {"first_scan": 2})),
     ("an upload", lambda: upload(key, CASTS + 1, DEEP_BINS)),
     (f"DELETE {cast}", lambda: call("DELETE", cast, ann, expect=204)),
 ]
