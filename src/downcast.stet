@@ -1,7 +1,7 @@
 // Picks the way down out of a cast that also has the deck, a soak and the way back.
 import json { Json }
 import sql { Row }
-import ./despike { Judged }
+import ./despike { Judged, Verdict }
 import ./scan { Fixed, Reading }
 
 // In dbar.
@@ -25,8 +25,125 @@ pub data Trim { first_scan: ScanNumber? = none, last_scan: ScanNumber? = none }
 pub Trim is Json { writes_null = true }
 pub Trim is Row
 
+// ## The steps of README.md, for the claims
+
+// A good scan always has a pressure.
+spec fn depth(judged: Judged) -> Reading { judged.raw.pressure else 0 }
+
+spec fn is_good(judged: Judged) -> Bool { judged.verdict is :good }
+
+// The verdict of the scan at `at` after steps 1 and 2.
+spec fn at_first(
+  judged: Judged,
+  at: Int,
+  min_conductivity: MinConductivity,
+  trim: Trim,
+) -> Verdict {
+  if not is_good(judged) { return judged.verdict }
+  if judged.raw.conductivity is some(reading) and reading < min_conductivity { return :in_air }
+  if at + 1 < (trim.first_scan else 1) { return :soak }
+  if trim.last_scan is some(last) and at + 1 > last { :upcast } else { :good }
+}
+
+// Step 3.
+spec fn is_bottom(left: [Judged], bottom: Int) -> Bool {
+  0 <= bottom < left.size and is_good(left[bottom]) and every at, other in left {
+    if is_good(other) {
+      depth(other) < depth(left[bottom]) or (depth(other) == depth(left[bottom]) and at <= bottom)
+    }
+  }
+}
+
+// Whether `start` is the last of the shallowest good scans in `from..end`.
+spec fn is_shallowest(left: [Judged], start: Int, from: Int, end: Int) -> Bool {
+  0 <= from <= start < end <= left.size and is_good(left[start]) and every at in from..end {
+    if is_good(left[at]) {
+      depth(left[at]) > depth(left[start])
+        or (depth(left[at]) == depth(left[start]) and at <= start)
+    }
+  }
+}
+
+// Step 4, where the trim has no first scan.
+spec fn is_start(left: [Judged], start: Int, bottom: Int, soak_depth: SoakDepth) -> Bool {
+  from = left.find_where(each => is_good(each) and depth(each) >= soak_depth) else 0
+  is_shallowest(left, start, from, bottom + 1)
+}
+
+// The verdict of the scan at `at` after all six steps.
+spec fn at_last(left: [Judged], at: Int, start: Int, bottom: Int) -> Verdict {
+  require 0 <= at < left.size, start >= 0
+
+  if not is_good(left[at]) { return left[at].verdict }
+  if at > bottom { return :upcast }
+  if at < start { return :soak }
+  is_loop = any earlier in start..at {
+    is_good(left[earlier]) and depth(left[earlier]) > depth(left[at])
+  }
+
+  if is_loop { :loop } else { :good }
+}
+
+// ## Picking the downcast
+
 // Takes a despiked cast, and leaves good only the scans of its downcast.
 pub fn pick(take cast: List<Judged>, options: Options, trim: Trim) -> List<Judged> {
+  spec given = old cast
+
+  claim if not options.enabled { result == given }
+  claim result.size == given.size
+  claim every at, judged in result { judged.raw == given[at].raw }
+
+  // Each verdict is the one that the steps give. `set_aside` claims the first two.
+  spec rest = set_aside(given, options.min_conductivity, trim)
+  claim if options.enabled {
+    every bottom in 0..rest.size {
+      every start in 0..rest.size {
+        starts_here = if trim.first_scan is none {
+          is_start(rest, start, bottom, options.soak_depth)
+        } else {
+          rest.find_where(is_good) == some(start)
+        }
+
+        if is_bottom(rest, bottom) and starts_here {
+          every at, judged in result { judged.verdict == at_last(rest, at, start, bottom) }
+        }
+      }
+    }
+  }
+
+  // Despiking's verdicts stand, and no more of them are given.
+  claim every at, judged in result {
+    if is_good(given[at]) {
+      judged.verdict is not :spike | :out_of_range
+    } else {
+      judged == given[at]
+    }
+  }
+
+  // The water is never sampled on the way up.
+  claim if options.enabled {
+    every later in 0..result.size {
+      every earlier in 0..later {
+        if is_good(result[earlier]) and is_good(result[later]) {
+          depth(result[earlier]) <= depth(result[later])
+        }
+      }
+    }
+  }
+
+  // Nothing in air or outside the trim is kept, and the deepest of the rest never goes missing.
+  claim if options.enabled {
+    every at, judged in given {
+      first = at_first(judged, at, options.min_conductivity, trim)
+      if first is :good {
+        any kept in result { is_good(kept) and depth(kept) >= depth(judged) }
+      } else {
+        result[at].verdict == first
+      }
+    }
+  }
+
   if not options.enabled { return cast }
 
   left = set_aside(cast, options.min_conductivity, trim)
@@ -39,6 +156,11 @@ pub fn pick(take cast: List<Judged>, options: Options, trim: Trim) -> List<Judge
 
 // Gives their verdicts to the scans that are in air, or outside the trim.
 fn set_aside(cast: [Judged], min_conductivity: MinConductivity, trim: Trim) -> List<Judged> {
+  claim result.size == cast.size
+  claim every at, judged in result {
+    judged.raw == cast[at].raw and judged.verdict == at_first(cast[at], at, min_conductivity, trim)
+  }
+
   var all = List<Judged>()
   for at, judged in cast {
     var verdict = judged.verdict
@@ -60,8 +182,18 @@ fn set_aside(cast: [Judged], min_conductivity: MinConductivity, trim: Trim) -> L
 
 // The position of the deepest good scan, or of the last of them in a tie.
 fn find_bottom(cast: [Judged]) -> Int? {
+  claim match result {
+    some(bottom) => is_bottom(cast, bottom)
+    none => not cast.any(is_good)
+  }
+
   var bottom: Int? = none, deepest: Reading = 0
   for at, judged in cast {
+    invariant match bottom {
+      some(found) => is_bottom(cast[..at], found) and deepest == depth(cast[found])
+      none => deepest == 0 and not cast[..at].any(is_good)
+    }
+
     scan = judged.if_good() else continue
     if scan.pressure >= deepest {
       bottom = at
@@ -74,9 +206,18 @@ fn find_bottom(cast: [Judged]) -> Int? {
 
 // After its soak, the instrument is raised to the surface, and the downcast starts from there.
 fn find_start(cast: [Judged], bottom: Int, soak_depth: SoakDepth) -> Int {
-  soaked = cast.find_where(judged => judged.if_good() is some(scan) and scan.pressure >= soak_depth)
+  proved require is_bottom(cast, bottom)
+  claim is_start(cast, result, bottom, soak_depth)
+
+  from =
+    cast.find_where(each => each.if_good() is some(scan) and scan.pressure >= soak_depth) else 0
   var start = bottom, shallowest: Reading? = none
-  for at in (soaked else 0)..bottom + 1 {
+  for at in from..bottom + 1 {
+    invariant match shallowest {
+      some(pressure) => is_shallowest(cast, start, from, at) and pressure == depth(cast[start])
+      none => every earlier in from..at { not is_good(cast[earlier]) }
+    }
+
     scan = cast[at].if_good() else continue
     if shallowest is some(pressure) and scan.pressure > pressure { continue }
     start = at
@@ -87,14 +228,31 @@ fn find_start(cast: [Judged], bottom: Int, soak_depth: SoakDepth) -> Int {
 }
 
 fn keep_descent(cast: [Judged], start: Int, bottom: Int) -> List<Judged> {
+  require start >= 0
+  claim result.size == cast.size
+  claim every at, judged in result {
+    judged.raw == cast[at].raw and judged.verdict == at_last(cast, at, start, bottom)
+  }
+
   var all = List<Judged>(), deepest: Reading = 0
   for at, judged in cast {
+    invariant all.size == at and every i in 0..at {
+      all[i].raw == cast[i].raw and all[i].verdict == at_last(cast, i, start, bottom)
+    }
+
+    // So far, `deepest` is the greatest pressure from the start to the bottom.
+    invariant every i in start..min(at, bottom + 1) {
+      if is_good(cast[i]) { depth(cast[i]) <= deepest }
+    }
+
+    invariant deepest == 0 or any i in start..at { is_good(cast[i]) and depth(cast[i]) == deepest }
+
     var verdict = judged.verdict
     if judged.if_good() is some(scan) {
-      if at < start {
-        verdict = :soak
-      } else if at > bottom {
+      if at > bottom {
         verdict = :upcast
+      } else if at < start {
+        verdict = :soak
       } else if scan.pressure < deepest {
         verdict = :loop
       } else {

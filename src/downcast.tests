@@ -4,7 +4,6 @@ import sql
 import server/scenarios
 import server/test_db
 import ./database
-import ./despike { Verdict }
 import ./main
 import ./profile { Counts }
 import ./scan { RawScan }

@@ -53,8 +53,28 @@ pub Counts is Row
 
 pub data Profile { levels: List<Level>, counts: Counts }
 
-// Gives each scan its verdict.
+// Gives each scan its verdict. The claims include rules 11 and 12 of NOTES.md.
 pub fn judge(scans: [RawScan], settings: Settings, trim: Trim) -> List<Judged> {
+  spec despiked = despike.judge(scans, settings.despike)
+
+  claim result.size == scans.size
+  claim if not settings.downcast.enabled { result == despiked }
+  claim every at, judged in result {
+    judged.raw == scans[at]
+      and (judged.verdict is :spike) == (despiked[at].verdict is :spike)
+      and (judged.verdict is :out_of_range) == (despiked[at].verdict is :out_of_range)
+  }
+
+  claim if settings.downcast.enabled {
+    every later in 0..result.size {
+      every earlier in 0..later {
+        if result[earlier].if_good() is some(above) and result[later].if_good() is some(below) {
+          above.pressure <= below.pressure
+        }
+      }
+    }
+  }
+
   downcast.pick(despike.judge(scans, settings.despike), settings.downcast, trim)
 }
 
@@ -65,7 +85,8 @@ pub fn process(scans: [RawScan], settings: Settings, trim: Trim = Trim {}) -> Pr
 
   // A scientist picks the casts to look at by these.
   claim result.counts.scans == scans.size
-  claim result.counts.spikes == judged.count(each => each.verdict is :spike)
+  claim result.counts.spikes
+    == despike.judge(scans, settings.despike).count(each => each.verdict is :spike)
   claim result.counts.out_of_range == scans.count(raw => raw.if_in_range() is none)
   claim result.counts.in_air == judged.count(each => each.verdict is :in_air)
   claim result.counts.soak == judged.count(each => each.verdict is :soak)
