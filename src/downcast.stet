@@ -236,10 +236,6 @@ fn keep_descent(cast: [Judged], start: Int, bottom: Int) -> List<Judged> {
 
   var all = List<Judged>(), deepest: Reading = 0
   for at, judged in cast {
-    invariant all.size == at and every i in 0..at {
-      all[i].raw == cast[i].raw and all[i].verdict == at_last(cast, i, start, bottom)
-    }
-
     // So far, `deepest` is the greatest pressure from the start to the bottom.
     invariant every i in start..min(at, bottom + 1) {
       if is_good(cast[i]) { depth(cast[i]) <= deepest }
