@@ -2,8 +2,9 @@
 
 An HTTP service on Postgres that cleans a lab's conductivity, temperature and depth casts the same
 way every time. Ships upload raw scans. The service removes the spikes, averages the good scans in
-fixed pressure bins, works out salinity and potential density, and flags density inversions.
-Scientists review the casts, change a cruise's settings, reprocess, and download CSV.
+fixed pressure bins, works out salinity and potential density, and flags density inversions. It can
+also leave out all but the downcast. Scientists review and trim the casts, change a cruise's
+settings, reprocess, and download CSV.
 
 ## Running it
 `stet build` writes the server to tmp/main. It needs Postgres 14 or later, and makes its own tables
@@ -59,9 +60,10 @@ A session's token or a ship's key is sent as a bearer token. A manager is also a
 | | `POST /cruises/:cruise/reprocess` | Queues its casts. Each `is_queued` until it's done |
 | | `GET /cruises/:cruise/casts?station=` | Lists casts, with counts of spikes and inversions |
 | | `GET /casts/:id` | Shows a cast and its profile |
+| | `PUT /casts/:id/trim` `{first_scan, last_scan}` | Says where its downcast lies, and then shows it |
 | | `GET /casts/:id/profile.csv` | Downloads that profile |
 | | `GET /cruises/:cruise/profiles.csv?station=` | Downloads many profiles in one sheet |
-| | `GET /casts/:id/scans.csv` | Downloads each scan, as `good`, `spike` or `out_of_range` |
+| | `GET /casts/:id/scans.csv` | Downloads each scan, as `good`, `spike`, `out_of_range`, `in_air`, `soak`, `loop` or `upcast` |
 | Manager | `POST /invitations` `{role, password}` | Returns a `code` for a new `scientist` or `manager` |
 | | `DELETE /scientists/:id` | Removes someone |
 | | `POST /vessels` `{code}` | Adds a vessel |
@@ -99,21 +101,76 @@ reading for every rule. Other text, or a number that's then beyond ±1,000,000, 
 | `despike.max_pressure_jump` | 5 dbar | Over 0, to 10,000 | A scan that's further than this from the median is a spike |
 | `despike.max_temperature_jump` | 0.5 °C | The same | The same |
 | `despike.max_conductivity_jump` | 0.05 S/m | The same | The same |
+| `downcast.enabled` | false | | Whether only the downcast is averaged |
+| `downcast.soak_depth` | 5 dbar | 0 to 10,000 | A pressure that the soak goes past |
+| `downcast.min_conductivity` | 0.002 S/m | 0 to 9 | A scan with less is in air |
 | `bin_size` | 1 dbar | 0.1 to 1,000 | Bins start at 0, and each includes its top but not its bottom |
 | `min_scans` | 3 | 1 to 200,000 | A bin with fewer good scans isn't emitted |
 | `inversion_threshold` | 0.03 kg/m³ | 0 to 100 | A greater fall in density is flagged, on the deeper bin |
 
+## The downcast
+A ship logs the deck, a soak, the descent and the way back. By default they're all averaged. To keep
+just the descent:
+
+    curl -s -X PATCH $api/cruises/jan27/settings -H "$ann" --json '{"downcast": {"enabled": true}}'
+    curl -s -X POST $api/cruises/jan27/reprocess -H "$ann"
+
+Spikes and scans out of range are found first, over the whole cast. The other scans go through these
+steps, and one that gets a verdict takes no further part. Before and after go by the upload's order.
+
+1. A scan with conductivity under `min_conductivity` is `in_air`.
+2. A scan before the trim's `first_scan` is `soak`, and one after its `last_scan` is `upcast`.
+3. The bottom is the deepest scan, or the last of them in a tie. Scans after it are `upcast`.
+4. Find the first scan at `soak_depth` or deeper, or the first of all if none is. From that one to
+   the bottom, the shallowest is the start, or the last of them in a tie. But with a `first_scan`,
+   the start is the first scan that's left. Scans before the start are `soak`.
+5. A scan is a `loop` if an earlier one, from the start on, is deeper. An equal pressure is kept.
+6. The rest are `good`. Only these are averaged, or count toward `min_scans`.
+
+A cast's counts have `in_air`, `soak`, `loops` and `upcast`, which are 0 while `enabled` is false.
+
+### Trimming a cast
+Where the steps guess wrong, any of the lab's scientists can say where the downcast lies:
+
+    curl -s -X PUT $api/casts/$id/trim -H "$ann" --json '{"first_scan": 1, "last_scan": 6}'
+
+Scans are numbered from 1, counting all that `scans.csv` lists, so scan 1 is on its line 2. A trim
+replaces the last one. An end that's null or left out is unset, so `{}` clears it. A number that
+isn't one of the cast's scans, or a first after the last, gets 400.
+
+The profile is remade at once with the cast's own settings, even if the cruise's have changed. A
+trim survives reprocessing and a ship's retry, and never causes `mixed_settings`. While the cast's
+`enabled` is false, it's kept but does nothing.
+
+### Limits, and how to mend each
+Nothing flags these. Look for a profile that begins too deep, ends too soon or has a gap, and then
+at `scans.csv`. A change of settings reaches a stored cast once the cruise is reprocessed.
+
+| What goes wrong | How to mend it |
+|-|-|
+| A cast with no soak loses what's above `soak_depth`. So does one whose soak doesn't get that deep | Set `first_scan` to where the descent begins, which is 1 if there's no soak. For a whole cruise, lower `soak_depth`, to 0 if there are no soaks |
+| A soak that goes deeper than the descent is taken for the bottom | Set `first_scan` to where the descent begins |
+| A pressure that's wrongly shallow, and survives despiking, is taken for the start. All before it is `soak` | Set `first_scan` to where the descent begins. The wrong scan is then a `loop` |
+| One that's wrongly deep is taken for the bottom, so all after it is `upcast`. Or it makes loops of the scans after it, until the cast gets that deep | If it's before or after the descent, trim it off. A trim can't take a scan out of the middle, so there make it a spike: lower `despike.max_pressure_jump`, or for a burst raise `despike.neighbours`. Failing that, a manager deletes the cast, and the ship sends it with that cell empty |
+| Very fresh water is taken for air, or a wet cell on deck for water | Lower or raise `min_conductivity` |
+| In a swell, loops leave a bin with too few good scans | Lower `min_scans`, or raise `bin_size` |
+
 ## What's proved, and what's tested
-**Proved,** of the profile that's made from any scans with any settings (src/despike.stet,
-src/profile.stet):
+**Proved,** of the profile that's made from any scans with any settings and any trim
+(src/despike.stet, src/downcast.stet, src/profile.stet):
 - A scan in range is a spike exactly when one of its readings is further than the limit from the
-  median of itself and its nearest neighbours in range. Every other scan in range is good.
+  median of itself and its nearest neighbours in range. While `downcast.enabled` is false, every
+  other scan in range is good.
+- Neither the `downcast` settings nor a trim changes which scans are spikes or out of range.
+- With `enabled`, each other scan has the verdict that the six steps give it.
+- With `enabled`, no good scan is shallower than a good one that was measured earlier, is in air or
+  is outside the trim. The good scans reach as deep as any that's left after steps 1 and 2.
 - A scan with a missing reading is counted as out of range and is never averaged. Every other scan
-  is judged just as it would be without that one.
+  is despiked just as it would be without that one.
 - A lone wild reading is never averaged. That's one that's higher than all the cast's others, or
   lower, by more than the limit, where at least two other scans are in range.
-- A scan is kept, however steep the gradient, if it has its full number of neighbours on each side,
-  all in range, and each reading only rises or only falls across them.
+- A scan is no spike, however steep the gradient, if it has its full number of neighbours on each
+  side, all in range, and each reading only rises or only falls across them.
 - A bin is emitted exactly when it holds at least the minimum of good scans.
 - Its pressure, temperature and conductivity are the means, to the nearest millionth, of just the
   good scans inside its bounds. So no scan that was removed as a spike is in any average.
@@ -121,10 +178,12 @@ src/profile.stet):
 - Bins lie on the fixed grid, from the surface down, and no scan is in two.
 - A bin is flagged exactly when its density is lower than that of the emitted bin above it by more
   than the threshold.
-- A cast's counts of scans, spikes, scans out of range, bins and inversions are exact.
+- A cast's counts of its scans, of each verdict that leaves one out, and of its bins and inversions
+  are exact.
 
 A good scan is only one that's in range and agrees with its neighbours, so it can still be wrong.
-A burst of over `neighbours` wild scans can be averaged, as can scans in air at 0 dbar or more.
+A burst of over `neighbours` wild scans can be averaged. While `downcast.enabled` is false, so can
+scans in air at 0 dbar or more.
 
 The proofs begin once the CSV is read, and stop before the profile is stored. They take the range of
 a scan and the seawater formulas as given, and don't show that processing finishes.
@@ -139,10 +198,12 @@ that breaks one of these is rolled back:
   at least the minimum of good scans.
 - Each flag agrees with the stored densities and the cast's threshold.
 - A cast's counts of bins and inversions match its bins, which hold no more scans than were good.
+- Its counts of scans in air, in the soak, in loops and in the upcast are 0 unless it has `enabled`.
+- Its trim lies within its scans, and the first isn't after the last.
 - A raw cast is never altered, and a bin is never edited in place.
 
-The database doesn't despike or average again, so it can't tell that the means and the counts of
-spikes and of scans out of range are right.
+The database doesn't judge or average the scans again, so it can't tell that the means and the
+counts of each verdict are right, or that a profile follows its trim.
 
 **Only tested:**
 - Reading an upload, which includes which cells are missing and how a number is rounded, and which
@@ -150,15 +211,19 @@ spikes and of scans out of range are right.
 - The seawater formulas, against UNESCO's check values, brackish check values, a shelf cast by
   TEOS-10, and a plain version from fresh water to salt. All of those were written from memory of
   their sources, so compare one real cast with your present tools.
-- That what's stored, shown and downloaded is the profile of the raw cast under the settings shown
-  with it, also for someone who reads during reprocessing. One test runs the largest cast through
-  the built server.
+- That what's stored, shown and downloaded is the profile of the raw cast under the settings and
+  the trim shown with it, also for someone who reads during reprocessing or a trim. One test runs
+  the largest cast through the built server.
+- Which trims are refused, and that a trim outlasts reprocessing and retries.
+- That a cast from before there were `downcast` settings has their defaults, and can share a sheet
+  with a new one.
 - That a download is refused exactly when it would cover a queued cast.
 - Signing in, and that every route keeps labs and roles apart. One scene is played with and without
   a lab's casts, cruises, settings and vessels, and outsiders have to be sent the same bytes. It
   doesn't compare how long replies take, and a refusal does tell that an account's name is taken.
 - That a new password cancels that person's invitations and no others, even one that's being made.
-- That uploads and reprocessing survive retries, crashes and each other.
-- That listing, downloading, uploading or deleting casts reads a lab's rows only a few times over.
+- That uploads, trims and reprocessing survive retries, crashes and each other.
+- That listing, downloading, uploading, trimming or deleting casts reads a lab's rows only a few
+  times over.
 
-NOTES.md has the open questions, and the smaller rules.
+NOTES.md has the smaller rules.

@@ -223,3 +223,41 @@ test "a trim is saved whole or not at all, whatever fails" {
     expect now == middle or (reply.end is not :status(200) and now == no_trim)
   })
 }
+
+// ## The limits in README.md, and their mends
+
+// A soak, and a descent from 1 to 9 dbar in which one pressure is wrong, but isn't a spike.
+fn with_wrong_pressure(ship: TestClient, at: Int, pressure: Str) -> Text {
+  var rows = rows_at([5, 4, 3, 2, 1, 2, 3, 4, 5, 6, 7, 8, 9])
+  rows[at] = "{pressure},10,3.5"
+  upload(ship, "A", rows)
+}
+
+test "a wrong pressure that's taken for the start is mended by a first scan" {
+  with_server(() => {
+    (ann, ship) = lab_picking_downcasts("ann")
+    cast = with_wrong_pressure(ship, 8, "0.5")
+    expect verdicts(ann, cast) == "ssssssssggggg"
+    _ = trim(ann, cast, `{"first_scan":5}`)
+    expect verdicts(ann, cast) == "ssssgggglgggg"
+  })
+}
+
+test "a wrong pressure that's taken for the bottom, or makes loops, is mended by despiking" {
+  with_server(() => {
+    (ann, ship) = lab_picking_downcasts("ann")
+    (pressure, before) = each(("9.5", "ssssggggguuuu"), ("8.5", "ssssggggglllg"))
+    cast = with_wrong_pressure(ship, 8, pressure)
+    expect verdicts(ann, cast) == before
+    reprocess_with(ann, `{"despike":{"max_pressure_jump":2}}`)
+    expect verdicts(ann, cast) == "ssssgggg^gggg"
+  })
+}
+
+test "a cruise with no soaks keeps the top of each cast with a soak depth of 0" {
+  with_server(() => {
+    (ann, ship) = lab_picking_downcasts("ann")
+    change(ann, `{"downcast":{"soak_depth":0}}`)
+    expect verdicts(ann, upload(ship, "A", rows_at([1, 2, 3, 4, 5, 6, 7]))) == "ggggggg"
+  })
+}
