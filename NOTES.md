@@ -1,7 +1,9 @@
 # Notes
 
 ## Open questions
-None.
+- A corrected cast's former station and number are "free for another cast". What if the ship sends
+  the same cast there again, as after a lost reply? Storing it twice would break rule 7, so for now
+  it gets 200 with the corrected cast. Any other bytes are stored there as usual.
 
 ## Rules that must always hold
 1. A bin is in my profile only if it holds at least my minimum of good scans, and every such bin is.
@@ -20,6 +22,8 @@ None.
 11. With `downcast.enabled`, no scan in my profile is shallower than one in it that was measured
     earlier.
 12. Neither the `downcast` settings nor a trim changes which scans are spikes or out of range.
+13. A correction changes nothing but that one cast's station and number.
+14. No two casts of one cruise and vessel ever have the same station and number.
 
 ## Other rules
 - A scan is in range from 0 to 10,000 dbar, -2.5 to 40 °C and 0 to 9 S/m. Any other is set
@@ -54,7 +58,11 @@ None.
 - A cast in which no bin has enough good scans is stored, with an empty profile.
 - A cruise has to be added before a ship uploads to it, and any of the lab's vessels then may.
 - A cast is known by its cruise, vessel, station and number. The same bytes again get 200, and
-  different ones get 409 until a manager deletes the cast.
+  different ones get 409 until the cast is corrected or a manager deletes it.
+- Any of the lab's scientists may correct a cast's station and number, any number of times, but not
+  its cruise or its vessel. A queued cast stays queued, and no profile is remade.
+- A corrected cast's bytes get 200 at any station and number that it has had, unless another cast is
+  there now. Then they're compared with that one. Deleting a cast forgets where it has been.
 - New settings apply to later uploads at once, and to stored casts when the cruise is reprocessed.
   A queued cast keeps its old profile until its turn, and then takes the settings of that moment.
 - A download is refused first for access, and then if any cast that it covers is queued (409), even
