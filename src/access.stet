@@ -182,7 +182,7 @@ pub type Casts {}
 Casts is tables.OfTenant {
   name = "ctd_cast"
   tenant_column = "lab_id"
-  fixed = ["cruise", "station", "number", "vessel", "uploaded_at", "raw_csv"]
+  fixed = ["cruise", "vessel", "uploaded_at", "raw_csv"]
 }
 
 pub fn Scientist.casts(self) -> sql.Rows<Casts> { Casts.readable(@lab) }
@@ -197,6 +197,7 @@ pub fn Scientist.mark_queued(self, edit tx: Tx, cruise: CruiseCode) -> List<Uuid
 }
 
 pub fn Scientist.trimmable_casts(self) -> sql.Writable<Casts> { Casts.writable(@lab) }
+pub fn Scientist.correctable_casts(self) -> sql.Writable<Casts> { Casts.writable(@lab) }
 pub fn Manager.deletable_casts(self) -> sql.Writable<Casts> { Casts.writable(@scientist.lab) }
 
 pub fn Ship.own_casts(self) -> sql.Writable<Casts> {

@@ -87,13 +87,19 @@ test "nobody outside a lab can tell what casts, cruises, settings or vessels it 
   set_time_limit(10m)
   two_worlds.run(with_server, worlds => {
     ((ann, ship), (bo, bo_ship)) = (lab_at_sea("ann"), lab_at_sea("bo"))
-    expect upload_cast(bo_ship, "A1", 1, other_cast).status() == 201
+    own = upload_cast(bo_ship, "A1", 1, other_cast)
+    expect own.status() == 201
     outsiders = [bo, bo_ship, anonymous()]
     id = worlds.secretly(owner: ann, outsiders, () => work_in_secret(ann, ship)).text_at("id")
 
     for sheet in ["profile.csv", "scans.csv"] { _ = bo.get("/casts/{id}/{sheet}") }
     for body in [`{}`, `{"last_scan":12}`, `{"last_scan":13}`] {
       _ = bo.put("/casts/{id}/trim", body)
+    }
+
+    for body in [`{}`, `{"number":2}`, `{"number":-1}`] { _ = bo.patch("/casts/{id}", body) }
+    for body in [`{"number":2}`, `{"number":1}`] {
+      _ = bo.patch("/casts/{own.text_at("id")}", body)
     }
 
     _ = bo.delete("/casts/{id}")

@@ -20,6 +20,8 @@ pub fn add_routes(edit router: http.Router<Text>) {
   router.change("DELETE /casts/:id", delete_cast)
 }
 
+pub type CastNumber = Int where it >= 0
+
 // `settings` and `trim` are those that its profile was made with. It `is_queued` while it waits to
 // be reprocessed.
 pub data Cast {
@@ -110,7 +112,7 @@ pub fn remake_profile(
   _ = tx.insert_all(bins, made.levels)
 }
 
-// This is how a wrong upload is put right, since a ship can't replace one.
+// This is how wrong scans are put right, since a ship can't replace a cast.
 fn delete_cast(manager: Manager, edit tx: Tx, id: Uuid) {
   tx.must_change("delete from {manager.deletable_casts()} where id = {id}")
 }

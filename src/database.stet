@@ -248,5 +248,13 @@ pub Migrations is db.Schema {
             coalesce(first_scan, 1) between 1 and coalesce(last_scan, scans) and last_scan <= scans)
         """,
     ),
+    db.step(
+      "allow_cast_corrections",
+      """
+        create or replace trigger raw_cast_is_final
+          before update of id, lab_id, cruise, vessel, uploaded_at, raw_csv, scans
+          on ctd_cast for each row execute function refuse_edit()
+        """,
+    ).ignorable(),
   ]
 }

@@ -158,8 +158,6 @@ test "a raw cast is never altered, and a bin is never edited" {
       "id = gen_random_uuid()",
       "lab_id = 'other'",
       "cruise = 'feb'",
-      "station = 'B2'",
-      "number = 2",
       "vessel = 'skua'",
       "uploaded_at = now()",
     ]
@@ -169,5 +167,15 @@ test "a raw cast is never altered, and a bin is never edited" {
     }
 
     expect outcome(["update bin set salinity = 35"]) == "500: it broke the rule bin_is_final"
+  })
+}
+
+test "a cast's station and number may change, but not to those of another cast" {
+  with_server(() => {
+    (_, ship) = lab_at_sea("ann")
+    _ = (upload_cast(ship, "A1", 1), upload_cast(ship, "B2", 2))
+    expect outcome(["update ctd_cast set station = 'B2'"]) == "saved"
+    expect outcome(["update ctd_cast set number = 3 where number = 1"]) == "saved"
+    expect outcome(["update ctd_cast set number = 2"]).contains("station_number_vessel_key")
   })
 }

@@ -13,6 +13,7 @@ import server/session
 import server/session_sql
 import ./access
 import ./casts
+import ./corrections
 import ./cruises
 import ./database
 import ./downloads
@@ -40,6 +41,7 @@ fn add_routes(edit router: http.Router<Text>) {
   uploads.add_routes(edit router)
   casts.add_routes(edit router)
   trims.add_routes(edit router)
+  corrections.add_routes(edit router)
   downloads.add_routes(edit router)
   reprocessing.add_routes(edit router)
   router.health("/healthz", () => true)

@@ -6,7 +6,7 @@ import server/http { Response, SignedIn }
 import server/row
 import server/verbs { Verbs }
 import ./access
-import ./casts { Cast, cast_columns }
+import ./casts { Cast, CastNumber, cast_columns }
 import ./code { CruiseCode, StationCode }
 import ./cruises
 import ./profile
@@ -25,8 +25,6 @@ pub fn add_routes(edit router: http.Router<Text>) {
     group.change("PUT /cruises/:cruise/stations/:station/casts/:number", upload)
   })
 }
-
-type CastNumber = Int where it >= 0
 
 // A ship that missed the reply can send the same cast again, but can never replace one.
 fn upload(

@@ -1,0 +1,206 @@
+import json
+import keys
+import server/scenarios { Reply, TestClient, anonymous, becomes_true, wait }
+import server/test_db
+import ./casts { Cast }
+import ./scenes {
+  add_colleague, add_ship, column, header, lab_at_sea, upload_cast, while_bins_are_held,
+  with_server,
+}
+import ./whole_cast { bins, change, counts, lab_picking_downcasts, reprocess_with, rows_at }
+
+with scenarios, keys.Keys, KeyChecks = scenes.test_keys()
+
+// Each has one bin. X's top is 0, and Y's is 1.
+const cast_x: Text = header + "0.2,10,3.5\n0.5,10,3.5\n0.8,10,3.5"
+const cast_y: Text = header + "1.2,10,3.5\n1.5,10,3.5\n1.8,10,3.5"
+
+// Returns the new cast's path.
+fn upload(ship: TestClient, station: Str, number: Int, csv: Str) -> Text {
+  reply = upload_cast(ship, station, number, csv)
+  expect reply.status() == 201
+  "/casts/{reply.text_at("id")}"
+}
+
+// Checks that the cast is then at that station and number, and otherwise just as it was.
+fn expect_corrected(scientist: TestClient, cast: Str, body: Str, station: Str, number: Int) {
+  before = scientist.get(cast)
+  reply = scientist.patch(cast, body)
+  expect reply.status() == 200 and reply.body == scientist.get(cast).body
+  expect json.decode<Cast>(reply.json_at("cast"))
+    == Cast { ..json.decode<Cast>(before.json_at("cast")), station: StationCode(station), number }
+  expect reply.json_at("profile") == before.json_at("profile")
+}
+
+fn listed(scientist: TestClient, query: Str = "") -> List<Text> {
+  items = scientist.get("/cruises/jan/casts{query}").json_at("items")
+  json.decode<List<Cast>>(items).map(cast => "/casts/{cast.id}")
+}
+
+fn is_taken(reply: Reply) -> Bool { reply.status() == 409 and reply.contains(`"taken"`) }
+
+fn stored() -> List<List<Text?>> {
+  test_db.rows("select c::text from ctd_cast c union all select b::text from bin b order by 1")
+}
+
+test "lists, sheets and the names of files follow a correction" {
+  with_server(() => {
+    (ann, ship) = lab_at_sea("ann")
+    x = upload(ship, "A", 1, cast_x)
+    scans = ann.get("{x}/scans.csv").body
+
+    expect_corrected(ann, x, `{"station":"B"}`, "B", 1)
+    expect listed(ann, "?station=A").is_empty() and listed(ann, "?station=B") == [x]
+    expect column(ann.get("/cruises/jan/profiles.csv?station=A").body, "station").is_empty()
+    expect column(ann.get("/cruises/jan/profiles.csv?station=B").body, "station") == ["B"]
+
+    expect_corrected(ann, x, `{"number":0}`, "B", 0)
+    (profile_sheet, scans_sheet) = (ann.get("{x}/profile.csv"), ann.get("{x}/scans.csv"))
+    expect profile_sheet.header("content-disposition").contains("jan_tern_B_0_profile.csv")
+    expect column(profile_sheet.body, "number") == ["0"]
+    expect scans_sheet.header("content-disposition").contains("jan_tern_B_0_scans.csv")
+    expect scans_sheet.body == scans
+  })
+}
+
+test "a corrected cast takes its new place, and leaves its former one to another cast" {
+  with_server(() => {
+    (ann, ship) = lab_at_sea("ann")
+    x = upload(ship, "A", 1, cast_x)
+    expect is_taken(upload_cast(ship, "A", 1, cast_y))
+    expect_corrected(ann, x, `{"station":"B","number":1}`, "B", 1)
+    expect is_taken(upload_cast(ship, "B", 1, cast_y))
+    _ = upload(ship, "A", 1, cast_y)
+
+    sheet = ann.get("/cruises/jan/profiles.csv").body
+    expect column(sheet, "station") == ["A", "B"]
+    expect column(sheet, "top_dbar") == ["1.000000", "0.000000"]
+  })
+}
+
+test "a cast can't take another's place, but two can be swapped by way of a spare number" {
+  with_server(() => {
+    (ann, ship) = lab_at_sea("ann")
+    (x, y) = (upload(ship, "A", 1, cast_x), upload(ship, "A", 2, cast_y))
+    before = stored()
+    expect is_taken(ann.patch(x, `{"number":2}`))
+    for same in [`{}`, `{"station":"A","number":1}`] { expect_corrected(ann, x, same, "A", 1) }
+    expect stored() == before
+
+    expect_corrected(ann, x, `{"number":99}`, "A", 99)
+    expect_corrected(ann, y, `{"number":1}`, "A", 1)
+    expect_corrected(ann, x, `{"number":2}`, "A", 2)
+    expect listed(ann) == [y, x]
+  })
+}
+
+test "a place isn't taken by a cast of another vessel, cruise or lab, and those are left alone" {
+  with_server(() => {
+    ((ann, tern), (_, other_ship)) = (lab_at_sea("ann"), lab_at_sea("other"))
+    _ = ann.post("/cruises", `{"code":"feb"}`)
+    x = upload(tern, "A", 1, cast_x)
+    gulls = upload(add_ship(ann, "gull"), "B", 1, cast_y)
+    expect tern.put("/cruises/feb/stations/B/casts/1", cast_y, :text).status() == 201
+    _ = upload(other_ship, "B", 1, cast_y)
+    before = stored()
+
+    expect_corrected(ann, x, `{"station":"B"}`, "B", 1)
+    expect listed(ann) == [gulls, x]
+    expect_corrected(ann, x, `{"station":"A"}`, "A", 1)
+    expect stored() == before
+  })
+}
+
+test "a corrected cast keeps its own settings, trim and profile until it's reprocessed" {
+  with_server(() => {
+    (ann, ship) = lab_picking_downcasts("ann")
+    cast = whole_cast.upload(ship, "A", rows_at([1, 2, 3, 4, 5, 6, 7]))
+    trim = `{"first_scan":2,"last_scan":6}`
+    trimmed = counts(ann.put("{cast}/trim", trim))
+    expect (trimmed.soak, trimmed.upcast, trimmed.bins) == (1, 1, 5)
+
+    change(ann, `{"bin_size":2}`)
+    expect_corrected(ann, cast, `{"station":"C","number":3}`, "C", 3)
+    expect ann.get(cast).json_at("cast.settings.bin_size") == "1.000000"
+
+    reprocess_with(ann, `{}`)
+    shown = ann.get(cast)
+    expect shown.text_at("cast.station") == "C" and shown.int_at("cast.number") == 3
+    expect shown.json_at("cast.trim") == trim
+    expect bins(shown) == [(2, 2, 2.5), (4, 2, 4.5), (6, 1, 6)]
+  })
+}
+
+// The correction waits for the lab's lock behind the job for station 0, and gets it ahead of X's.
+// That is then held up in its turn, while the sheets are asked for.
+test "a queued cast that's corrected stays queued, and holds up only its new station's sheet" {
+  with_server(() => {
+    (ann, ship) = lab_at_sea("ann")
+    (_, x) = (upload(ship, "0", 1, cast_y), upload(ship, "A", 1, cast_x))
+    change(ann, `{"bin_size":2}`)
+    while_bins_are_held("A", 2500ms, () => while_bins_are_held("0", 1500ms, () => {
+      _ = ann.post("/cruises/jan/reprocess", "")
+      wait(500ms)
+      expect_corrected(ann, x, `{"station":"B"}`, "B", 1)
+      expect ann.get(x).json_at("cast.is_queued") == "true"
+      expect scenes.is_refused_as_queued(ann.get("/cruises/jan/profiles.csv?station=B"))
+      expect ann.get("/cruises/jan/profiles.csv?station=A").status() == 200
+    }))
+
+    expect becomes_true(5m, () => ann.get("{x}/profile.csv").status() == 200)
+    expect ann.get("{x}/profile.csv").body
+        .lines()[1..]
+        .map(line => line.starts_with("jan,B,1,tern,0.000000,2.000000,3,"))
+      == [true]
+  })
+}
+
+test "a correction that's malformed, or isn't from one of the lab's scientists, changes nothing" {
+  with_server(() => {
+    ((ann, ship), (other, _)) = (lab_at_sea("ann"), lab_at_sea("other"))
+    x = upload(ship, "A", 1, cast_x)
+    before = stored()
+    for body in [
+      `{"station":""}`,
+      `{"station":"A 1"}`,
+      `{"station":"=B"}`,
+      `{"station":7}`,
+      `{"station":null}`,
+      `{"number":null}`,
+      `{"number":-1}`,
+      `{"number":1.5}`,
+      `{"number":"2"}`,
+      `{"number":9223372036854775808}`,
+      `{"station":"B","number":-1}`,
+      `{"station":"B","cruise":"feb"}`,
+      `{"vessel":"gull"}`,
+      `{"vessel":"tern"}`,
+      `{"vessel":null}`,
+      `{"vessel":{}}`,
+      `{"number":{}}`,
+      `null`,
+      `[]`,
+      "",
+    ] {
+      expect ann.patch(x, body).status() == 400
+    }
+
+    to_b = `{"station":"B"}`
+    for body in [to_b, `{}`] { expect other.patch(x, body).status() == 404 }
+    for caller in [ship, anonymous()] { expect caller.patch(x, to_b).status() == 401 }
+    expect stored() == before
+    expect_corrected(add_colleague(ann, "bo", "scientist"), x, to_b, "B", 1)
+  })
+}
+
+test "a correction takes the longest station and the largest number that an upload does" {
+  with_server(() => {
+    (ann, ship) = lab_at_sea("ann")
+    (station, number) = ("s".repeat(64), Int.max_value())
+    x = upload(ship, station, number, cast_x)
+    expect_corrected(ann, x, `{"station":"A"}`, "A", number)
+    expect_corrected(ann, x, `{"number":1}`, "A", 1)
+    body = json.object().put("station", station).put("number", number).finish()
+    expect_corrected(ann, x, body, station, number)
+  })
+}
