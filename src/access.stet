@@ -221,3 +221,16 @@ pub fn Scientist.bins(self, chosen: sql.Where<Casts>) -> sql.Rows<Bins> {
 pub fn bins_of(casts: sql.Writable<Casts>) -> sql.Writable<Bins, sql.Children> {
   Bins.under(casts.as_parents()).writable()
 }
+
+// Each station and number that a cast had before it was corrected.
+pub type FormerPlaces {}
+
+FormerPlaces is tables.OfParent {
+  Parent = Casts
+  name = "former_place"
+  parent_column = "cast_id"
+}
+
+pub fn former_places_of(casts: sql.Writable<Casts>) -> sql.Writable<FormerPlaces, sql.Children> {
+  FormerPlaces.under(casts.as_parents()).writable()
+}

@@ -35,8 +35,14 @@ fn move_cast(scientist: Scientist, edit tx: Tx, cast: Cast, to: Place) {
     fail error.conflict("Another cast has that station and number.", code: "taken")
   }
 
-  tx.must_change("""
-    update {scientist.correctable_casts()} set station = {to.station}, number = {to.number}
-    where id = {cast.id}
+  correctable = scientist.correctable_casts()
+  tx.must_change(
+    "update {correctable} set station = {to.station}, number = {to.number} where id = {cast.id}"
+  )
+
+  // The ship may yet send the cast to where it was.
+  tx.execute("""
+    insert into {access.former_places_of(correctable).under_parent(cast.id)} (station, number)
+    values ({cast.station}, {cast.number}) on conflict (cast_id, station, number) do nothing
     """)
 }

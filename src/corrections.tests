@@ -204,3 +204,49 @@ test "a correction takes the longest station and the largest number that an uplo
     expect_corrected(ann, x, body, station, number)
   })
 }
+
+// ## A ship's retries
+
+test "a corrected cast isn't stored again when it's sent to any place that it has had" {
+  with_server(() => {
+    (ann, ship) = lab_at_sea("ann")
+    x = upload(ship, "A", 1, cast_x)
+    for station in ["B", "A", "C"] {
+      expect_corrected(ann, x, json.object().put("station", station).finish(), station, 1)
+    }
+
+    before = stored()
+    for station in ["A", "B", "C"] {
+      retry = upload_cast(ship, station, 1, cast_x)
+      expect retry.status() == 200 and retry.body == ann.get(x).json_at("cast")
+    }
+
+    expect stored() == before
+
+    // Once another cast is there, an upload is compared with that one.
+    y = upload(ship, "A", 1, cast_y)
+    expect is_taken(upload_cast(ship, "A", 1, cast_x))
+    expect_corrected(ann, y, `{"number":2}`, "A", 2)
+    for (cast, csv) in [(x, cast_x), (y, cast_y)] {
+      expect upload_cast(ship, "A", 1, csv).body == ann.get(cast).json_at("cast")
+    }
+
+    expect listed(ann) == [y, x]
+  })
+}
+
+test "a corrected cast's bytes are a new cast anywhere else, or once it's deleted" {
+  with_server(() => {
+    ((ann, tern), (_, other_ship)) = (lab_at_sea("ann"), lab_at_sea("other"))
+    _ = ann.post("/cruises", `{"code":"feb"}`)
+    x = upload(tern, "A", 1, cast_x)
+    expect_corrected(ann, x, `{"station":"B","number":2}`, "B", 2)
+
+    _ = (upload(tern, "A", 2, cast_x), upload(tern, "B", 1, cast_x))
+    for ship in [add_ship(ann, "gull"), other_ship] { _ = upload(ship, "A", 1, cast_x) }
+    expect tern.put("/cruises/feb/stations/A/casts/1", cast_x, :text).status() == 201
+
+    expect ann.delete(x).status() == 204
+    _ = upload(tern, "A", 1, cast_x)
+  })
+}

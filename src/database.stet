@@ -256,5 +256,18 @@ pub Migrations is db.Schema {
           on ctd_cast for each row execute function refuse_edit()
         """,
     ).ignorable(),
+
+    // This isn't ignorable, since an older build would store a corrected cast again on a retry.
+    db.step(
+      "create_former_place",
+      """
+        create table former_place (
+          cast_id uuid not null references ctd_cast on delete cascade,
+          station text not null,
+          number bigint not null,
+          primary key (cast_id, station, number));
+        create index former_place_by_place on former_place (station, number)
+        """,
+    ),
   ]
 }

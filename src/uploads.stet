@@ -1,11 +1,12 @@
 // Ships upload raw casts, which are processed as they arrive.
 import error
 import json { AsText }
+import uuid { Uuid }
 import server/db { Tx }
 import server/http { Response, SignedIn }
 import server/row
 import server/verbs { Verbs }
-import ./access
+import ./access { Ship }
 import ./casts { Cast, CastNumber, cast_columns }
 import ./code { CruiseCode, StationCode }
 import ./cruises
@@ -50,6 +51,10 @@ fn upload(
     return http.json(200, json.encode(earlier))
   }
 
+  if find_corrected(ship, edit tx, cruise, station, number, raw_csv) is some(earlier) {
+    return http.json(200, json.encode(earlier))
+  }
+
   made = profile.process(scan.read_csv(raw_csv), settings)
   counts = made.counts
   cast = row.required(tx.execute_one<Cast>("""
@@ -64,4 +69,27 @@ fn upload(
     """))
   _ = tx.insert_all(access.bins_of(ship.own_casts()).under_parent(cast.id), made.levels)
   http.json(201, json.encode(cast))
+}
+
+// Returns the cast with these bytes that had this station and number until it was corrected.
+fn find_corrected(
+  ship: Ship,
+  edit tx: Tx,
+  cruise: CruiseCode,
+  station: StationCode,
+  number: CastNumber,
+  raw_csv: Str,
+) -> Cast? {
+  on_cruise = ship.own_casts().where("cruise = {cruise}")
+  ids = tx.all<Uuid>("""
+    select cast_id from {access.former_places_of(on_cruise)}
+    where station = {station} and number = {number}
+    """)
+
+  // Most uploads stop here, without sending their scans to be compared.
+  if ids.is_empty() { return none }
+  tx.one<Cast>("""
+    select {cast_columns} from {on_cruise} where id = any({ids}) and raw_csv = {raw_csv}
+    order by uploaded_at, id limit 1
+    """)
 }
