@@ -1,8 +1,12 @@
 import json
 import keys
+import sql
+import tasks
 import server/scenarios { Reply, TestClient, anonymous, becomes_true, wait }
 import server/test_db
 import ./casts { Cast }
+import ./database
+import ./main
 import ./scenes {
   add_colleague, add_ship, column, header, lab_at_sea, upload_cast, while_bins_are_held,
   with_server,
@@ -248,5 +252,108 @@ test "a corrected cast's bytes are a new cast anywhere else, or once it's delete
 
     expect ann.delete(x).status() == 204
     _ = upload(tern, "A", 1, cast_x)
+  })
+}
+
+// ## Several callers at once, and failures
+
+test "of two corrections and an upload that want one place at once, just one gets it" {
+  set_time_limit(120s)
+  with_server(() => {
+    (ann, ship) = lab_at_sea("ann")
+    scientists = [ann, add_colleague(ann, "bo", "scientist")]
+    paths = [upload(ship, "A", 1, cast_x), upload(ship, "A", 2, cast_x)]
+    head_start = each(0ms, 1ms)
+    replies = simulate(only: [], () => tasks.map_index(3, i => {
+      if i == 2 { return upload_cast(ship, "B", 1, cast_y) }
+      wait(head_start)
+      scientists[i].patch(paths[i], `{"station":"B","number":1}`)
+    }))
+
+    winner = replies.find_where(reply => not is_taken(reply)) else panic("all were refused")
+    expect replies.count(is_taken) == 2
+    expect replies[winner].status() == if winner == 2 { 201 } else { 200 }
+    expect listed(ann, "?station=B").size == 1
+    expect listed(ann, "?station=A") == paths.filter(path => paths.find(path) != winner)
+  })
+}
+
+test "nothing is lost or stored twice when a cast is corrected, trimmed, reprocessed and resent" {
+  set_time_limit(120s)
+  with_server(() => {
+    (ann, ship) = lab_picking_downcasts("ann")
+    bo = add_colleague(ann, "bo", "scientist")
+    rows = rows_at([1, 2, 3, 4, 5, 6, 7])
+    cast = whole_cast.upload(ship, "A", rows)
+    change(ann, `{"bin_size":2}`)
+    statuses = simulate(only: [], () => tasks.map_index(5, i => {
+      reply = match i {
+        0 => ann.post("/cruises/jan/reprocess", "")
+        1 => ann.patch(cast, `{"station":"C"}`)
+        2 => bo.patch(cast, `{"number":3}`)
+        3 => bo.put("{cast}/trim", `{"first_scan":2,"last_scan":6}`)
+        else => whole_cast.send(ship, "A", rows)
+      }
+
+      reply.status()
+    }))
+
+    expect statuses == [202, 200, 200, 200, 200] and listed(ann) == [cast]
+    expect becomes_true(5m, () => ann.get("{cast}/profile.csv").status() == 200)
+    shown = ann.get(cast)
+    expect shown.text_at("cast.station") == "C" and shown.int_at("cast.number") == 3
+    expect bins(shown) == [(2, 2, 2.5), (4, 2, 4.5), (6, 1, 6)]
+  })
+}
+
+test "a correction is saved whole or not at all, whatever fails" {
+  set_time_limit(120s)
+  with_server(() => {
+    (ann, ship) = lab_at_sea("ann")
+    x = upload(ship, "A", 1, cast_x)
+    reply = simulate(() => ann.patch(x, `{"station":"B","number":2}`))
+    expect becomes_true(2m, () => upload_cast(ship, "A", 1, cast_x).end is :status(200))
+    expect listed(ann) == [x]
+    shown = ann.get(x)
+    now = "{shown.text_at("cast.station")} {shown.int_at("cast.number")}"
+    expect now == "B 2" or (reply.end is not :status(200) and now == "A 1")
+  })
+}
+
+// ## An upgrade
+
+// Its settings lack the `downcast` group, and a correction mustn't fill that in.
+const before_upgrade: [Sql] = [
+  "insert into lab values ('tenant:1', 'Coastal')",
+  "insert into st_member (id, name, login_name, stamp) values ('bo', 'bo', 'bo', 'unused')",
+  "insert into st_seat (tenant, who, role) values ('tenant:1', 'bo', 'manager')",
+  "insert into invitation values (sha256('code'), 'tenant:1', 'manager', 'bo', now() + '5 days')",
+  "insert into vessel (lab_id, code) values ('tenant:1', 'skua')",
+  """
+    insert into cruise values ('tenant:1', 'jan',
+      jsonb_build_object('bin_size', 1, 'min_scans', 1, 'inversion_threshold', 0.03))
+    """,
+  """
+    with added as (
+      insert into ctd_cast (lab_id, cruise, station, number, vessel, raw_csv, settings,
+        scans, spikes, out_of_range, bins, inversions)
+      select lab_id, code, 'A', 1, 'skua',
+        concat_ws(chr(10), 'pressure_dbar,temperature_c,conductivity_s_m', '1.5,10,3.5'),
+        settings, 1, 0, 0, 1, 0
+      from cruise returning id)
+    insert into bin select id, 1, 2, 1, 1.5, 10, 3.5, 31.8571, 1024.5041, false from added
+    """,
+]
+
+test "a cast from before the upgrade can be corrected, and isn't stored again on a retry" {
+  older = database.Migrations.steps[..19]
+  settings: [Str] = ["SETUP_CODE={scenes.setup_code}"]
+  test_db.run(main.main, older, settings: settings, inserts: before_upgrade, () => {
+    ann = scenarios.as_user("ann").with_login(scenes.join("ann", "code"))
+    (cast, before) = (listed(ann)[0], stored())
+    expect_corrected(ann, cast, `{"station":"B","number":2}`, "B", 2)
+    expect upload_cast(add_ship(ann, "skua"), "A", 1, "{header}1.5,10,3.5").status() == 200
+    expect_corrected(ann, cast, `{"station":"A","number":1}`, "A", 1)
+    expect stored() == before
   })
 }

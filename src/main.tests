@@ -16,6 +16,7 @@ with scenarios, keys.Keys, KeyChecks = scenes.test_keys()
 
 // There are few of each, so that an upload is often a repeat or a clash.
 type Number = Int where 1 <= it <= 3
+type Station = a1 | b2
 type CastSeed = u64 where it <= 3
 
 // A cast has 60 scans, so some of these don't fit.
@@ -26,13 +27,27 @@ type Action =
   | tune(u64)
   | change(Settings)
   | trim(Number, End?, End?)
+  | correct(Number, Station?, Number?)
   | reprocess
   | delete(Number)
   | crash
 
 type Actions = List<Action> where it.size <= 10
 
-data Stored { id: Text, number: Int, seed: CastSeed, settings: Settings, trim: Trim = Trim {} }
+data Place { station: Station, number: Int }
+
+fn Station.code(self) -> Str {
+  if self is :a1 { "A1" } else { "B2" }
+}
+
+data Stored {
+  id: Text,
+  place: Place,
+  seed: CastSeed,
+  settings: Settings,
+  trim: Trim = Trim {},
+  former_places: List<Place> = [],
+}
 
 // It heaves on its way down from the deck, through noisy water with a few spikes.
 fn coastal_cast(seed: CastSeed) -> List<Scan> {
@@ -85,12 +100,35 @@ fn set_settings(ann: TestClient, wanted: Settings) -> Settings {
   wanted
 }
 
+fn correct(ann: TestClient, edit model: List<Stored>, at: Int, station: Station?, number: Number?) {
+  var body = json.object(), wanted = model[at].place
+  if station is some(given) {
+    body = body.put("station", given.code())
+    wanted.station = given
+  }
+
+  if number is some(given) {
+    body = body.put("number", given)
+    wanted.number = given
+  }
+
+  is_taken = model.any(other => other.id != model[at].id and other.place == wanted)
+  reply = ann.patch("/casts/{model[at].id}", body.finish())
+  expect reply.status() == if is_taken { 409 } else { 200 }
+  if not is_taken {
+    edit stored = model[at]
+    stored.former_places.push(stored.place)
+    stored.place = wanted
+  }
+}
+
 fn check_cast(ann: TestClient, stored: Stored) {
   scans = coastal_cast(stored.seed).map(as_raw)
   made = profile.process(scans, stored.settings, stored.trim)
   shown = ann.get("/casts/{stored.id}")
   cast = json.decode<Cast>(shown.json_at("cast"))
   expect cast.settings.value == stored.settings and cast.trim == stored.trim
+  expect Str(cast.station) == stored.place.station.code() and cast.number == stored.place.number
   expect cast.counts == made.counts
   expect json.decode<List<Level>>(shown.json_at("profile")) == made.levels
 
@@ -115,7 +153,8 @@ fn check_cruise(ann: TestClient, model: [Stored]) {
   rows = model.flat_map(stored => {
     scans = coastal_cast(stored.seed).map(as_raw)
     profile.process(scans, stored.settings, stored.trim).levels.map(level => {
-      "jan,A1,{stored.number},tern,{level.top_dbar},{level.bottom_dbar},{level.good_scans},"
+      "jan,{stored.place.station.code()},{stored.place.number},tern,"
+        + "{level.top_dbar},{level.bottom_dbar},{level.good_scans},"
         + "{level.pressure_dbar},{level.temperature_c},{level.conductivity_s_m},"
         + "{level.salinity},{level.potential_density_kg_m3},{Int(level.is_inversion)}"
     })
@@ -135,23 +174,29 @@ test "what's stored and shown is the profile of each raw cast under its settings
       match action {
         :upload(number, seed) => {
           reply = upload_cast(ship, "A1", number, as_csv(coastal_cast(seed)))
-          if model.first_where(stored => stored.number == number) is some(earlier) {
+          place = Place { station: :a1, number }
+          if model.first_where(stored => stored.place == place) is some(earlier) {
             expect reply.status() == if earlier.seed == seed { 200 } else { 409 }
+          } else if model.any(stored => stored.seed == seed and stored.former_places.has(place)) {
+            expect reply.status() == 200
           } else {
             expect reply.status() == 201
-            model.push(Stored { id: reply.text_at("id"), number, seed, settings: current })
-            model.sort_by(stored => stored.number)
+            model.push(Stored { id: reply.text_at("id"), place, seed, settings: current })
           }
         }
         :tune(seed) => current = set_settings(ann, with_downcast(likely_settings(seed), seed))
         :change(wanted) => current = set_settings(ann, wanted)
         :trim(number, first_scan, last_scan) => {
-          edit stored = model.first_where(each => each.number == number) else continue
+          edit stored = model.first_where(each => each.place.number == number) else continue
           trim = Trim { first_scan, last_scan }
           fits = (first_scan else 1) <= (last_scan else 60) <= 60
           reply = ann.put("/casts/{stored.id}/trim", json.encode(trim))
           expect reply.status() == if fits { 200 } else { 400 }
           if fits { stored.trim = trim }
+        }
+        :correct(of, station, number) => {
+          at = model.find_where(stored => stored.place.number == of) else continue
+          correct(ann, edit model, at, station, number)
         }
         :reprocess => {
           expect ann.post("/cruises/jan/reprocess", "").int_at("queued") == model.size
@@ -161,8 +206,10 @@ test "what's stored and shown is the profile of each raw cast under its settings
           )
           for edit stored in model { stored.settings = current }
         }
-        :delete(number) => if model.find_where(stored => stored.number == number) is some(at) {
-          expect ann.delete("/casts/{model.remove(at).id}").status() == 204
+        :delete(number) => {
+          if model.find_where(stored => stored.place.number == number) is some(at) {
+            expect ann.delete("/casts/{model.remove(at).id}").status() == 204
+          }
         }
         :crash => {
           kill()
@@ -170,6 +217,7 @@ test "what's stored and shown is the profile of each raw cast under its settings
         }
       }
 
+      model.sort_by(stored => (stored.place.station.code(), stored.place.number))
       for stored in model { check_cast(ann, stored) }
       check_cruise(ann, model)
     }

@@ -213,6 +213,11 @@ def run():
     trimmed = call("PUT", f"{cast}/trim", bo, {"first_scan": 1, "last_scan": MAX_SCANS})
     assert len(trimmed["profile"]) == 100_000
 
+    # The largest correction, and the largest retry after one.
+    corrected = call("PATCH", cast, bo, {"station": "B2", "number": 7})
+    assert corrected == {**trimmed, "cast": {**trimmed["cast"], "station": "B2", "number": 7}}
+    assert call("PUT", f"{casts}/2", bo_key, largest, 200) == corrected["cast"]
+
 
 with serving():
     run()

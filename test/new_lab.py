@@ -20,9 +20,10 @@ def rows_read_so_far():
         assert time.monotonic() < deadline, "the server's connections didn't close"
         time.sleep(0.1)
     time.sleep(0.6)
-    return int(sql("""select
-        (select sum(seq_tup_read) from pg_stat_user_tables where relname in ('ctd_cast', 'bin'))
-        + (select sum(idx_tup_read) from pg_stat_user_indexes where relname in ('ctd_cast', 'bin'))
+    tables = "('ctd_cast', 'bin', 'former_place')"
+    return int(sql(f"""select
+        (select sum(seq_tup_read) from pg_stat_user_tables where relname in {tables})
+        + (select sum(idx_tup_read) from pg_stat_user_indexes where relname in {tables})
         """))
 
 
@@ -33,24 +34,25 @@ def rows_read_by(work):
     return rows_read_so_far() - before
 
 
-def upload(key, number, bins):
+def upload(key, number, bins, station="A1", expect=201):
     scans = "".join(f"{top}.5,10,3.5\n" * 3 for top in range(bins))
     body = "pressure_dbar,temperature_c,conductivity_s_m\n" + scans
-    return call("PUT", f"/cruises/jan/stations/A1/casts/{number}", key, body, 201)["id"]
+    return call("PUT", f"/cruises/jan/stations/{station}/casts/{number}", key, body, expect)["id"]
 
 
 def set_up_labs():
     """Returns the new lab's manager and ship. The statistics know only an older lab."""
-    sql("alter table ctd_cast set (autovacuum_enabled = false)")
-    sql("alter table bin set (autovacuum_enabled = false)")
+    for table in ["ctd_cast", "bin", "former_place"]:
+        sql(f"alter table {table} set (autovacuum_enabled = false)")
     _, old_key = set_up_lab("old")
     for number in range(300):
         upload(old_key, number, bins=200)
-    sql("analyze ctd_cast, bin, st_seat")
+    sql("analyze ctd_cast, bin, former_place, st_seat")
 
     ann, key = set_up_lab("ann")
     for number in range(CASTS):
-        upload(key, number, BINS_PER_CAST)
+        misfiled = upload(key, number, BINS_PER_CAST, station="A0")
+        call("PATCH", f"/casts/{misfiled}", ann, {"station": "A1"})
     return ann, key
 
 
@@ -73,6 +75,8 @@ requests = [
     get(f"{cast}/scans.csv"),
     ("a trim", lambda: call("PUT", f"{cast}/trim", ann, {"first_scan": 2})),
     ("an upload", lambda: upload(key, CASTS + 1, DEEP_BINS)),
+    ("a correction", lambda: call("PATCH", cast, ann, {"station": "B2"})),
+    ("a retry after it", lambda: upload(key, CASTS, DEEP_BINS, expect=200)),
     (f"DELETE {cast}", lambda: call("DELETE", cast, ann, expect=204)),
 ]
 
