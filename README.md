@@ -3,8 +3,8 @@
 An HTTP service on Postgres that cleans a lab's conductivity, temperature and depth casts the same
 way every time. Ships upload raw scans. The service removes the spikes, averages the good scans in
 fixed pressure bins, works out salinity and potential density, and flags density inversions. It can
-also leave out all but the downcast. Scientists review and trim the casts, change a cruise's
-settings, reprocess, and download CSV.
+also leave out all but the downcast. Scientists review, correct and trim the casts, change a
+cruise's settings, reprocess, and download CSV.
 
 ## Running it
 `stet build` writes the server to tmp/main. It needs Postgres 14 or later, and makes its own tables
@@ -60,6 +60,7 @@ A session's token or a ship's key is sent as a bearer token. A manager is also a
 | | `POST /cruises/:cruise/reprocess` | Queues its casts. Each `is_queued` until it's done |
 | | `GET /cruises/:cruise/casts?station=` | Lists casts, with counts of spikes and inversions |
 | | `GET /casts/:id` | Shows a cast and its profile |
+| | `PATCH /casts/:id` `{station, number}` | Corrects its station or number, and then shows it |
 | | `PUT /casts/:id/trim` `{first_scan, last_scan}` | Says where its downcast lies, and then shows it |
 | | `GET /casts/:id/profile.csv` | Downloads that profile |
 | | `GET /cruises/:cruise/profiles.csv?station=` | Downloads many profiles in one sheet |
@@ -93,6 +94,29 @@ empty cell for it. If every scan has a missing reading, the upload gets 400 `no_
 number is rounded to the nearest millionth, with a tie going to the even digit, and that's the
 reading for every rule. Other text, or a number that's then beyond ±1,000,000, gets 400
 `bad_reading`.
+
+## Correcting a cast's station or number
+If a ship filed a cast under the wrong station or number, any of the lab's scientists can move it:
+
+    curl -s -X PATCH $api/casts/$id -H "$ann" --json '{"station": "B2"}'
+
+A field that's left out stays as it is. A station is a code, and a number is a whole number from 0.
+Anything else gets 400, as does null or any other field, so the cruise and the vessel can't be
+changed. If another cast of that cruise and vessel has the station and number, it gets 409 `taken`.
+
+The cast keeps its id, time of upload, scans, settings, trim, counts and profile, and a queued one
+stays queued. Lists, sheets and the names of files follow at once.
+
+To swap two casts, go by way of a number that's spare. Here `$x` is the id of a station's number 1,
+and `$y` of its number 2:
+
+    curl -s -X PATCH $api/casts/$x -H "$ann" --json '{"number": 99}'
+    curl -s -X PATCH $api/casts/$y -H "$ann" --json '{"number": 1}'
+    curl -s -X PATCH $api/casts/$x -H "$ann" --json '{"number": 2}'
+
+A cast's former station and number are free for another cast. If the ship sends the same bytes there
+again, that's still a retry: it gets 200 with the corrected cast, and nothing is stored. Once
+another cast is there, those bytes get 409 `taken`.
 
 ## A cruise's settings
 | Setting | Default | Range | Meaning |
@@ -200,7 +224,9 @@ that breaks one of these is rolled back:
 - A cast's counts of bins and inversions match its bins, which hold no more scans than were good.
 - Its counts of scans in air, in the soak, in loops and in the upcast are 0 unless it has `enabled`.
 - Its trim lies within its scans, and the first isn't after the last.
-- A raw cast is never altered, and a bin is never edited in place.
+- A raw cast is never altered, and nor is its cruise, vessel or time of upload. A bin is never
+  edited in place.
+- No two casts of one cruise and vessel have the same station and number.
 
 The database doesn't judge or average the scans again, so it can't tell that the means and the
 counts of each verdict are right, or that a profile follows its trim.
@@ -215,6 +241,8 @@ counts of each verdict are right, or that a profile follows its trim.
   the trim shown with it, also for someone who reads during reprocessing or a trim. One test runs
   the largest cast through the built server.
 - Which trims are refused, and that a trim outlasts reprocessing and retries.
+- Which corrections are refused, that one changes only its cast's station and number, and that a
+  ship's retry doesn't store a corrected cast again.
 - That a cast from before there were `downcast` settings has their defaults, and can share a sheet
   with a new one.
 - That a download is refused exactly when it would cover a queued cast.
@@ -222,8 +250,8 @@ counts of each verdict are right, or that a profile follows its trim.
   a lab's casts, cruises, settings and vessels, and outsiders have to be sent the same bytes. It
   doesn't compare how long replies take, and a refusal does tell that an account's name is taken.
 - That a new password cancels that person's invitations and no others, even one that's being made.
-- That uploads, trims and reprocessing survive retries, crashes and each other.
-- That listing, downloading, uploading, trimming or deleting casts reads a lab's rows only a few
-  times over.
+- That uploads, corrections, trims and reprocessing survive retries, crashes and each other.
+- That listing, downloading, uploading, correcting, trimming or deleting casts reads a lab's rows
+  only a few times over.
 
 NOTES.md has the smaller rules.
