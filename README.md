@@ -180,21 +180,25 @@ at `scans.csv`. A change of settings reaches a stored cast once the cruise is re
 | In a swell, loops leave a bin with too few good scans | Lower `min_scans`, or raise `bin_size` |
 
 ## What's proved, and what's tested
-**Proved,** of the profile that's made from any scans with any settings and any trim
-(src/despike.stet, src/downcast.stet, src/profile.stet):
+A scan is *in range* if it has all three readings, and they're within 0 to 10,000 dbar, -2.5 to
+40 °C and 0 to 9 S/m.
+
+**Proved,** for any scans, settings and trim (src/despike.stet, src/downcast.stet,
+src/profile.stet):
 - A scan in range is a spike exactly when one of its readings is further than the limit from the
   median of itself and its nearest neighbours in range. While `downcast.enabled` is false, every
   other scan in range is good.
 - Neither the `downcast` settings nor a trim changes which scans are spikes or out of range.
-- With `enabled`, each other scan has the verdict that the six steps give it.
-- With `enabled`, no good scan is shallower than a good one that was measured earlier, is in air or
-  is outside the trim. The good scans reach as deep as any that's left after steps 1 and 2.
+- With `enabled`, no good scan is shallower than a good one that was measured earlier.
+- With `enabled`, the code that picks the downcast follows the six steps above. So it keeps no scan
+  that's under `min_conductivity` or outside the trim, and always reaches the bottom of step 3. That
+  it's given the cast's own trim, `soak_depth` and `min_conductivity` is only tested.
 - A scan with a missing reading is counted as out of range and is never averaged. Every other scan
   is despiked just as it would be without that one.
-- A lone wild reading is never averaged. That's one that's higher than all the cast's others, or
-  lower, by more than the limit, where at least two other scans are in range.
-- A scan is no spike, however steep the gradient, if it has its full number of neighbours on each
-  side, all in range, and each reading only rises or only falls across them.
+- A reading that's above all the cast's others by more than the limit, or that far below them all,
+  is never averaged. The cast needs at least two other scans in range.
+- A steady gradient isn't taken for a spike, however steep. That holds for a scan with all its
+  neighbours on both sides and in range, where each reading only rises or only falls across them.
 - A bin is emitted exactly when it holds at least the minimum of good scans.
 - Its pressure, temperature and conductivity are the means, to the nearest millionth, of just the
   good scans inside its bounds. So no scan that was removed as a spike is in any average.
@@ -202,19 +206,18 @@ at `scans.csv`. A change of settings reaches a stored cast once the cruise is re
 - Bins lie on the fixed grid, from the surface down, and no scan is in two.
 - A bin is flagged exactly when its density is lower than that of the emitted bin above it by more
   than the threshold.
-- A cast's counts of its scans, of each verdict that leaves one out, and of its bins and inversions
-  are exact.
+- A cast's counts are exact: its scans, those left out for each reason, its bins and its inversions.
 
 A good scan is only one that's in range and agrees with its neighbours, so it can still be wrong.
 A burst of over `neighbours` wild scans can be averaged. While `downcast.enabled` is false, so can
 scans in air at 0 dbar or more.
 
-The proofs begin once the CSV is read, and stop before the profile is stored. They take the range of
-a scan and the seawater formulas as given, and don't show that processing finishes.
+The proofs begin once the CSV is read, and stop before the profile is stored. They don't show that
+the limits of "in range" or the seawater formulas are right, or that processing finishes.
 
-**Also proved:** the routes for invitations and for ships' keys only make one after a check of a
-password has passed (src/people.stet, src/vessels.stet). That it's the password which the caller
-sent, and is their own, is only tested.
+**Also proved:** the routes that make an invitation or a ship's key first check a password, and stop
+if it's wrong (src/people.stet, src/vessels.stet). That they check the caller's own password, as it
+was sent, is only tested.
 
 **Checked by the database** whenever a cast or its bins are written (src/database.stet). A write
 that breaks one of these is rolled back:
