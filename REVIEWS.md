@@ -39,3 +39,50 @@ and 3.5 S/m, and its salinity is 31.86.
    revoked. Removing them gives no warning that they made keys.
 9. **A steep gradient at an end of a cast is removed.** 20, 17, 14, 11, 8 °C has four spikes, so a
    sharp surface layer can go missing.
+
+## 2027-01-07, at 04becd4
+**No bug found.** This looked where the review above didn't, on the running server, with Postgres:
+- Accounts: odd names and labels, a name reused after its removal, one invitation used four times at
+  once, two managers removing each other, and a removal during a join, a new key and a new password.
+- An upgrade from the build at ae3a2f3, with 300 casts that had just been queued. The sheet was the
+  same, byte for byte, and the old key, session and invitation still worked.
+- Two copies on one database, with 188 of their connections killed during 600 uploads, corrections,
+  trims and retries, and 25 reprocessings. Each failure was a 503 that a retry put right. Every cast
+  was there once, with the right count of good scans, and paging listed them all in order.
+- Reprocessing 20,000 casts, which took about two minutes and didn't hold up another lab. 32 large
+  downloads at once, and one that was read over 89 s. The longest codes and number in a file's name.
+- Chunked, gzipped and UTF-16 uploads, odd line ends, stray quotes, and other tools' fill values.
+- A case for each row of README.md's "Limits, and how to mend each" but the first, which is 2 above.
+  Each mend worked.
+
+### For the owner to decide
+These go on from the list above, with the same defaults and the same plain cast.
+
+10. **Finer bins can hide every inversion.** Warm the plain cast by 0.1 °C a dbar, down to 10 dbar,
+    so its density falls by 0.76 kg/m³. It has 9 flags, but none with `bin_size` 0.2 and `min_scans`
+    2. A gap does the opposite: at 0.01 °C a dbar it has none, but without its scans from 2 to 48
+    dbar, the bin at 48 is flagged. Should README.md say to change the threshold with the bins?
+11. **An old copy that's left running through an upgrade gives wrong results.** One built at ae3a2f3
+    ran beside this build. After `downcast.enabled` was set and the cruise reprocessed, 92 of 302
+    casts came off the queue with it still false. The old copy also stored a corrected cast again on
+    a retry. Should README.md say to stop every old copy first?
+12. **Quotes in an ignored column can swallow scans.** Give 50 scans a `note` column, with `"pump on`
+    on the 6th and `off"` on the 41st. That gets 201 with 15 scans. A ditto mark, `"`, on the last 48
+    rows leaves 26. Both are valid CSV. Should a line break inside a cell be refused?
+13. **A quote in an ignored column can refuse a cast.** A latitude of `41°31'30"N`, unquoted, gets
+    400. So do spaces after the header's commas, though they're allowed around a reading.
+14. **A cast that's sent while it's still being logged keeps its place.** The first 20 scans of 50
+    get 201, and the whole cast then gets 409 until the part is moved or deleted. A PUT whose
+    `Content-Range` says that it's only a part gets 201 too.
+15. **A trim can get 200 and not do what was meant.** By default it changes no bin, since `enabled`
+    is false. With that on, `{"last_scan": 270}` after `{"first_scan": 201}` clears the first, and
+    my cast's profile was its soak again.
+16. **With `enabled`, a few wrong pressures can cost most of a cast.** In a descent to 50 dbar, three
+    scans of 0 dbar at 40 leave 10 bins of 50. Three of 99 dbar at 10 leave the top 10 and a false
+    bin at 99. README.md gives the mends, but nothing says which casts need them.
+17. **A slow logger gets an empty profile.** One scan a dbar, as at 1 Hz and 1 m/s, gets 201 and no
+    bins, since `min_scans` is 3. The cruise's sheet has no row for such a cast.
+18. **A deleted cast can come back.** If a ship's script sends its whole folder again, the wrong
+    upload that a manager deleted gets 201.
+19. **Each station's sheet has the same name,** `jan_profiles.csv`, as the whole cruise's does, so
+    one download can overwrite another. A mistyped station, as `a` for `A`, gets 200 and no rows.
