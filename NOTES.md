@@ -1,9 +1,7 @@
 # Notes
 
 ## Open questions
-- A corrected cast's former station and number are "free for another cast". What if the ship sends
-  the same cast there again, as after a lost reply? Storing it twice would break rule 7, so for now
-  it gets 200 with the corrected cast. Any other bytes are stored there as usual.
+None.
 
 ## Rules that must always hold
 1. A bin is in my profile only if it holds at least my minimum of good scans, and every such bin is.
@@ -62,7 +60,8 @@
 - Any of the lab's scientists may correct a cast's station and number, any number of times, but not
   its cruise or its vessel. A queued cast stays queued, and no profile is remade.
 - A corrected cast's bytes get 200 at any station and number that it has had, unless another cast is
-  there now. Then they're compared with that one. Deleting a cast forgets where it has been.
+  there now. Then they're compared with that one, and get 409 `taken` if they differ. Any other bytes
+  are stored at a former place as usual. Deleting a cast forgets where it has been.
 - New settings apply to later uploads at once, and to stored casts when the cruise is reprocessed.
   A queued cast keeps its old profile until its turn, and then takes the settings of that moment.
 - A download is refused first for access, and then if any cast that it covers is queued (409), even
