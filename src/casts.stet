@@ -12,7 +12,7 @@ import ./code { CruiseCode, StationCode, VesselCode }
 import ./cruises
 import ./downcast { Trim }
 import ./profile { Counts, Level, Settings }
-import ./scan
+import ./scan { RawScan }
 
 pub fn add_routes(edit router: http.Router<Text>) {
   router.query("GET /cruises/:cruise/casts", list_casts)
@@ -86,6 +86,11 @@ pub fn show_cast(scientist: Scientist, edit tx: Tx, id: Uuid) -> CastWithProfile
   CastWithProfile { cast, profile: tx.all<Level>("select * from {bins} order by top_dbar") }
 }
 
+// A profile and the sheet of its scans both start here, so that they agree.
+pub fn stored_scans(edit tx: Tx, casts: sql.Rows<Casts>, id: Uuid) -> List<RawScan> {
+  scan.read_csv(row.required(tx.one<Text>("select raw_csv from {casts} where id = {id}")))
+}
+
 // The bins, the counts, the settings and the trim change together, so a reader sees the old profile
 // or the new one.
 pub fn remake_profile(
@@ -95,8 +100,7 @@ pub fn remake_profile(
   settings: Settings,
   trim: Trim,
 ) {
-  raw_csv = row.required(tx.one<Text>("select raw_csv from {casts} where id = {id}"))
-  made = profile.process(scan.read_csv(raw_csv), settings, trim)
+  made = profile.process(stored_scans(edit tx, casts.read_only(), id), settings, trim)
 
   tx.must_change("""
     update {casts} set

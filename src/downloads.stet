@@ -141,11 +141,11 @@ fn write_level(edit sheet: csv.Writer, cast: CastName, level: Level) {
 // Shows which scans the cast's profile left out, so that a scientist can judge its settings.
 fn download_scans(scientist: Scientist, edit tx: Tx, id: Uuid) -> Response {
   cast = find_unqueued(scientist, edit tx, id)
-  raw_csv = row.required(tx.one<Text>("select raw_csv from {scientist.casts()} where id = {id}"))
+  scans = casts.stored_scans(edit tx, scientist.casts(), id)
 
   var sheet = csv.Writer.for_programs(',')
   sheet.write_row(["pressure_dbar", "temperature_c", "conductivity_s_m", "verdict"])
-  for judged in profile.judge(scan.read_csv(raw_csv), cast.settings.value, cast.trim) {
+  for judged in profile.judge(scans, cast.settings.value, cast.trim) {
     sheet.write_row([
       as_cell(judged.raw.pressure),
       as_cell(judged.raw.temperature),

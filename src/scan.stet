@@ -49,7 +49,15 @@ pub fn RawScan.if_in_range(self) -> Scan? {
   if scan.is_in_range() { scan } else { none }
 }
 
-// Reads the scans in the order that they were measured, and ignores any other columns.
+// Reads a cast that isn't stored yet. A new reason to refuse one goes here, and not in `read_csv`.
+pub fn read_upload(text: Str) -> List<RawScan> {
+  scans = read_csv(text)
+  if scans.all(scan => scan.has_missing_reading()) { fail no_scans() }
+  scans
+}
+
+// Reads the scans in the order that they were measured, and ignores any other columns. It's how a
+// stored cast is read again, so it has to take all that any earlier build accepted.
 pub fn read_csv(text: Str) -> List<RawScan> {
   read_rows(text) catch csv.ParseError(malformed) { fail malformed.error() }
 }
@@ -80,7 +88,6 @@ fn read_rows(text: Str) -> List<RawScan> {
     })
   }
 
-  if scans.all(scan => scan.has_missing_reading()) { fail no_scans() }
   scans
 }
 

@@ -29,7 +29,7 @@ test "a row with no readings at all is still a scan" {
 
 test "a cast needs its three columns and a scan" {
   text = each("", header, "pressure_dbar,temperature_c\n1,2\n", "1,2,3\n4,5,6\n")
-  expect read_csv(text) fails error.Error { status: 400, .. }
+  expect read_upload(text) fails error.Error { status: 400, .. }
 }
 
 test "any scans read back as they were written" (first: Scan, rest: List<Scan>) {

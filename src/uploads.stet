@@ -55,7 +55,7 @@ fn upload(
     return http.json(200, json.encode(earlier))
   }
 
-  made = profile.process(scan.read_csv(raw_csv), settings)
+  made = profile.process(scan.read_upload(raw_csv), settings)
   counts = made.counts
   cast = row.required(tx.execute_one<Cast>("""
     insert into {ship.own_casts()} (
