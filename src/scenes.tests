@@ -105,6 +105,27 @@ pub const plain_cast: Str = """
   1.8,10,3.5
   """
 
+// A scan every 0.1 dbar from 0. `rest` gives what follows the pressure in each, counting from 1.
+pub fn fifty_scans(rest: fn(Int) -> Text, first_line: Str = header) -> Text {
+  first_line + List.filled_by(50, at => "{at / 10}.{at % 10},{rest(at + 1)}\n").join("")
+}
+
+pub fn even_cast() -> Text { fifty_scans(_ => "10,3.5") }
+
+// The same cast, with a column of notes.
+pub fn noted_cast(note: fn(Int) -> Text) -> Text {
+  fifty_scans(scan => "10,3.5,{note(scan)}", header.replace("\n", ",note\n"))
+}
+
+// The quotes make one cell of everything from the 6th scan's note to the 41st's.
+pub fn stray_quotes_cast() -> Text {
+  noted_cast(scan => match scan {
+    6 => "\"pump on"
+    41 => "off\""
+    else => ""
+  })
+}
+
 pub fn upload_cast(ship: TestClient, station: Str, number: Int, csv: Str = sample_cast) -> Reply {
   ship.put("/cruises/jan/stations/{station}/casts/{number}", csv, :text)
 }
@@ -114,6 +135,10 @@ pub fn column(sheet: Str, name: Str) -> List<Text> {
   var reader = csv.named_reader(sheet, ','), cells = List<Text>()
   while reader.next() { cells.push(reader.get(name) else panic("no such column")) }
   cells
+}
+
+pub fn is_refused_as(reply: Reply, code: Str) -> Bool {
+  reply.status() == 400 and reply.contains("\"{code}\"")
 }
 
 pub fn is_refused_as_queued(reply: Reply) -> Bool {

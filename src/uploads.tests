@@ -3,7 +3,8 @@ import tasks
 import server/scenarios { TestClient, anonymous }
 import server/test_db
 import ./scenes {
-  add_ship, column, header, lab_at_sea, new_lab, plain_cast, sample_cast, upload_cast, with_server,
+  add_ship, column, header, is_refused_as, lab_at_sea, new_lab, noted_cast, plain_cast, sample_cast,
+  upload_cast, with_server,
 }
 
 with scenarios, keys.Keys, KeyChecks = scenes.test_keys()
@@ -72,6 +73,24 @@ test "a cast that can't be read is refused with its line, and nothing is stored"
     expect upload_cast(ship, "A1", 1, "note,{header}\0,1,10,3.5\n").status() == 400
     expect ship.call_with_bytes("PUT", "/cruises/jan/stations/A1/casts/1", [255]).status() == 400
     expect stored() == [["0", "0"]]
+  })
+}
+
+test "a cast whose quotes would swallow scans is refused, and one with a quoted note isn't" {
+  with_server(() => {
+    (_, ship) = lab_at_sea("ann")
+    line_end = each("\n", "\r\n")
+    dittos = noted_cast(scan => if scan > 2 { "\"" } else { "" })
+    for (cast, line) in [(scenes.stray_quotes_cast(), 7), (dittos, 4)] {
+      refused = upload_cast(ship, "A1", 1, cast.replace("\n", line_end))
+      expect is_refused_as(refused, "line_break") and refused.contains("line {line},")
+    }
+
+    expect stored() == [["0", "0"]]
+    quoted = noted_cast(scan => if scan == 6 { `"pump on, ""late"""` } else { "" })
+    reply = upload_cast(ship, "A1", 1, quoted.replace("\n", line_end))
+    expect reply.status() == 201
+    expect reply.int_at("counts.scans") == 50 and reply.int_at("counts.bins") == 5
   })
 }
 
