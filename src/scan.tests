@@ -152,6 +152,52 @@ test "no other columns change what's read, wherever they are and whatever they h
   expect read_csv(sheet.take_text()) == [as_raw(scan)]
 }
 
+// What a ship might put in a note without escaping it.
+const scribbles: [Str] = [
+  "", "", "\"", "\"\"", "\"on", "off\"", "\"a,b\"", "\"\r\"", "\n", "\r", ",",
+]
+
+test "an upload that's accepted has one scan for each line that isn't empty" (seed: u64) {
+  var rng = random.new(seed)
+  for _ in 0..50 {
+    var text = ""
+    for at in 0..2 + rng.below(4) {
+      readings = if at == 0 { header.trim() } else { "1,10,3.5" }
+      text.add("{readings},{scribbles[rng.below(scribbles.size)]}{["\n", "\r\n"][rng.below(2)]}")
+    }
+
+    scans = read_upload(text) catch error.Error { status: 400, .. } { continue }
+    expect scans.size == text.lines().count(line => not line.is_empty()) - 1
+  }
+}
+
+test "a line break in any cell is refused with its line, and no other quoted cell is" (seed: u64) {
+  var rng = random.new(seed), text = ["", "\u{feff}"][rng.below(2)] + "", first_break: Int? = none
+  (rows, line_end) = (2 + rng.below(4), ["\n", "\r\n"][rng.below(2)])
+  for row in 0..rows {
+    text.add(line_end.repeat(rng.below(2)))
+    cells = if row == 0 { "a,{header.trim()},b" } else { `""late"",1,10,3.5,` }
+    for at, cell in cells.split(',').list() {
+      is_broken = rng.below(20) == 0
+      if is_broken and first_break is none { first_break = text.count("\n") + 1 }
+      text.add("{if at > 0 { "," } else { "" }}\"{cell}{if is_broken { line_end } else { "" }}\"")
+    }
+
+    text.add(line_end)
+  }
+
+  expect scans_or_refusal(text) == match first_break {
+    some(line) => "line_break: On line {line}"
+    none => "{rows - 1} scans"
+  }
+}
+
+// A refusal is its code, and its message up to the first comma.
+fn scans_or_refusal(text: Str) -> Text {
+  scans = read_upload(text) catch e { return "{e.client_code()}: {e.public_message().cut(',').0}" }
+  "{scans.size} scans"
+}
+
 test "a cast with two columns for one reading is refused, since either could be meant" {
   repeated = each("pressure_dbar", "temperature_c", "conductivity_s_m")
   expect read_csv("{repeated},{header}1,2,3,4\n") fails error.Error { status: 400, .. }
