@@ -22,6 +22,10 @@ None.
 12. Neither the `downcast` settings nor a trim changes which scans are spikes or out of range.
 13. A correction changes nothing but that one cast's station and number.
 14. No two casts of one cruise and vessel ever have the same station and number.
+15. A new upload that's accepted has one scan for each line after its header that isn't empty.
+16. A refused upload stores nothing, and leaves its station and number free.
+17. Every stored cast can be trimmed, reprocessed and downloaded, even if it would be refused today,
+    and its `scans.csv` always agrees with its counts and profile.
 
 ## Other rules
 - A scan is in range from 0 to 10,000 dbar, -2.5 to 40 °C and 0 to 9 S/m. Any other is set
@@ -29,6 +33,8 @@ None.
 - `-nan` and `N/A` aren't missing readings, so they get the whole upload refused.
 - A near miss of the bad flag, such as `-9.989999999999999992e-29`, isn't missing. It's read as 0.
 - A row of only commas is a scan with every reading missing, but an empty line isn't a scan.
+- A quote that's still open at the end of a line gets `line_break` if more text follows, even if it's
+  never closed. A line ends in LF or CR LF, so a lone CR in a quoted cell is no line break.
 - A cast whose complete scans are all out of range is stored. Only one with none gets `no_scans`.
 - A spike is more than a limit from the median of the scans around it, in pressure, temperature or
   conductivity. A steep but steady gradient is therefore kept.

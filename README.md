@@ -85,6 +85,9 @@ An upload is CSV in UTF-8. It has one each of the columns `pressure_dbar`, `temp
 and `conductivity_s_m` (S/m, not mS/cm), with its scans in the order that they were measured. Other
 columns are ignored. A cast has at most 200,000 scans, 1,000 columns and 20 MiB.
 
+A cell may be quoted, but if any runs over more than one line, even in the header, the upload gets
+400 `line_break`, naming the line where that cell begins. Look there for a stray quote.
+
 A ship should retry after 503. On a starved machine a large upload can get that, since the database
 ends a transaction that has been idle for 3 s. Sending the same bytes again is safe.
 

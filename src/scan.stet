@@ -51,9 +51,33 @@ pub fn RawScan.if_in_range(self) -> Scan? {
 
 // Reads a cast that isn't stored yet. A new reason to refuse one goes here, and not in `read_csv`.
 pub fn read_upload(text: Str) -> List<RawScan> {
+  if find_line_break(text) is some(line) {
+    fail error.bad_request(
+      "On line {line}, a quoted cell begins that runs over more than one line.",
+      code: "line_break",
+    )
+  }
+
   scans = read_csv(text)
   if scans.all(scan => scan.has_missing_reading()) { fail no_scans() }
   scans
+}
+
+// Returns the line on which a cell first runs on to the next. That's valid CSV, but two stray
+// quotes would then swallow the scans between them.
+fn find_line_break(text: Str) -> Int? {
+  if not text.has('"') { return none }
+  var reader = csv.line_reader(',')
+  reader.max_cells = max_columns
+  reader.max_row_bytes = Size.max_items()
+  for line in text.trim_end().split('\n') {
+    if reader.is_mid_row() { return reader.line }
+
+    // `read_csv` reports what else is wrong.
+    if reader.add_line(line.trim_suffix("\r")) is :invalid(_) { break }
+  }
+
+  none
 }
 
 // Reads the scans in the order that they were measured, and ignores any other columns. It's how a

@@ -192,6 +192,13 @@ test "a line break in any cell is refused with its line, and no other quoted cel
   }
 }
 
+test "a quote that's left open is a line break, however the cell ends and however long it is" {
+  note = each("on", "x".repeat(2 << 20))
+  next = each("", "\"off", "off\",extra")
+  expect scans_or_refusal("{header.trim()},note\n1,10,3.5,\"{note}\n2,10,3.5,{next}\n")
+    == "line_break: On line 2"
+}
+
 // A refusal is its code, and its message up to the first comma.
 fn scans_or_refusal(text: Str) -> Text {
   scans = read_upload(text) catch e { return "{e.client_code()}: {e.public_message().cut(',').0}" }

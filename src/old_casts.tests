@@ -1,0 +1,99 @@
+// Casts that an earlier build stored, and that would be refused or read differently today.
+import json
+import keys
+import sql
+import server/db { Schema }
+import server/scenarios { TestClient }
+import server/test_db
+import ./database
+import ./main
+import ./profile { Settings }
+import ./scan
+import ./scenes { column, upload_cast }
+import ./whole_cast { bins, counts }
+
+with scenarios, keys.Keys, KeyChecks = scenes.test_keys()
+
+// `read_as` is a plain cast with the scans that the earlier build found in `sent`.
+data OldCast { sent: Text, read_as: Text }
+
+fn OldCast.insert(self) -> Sql {
+  made = profile.process(scan.read_csv(@read_as), Settings {})
+  """
+    with added as (
+      insert into ctd_cast (lab_id, cruise, station, number, vessel, raw_csv, settings,
+        scans, spikes, out_of_range, bins, inversions)
+      select lab_id, code, 'A', 1, 'tern', {@sent}, settings, {made.counts.scans},
+        {made.counts.spikes}, {made.counts.out_of_range}, {made.counts.bins},
+        {made.counts.inversions}
+      from cruise returning id)
+    insert into bin
+    select id, top_dbar, bottom_dbar, good_scans, pressure_dbar, temperature_c, conductivity_s_m,
+      salinity, potential_density_kg_m3, is_inversion
+    from added, jsonb_populate_recordset(null::bin, {json.encode(made.levels)}::text::jsonb)
+    """
+}
+
+// The scene is given a manager, the ship and the cast's path.
+fn after_upgrade(cast: OldCast, scene: fn(TestClient, TestClient, Str)) {
+  lab: List<Sql> = [
+    "insert into lab values ('tenant:1', 'Coastal')",
+    "insert into st_member (id, name, login_name, stamp) values ('bo', 'bo', 'bo', 'unused')",
+    "insert into st_seat (tenant, who, role) values ('tenant:1', 'bo', 'manager')",
+    "insert into invitation values (sha256('code'), 'tenant:1', 'manager', 'bo', now() + '5 days')",
+    "insert into vessel (lab_id, code) values ('tenant:1', 'tern')",
+    "insert into cruise values ('tenant:1', 'jan', {json.encode(Settings {})}::text::jsonb)",
+  ]
+
+  older = database.Migrations.steps[..21]
+  settings: [Str] = ["SETUP_CODE={scenes.setup_code}"]
+  test_db.run(main.main, older, settings: settings, inserts: lab + [cast.insert()], () => {
+    ann = scenarios.as_user("ann").with_login(scenes.join("ann", "code"))
+    path = "/casts/{ann.get("/cruises/jan/casts").text_at("items.0.id")}"
+    scene(ann, scenes.add_ship(ann, "tern"), path)
+  })
+}
+
+fn check_downloads_agree(ann: TestClient, path: Str) {
+  shown = ann.get(path)
+  scans = ann.get("{path}/scans.csv").body
+  verdicts = column(scans, "verdict")
+  expect verdicts.size == counts(shown).scans
+  expect verdicts.count(verdict => verdict == "spike") == counts(shown).spikes
+  expect verdicts.count(verdict => verdict == "out_of_range") == counts(shown).out_of_range
+
+  levels = profile.process(scan.read_csv(scans), Settings {}).levels
+  expect shown.json_at("profile") == json.encode(levels)
+  expect column(ann.get("{path}/profile.csv").body, "temperature_c")
+    == levels.map(level => "{level.temperature_c}")
+}
+
+// A retry and a trim must leave the cast's counts and profile as they are.
+fn check_usable(ann: TestClient, ship: TestClient, path: Str, sent: Str) {
+  before = ann.get(path)
+  check_downloads_agree(ann, path)
+  expect upload_cast(ship, "A", 1, sent).status() == 200
+  trimmed = ann.put("{path}/trim", `{"first_scan":2}`)
+  expect counts(trimmed) == counts(before)
+  expect trimmed.json_at("profile") == before.json_at("profile")
+  check_downloads_agree(ann, path)
+}
+
+// Gives `check` the manager and the cast's path once it has been reprocessed.
+fn use_and_reprocess(cast: OldCast, check: fn(TestClient, Str)) {
+  after_upgrade(cast, (ann, ship, path) => {
+    check_usable(ann, ship, path, cast.sent)
+    whole_cast.reprocess_with(ann, `{}`)
+    check_usable(ann, ship, path, cast.sent)
+    check(ann, path)
+  })
+}
+
+test "a stored cast whose quotes swallowed scans is read as it was" {
+  lines = scenes.even_cast().lines().map(line => "{line}")
+  read_as = (lines[..7] + lines[42..]).join("\n")
+  use_and_reprocess(OldCast { sent: scenes.stray_quotes_cast(), read_as }, (ann, path) => {
+    shown = ann.get(path)
+    expect counts(shown).scans == 15 and bins(shown) == [(0, 6, 0.25), (4, 9, 4.5)]
+  })
+}
