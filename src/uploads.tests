@@ -141,6 +141,27 @@ test "any other tiny number is a reading of 0" {
   })
 }
 
+test "the bad flag is missing as analysis tools rewrite it, and a number just beyond that is 0" {
+  with_server(() => {
+    (ann, ship) = lab_at_sea("ann")
+    for number, flag in [
+      "-9.989999999999999992e-29", "-9.99000024e-29", "-9.991e-29", "-9.989e-29",
+    ] {
+      reply = upload_cast(ship, "A", number, scenes.with_three_temperatures(flag))
+      expect reply.status() == 201
+      scenes.check_three_missing(ann, "/casts/{reply.text_at("id")}")
+    }
+
+    for number, tiny in ["-9.9911e-29", "-9.9889e-29", "9.99e-29", "-0.000000"] {
+      reply = upload_cast(ship, "B", number, scenes.with_three_temperatures(tiny))
+      shown = ann.get("/casts/{reply.text_at("id")}")
+      expect shown.int_at("cast.counts.out_of_range") == 0
+      expect shown.int_at("profile.1.good_scans") == 10
+      expect shown.json_at("profile.1.temperature_c") == "7.000000"
+    }
+  })
+}
+
 test "an unrounded reading is rounded for every rule, but a retry is compared as it was sent" {
   with_server(() => {
     (ann, ship) = lab_at_sea("ann")
