@@ -115,17 +115,33 @@ test "a number is read as the nearest millionth, however it's written" (
   }
 }
 
-test "the bad flag is missing however it's written, and the numbers near it are 0" (seed: u64) {
+// Each number is an integer's digits, so that plain comparison says whether it's a flag.
+test "a number is missing exactly when it's in the bad flag's range, however it's written" (
+  extra_places: ExtraPlaces,
+  seed: u64,
+) {
   var rng = random.new(seed)
-  expect read_as(spell(edit rng, true, "999", 31)) == "missing"
-  for (is_negative, digits, places) in [
-    (false, "999", 31),
-    (true, "999", 30),
-    (true, "999", 32),
-    (true, "998", 31),
-    (true, "99900000000000000000001", 51),
-  ] {
-    expect read_as(spell(edit rng, is_negative, digits, places)) == "0.000000"
+  step = i128(Int(10).pow(extra_places / 2)) * Int(10).pow(extra_places - extra_places / 2)
+  for near in [9_980, 9_988, 9_989, 9_990, 9_991, 9_992, rng.below(100_000)] {
+    for rest in [-1, 0, 1, step * rng.below(1_000) / 1_000] {
+      exact = (near * step + rest).abs()
+      for (is_negative, places) in [(true, 32), (false, 32), (true, 31), (true, 33)] {
+        // In units of 1e-33 / step, so that all three scales are whole.
+        size = exact * Int(10).pow(33 - places)
+        is_flag = is_negative and 99_890 * step <= size <= 99_910 * step
+        cell = spell(edit rng, is_negative, "{exact}", places + extra_places)
+        expect read_as(cell) == if is_flag { "missing" } else { "0.000000" }
+      }
+    }
+  }
+}
+
+test "the bad flag is missing in any reading once it's been a float, to any places that show it" {
+  flag = each(-9.99e-29, F64(F32(-9.99e-29)))
+  for places in 31..=60 {
+    cell = flag.to_fixed(places)
+    expect read_csv("{header}{cell},{cell},{cell}")
+      == [RawScan { pressure: none, temperature: none, conductivity: none }]
   }
 }
 
