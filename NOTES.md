@@ -31,7 +31,10 @@ None.
 - A scan is in range from 0 to 10,000 dbar, -2.5 to 40 °C and 0 to 9 S/m. Any other is set
   aside as out of range, and is neither a good scan nor anyone's neighbour.
 - `-nan` and `N/A` aren't missing readings, so they get the whole upload refused.
-- A near miss of the bad flag, such as `-9.989999999999999992e-29`, isn't missing. It's read as 0.
+- A cast that was stored when only the exact bad flag was missing keeps that rule until it's
+  reprocessed. The upgrade queues nothing, since that would change a cast's settings too, and a trim
+  doesn't bring in the new rule, since that would break rule 12.
+- A stored cast that's left with no complete scan by the bad flag's range gets an empty profile.
 - A row of only commas is a scan with every reading missing, but an empty line isn't a scan.
 - A quote that's still open at the end of a line gets `line_break` if more text follows, even if it's
   never closed. A line ends in LF or CR LF, so a lone CR in a quoted cell is no line break.

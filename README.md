@@ -92,11 +92,16 @@ A ship should retry after 503. On a starved machine a large upload can get that,
 ends a transaction that has been idle for 3 s. Sending the same bytes again is safe.
 
 A reading is missing if, apart from spaces around it, it's empty, `nan` or `NA` in any case, or
-exactly Sea-Bird's bad flag, -9.99e-29. Its scan counts as out of range, and `scans.csv` shows an
-empty cell for it. If every scan has a missing reading, the upload gets 400 `no_scans`. Any other
-number is rounded to the nearest millionth, with a tie going to the even digit, and that's the
-reading for every rule. Other text, or a number that's then beyond ±1,000,000, gets 400
-`bad_reading`.
+Sea-Bird's bad flag, which is any number from -9.991e-29 to -9.989e-29, ends included. Its scan
+counts as out of range, and `scans.csv` shows an empty cell for it. If every scan has a missing
+reading, the upload gets 400 `no_scans`. Any other number is rounded to the nearest millionth, with
+a tie going to the even digit, and that's the reading for every rule. Other text, or a number that's
+then beyond ±1,000,000, gets 400 `bad_reading`.
+
+A flag that's printed with too few places, as `-0.000000`, can't be told from 0, and is read as 0.
+
+**After upgrading** from a build that only knew the exact flag, -9.99e-29, reprocess each cruise.
+Until then its stored casts still read the rest of that range as 0.
 
 ## Correcting a cast's station or number
 If a ship filed a cast under the wrong station or number, any of the lab's scientists can move it:

@@ -12,7 +12,7 @@ import ./code { CruiseCode, StationCode, VesselCode }
 import ./cruises
 import ./downcast { Trim }
 import ./profile { Counts, Level, Settings }
-import ./scan { RawScan }
+import ./scan { BadFlags, RawScan }
 
 pub fn add_routes(edit router: http.Router<Text>) {
   router.query("GET /cruises/:cruise/casts", list_casts)
@@ -86,9 +86,12 @@ pub fn show_cast(scientist: Scientist, edit tx: Tx, id: Uuid) -> CastWithProfile
   CastWithProfile { cast, profile: tx.all<Level>("select * from {bins} order by top_dbar") }
 }
 
+data RawCast is Row { raw_csv: Text, bad_flags: BadFlags }
+
 // A profile and the sheet of its scans both start here, so that they agree.
 pub fn stored_scans(edit tx: Tx, casts: sql.Rows<Casts>, id: Uuid) -> List<RawScan> {
-  scan.read_csv(row.required(tx.one<Text>("select raw_csv from {casts} where id = {id}")))
+  raw = row.required(tx.one<RawCast>("select raw_csv, bad_flags from {casts} where id = {id}"))
+  scan.read_csv(raw.raw_csv, raw.bad_flags)
 }
 
 // The bins, the counts, the settings and the trim change together, so a reader sees the old profile

@@ -269,5 +269,11 @@ pub Migrations is db.Schema {
         create index former_place_by_place on former_place (station, number)
         """,
     ),
+
+    // This isn't ignorable, since an older build would show scans that don't agree with a profile.
+    db.step(
+      "add_cast_bad_flags",
+      "alter table ctd_cast add column bad_flags text not null default 'exact'",
+    ),
   ]
 }

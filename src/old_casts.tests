@@ -1,4 +1,5 @@
 // Casts that an earlier build stored, and that would be refused or read differently today.
+import error
 import json
 import keys
 import sql
@@ -9,7 +10,7 @@ import ./database
 import ./main
 import ./profile { Settings }
 import ./scan
-import ./scenes { column, upload_cast }
+import ./scenes { column, fifty_scans, upload_cast }
 import ./whole_cast { bins, counts }
 
 with scenarios, keys.Keys, KeyChecks = scenes.test_keys()
@@ -96,4 +97,39 @@ test "a stored cast whose quotes swallowed scans is read as it was" {
     shown = ann.get(path)
     expect counts(shown).scans == 15 and bins(shown) == [(0, 6, 0.25), (4, 9, 4.5)]
   })
+}
+
+const rewritten_flag: Str = "-9.989999999999999992e-29"
+
+test "a stored cast takes a rewritten bad flag as missing once it's reprocessed" {
+  cast = OldCast {
+    sent: scenes.with_three_temperatures(rewritten_flag),
+    read_as: scenes.with_three_temperatures("0"),
+  }
+
+  use_and_reprocess(cast, (ann, path) => scenes.check_three_missing(ann, path))
+}
+
+test "a stored cast's exact bad flags are missing before it's reprocessed too" {
+  cast = OldCast {
+    sent: scenes.with_three_temperatures("-9.990e-29"),
+    read_as: scenes.with_three_temperatures(""),
+  }
+
+  use_and_reprocess(cast, (ann, path) => scenes.check_three_missing(ann, path))
+}
+
+fn check_all_out_of_range(ann: TestClient, path: Str) {
+  shown = ann.get(path)
+  expect counts(shown).out_of_range == 50 and bins(shown).is_empty()
+}
+
+test "a stored cast that's left with no whole scan can still be reprocessed" {
+  cast = OldCast {
+    sent: fifty_scans(_ => "{rewritten_flag},3.5"),
+    read_as: fifty_scans(_ => "0,3.5"),
+  }
+
+  use_and_reprocess(cast, check_all_out_of_range)
+  expect scan.read_upload(cast.sent) fails error.Error { code: "no_scans", .. }
 }

@@ -13,6 +13,7 @@ import ./casts
 import ./code { CruiseCode }
 import ./cruises
 import ./downcast { Trim }
+import ./scan { BadFlags }
 
 pub fn add_routes(edit router: http.Router<Text>) {
   router.change("POST /cruises/:cruise/reprocess", queue_cruise)
@@ -57,8 +58,8 @@ fn reprocess(lab: Tenant, edit tx: Tx, id: Uuid) {
 
   // The cast may have been deleted, or done by a try that ended in a crash.
   cast = tx.execute_one<Waiting>("""
-    update {job.casts()} set is_queued = false where id = {id} and is_queued
-    returning cruise, first_scan, last_scan
+    update {job.casts()} set is_queued = false, bad_flags = {BadFlags.range}
+    where id = {id} and is_queued returning cruise, first_scan, last_scan
     """)
     else return
   settings = cruises.settings_of(edit tx, job.cruises(), cast.cruise)

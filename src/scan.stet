@@ -1,7 +1,8 @@
 // A raw cast's scans, and the CSV in which ships send them.
 import csv
-import decimal
+import decimal { Unbounded }
 import error
+import sql { Row }
 
 // Readings are exact, so a pressure on a bin's bound, or a jump of just the limit, always falls on
 // the same side. The range is far wider than any sea's, so that a wild scan doesn't cost a ship its
@@ -14,6 +15,23 @@ pub data Scan { pressure: Reading, temperature: Reading, conductivity: Reading }
 
 // A scan as the ship sent it, with none for a reading that's missing.
 pub data RawScan { pressure: Reading?, temperature: Reading?, conductivity: Reading? }
+
+// Sea-Bird's software writes -9.99e-29 in place of a reading that it has rejected, and a tool that
+// has held that as a float prints a number near it. Casts are read with the `range` of those. But
+// one whose profile was made with just the `exact` flag is read that way until it's reprocessed.
+pub type BadFlags = exact | range
+pub BadFlags is Row
+
+const exact_flag = Unbounded.read("-9.99e-29") else panic("that's a number")
+const lowest_flag = Unbounded.read("-9.991e-29") else panic("that's a number")
+const highest_flag = Unbounded.read("-9.989e-29") else panic("that's a number")
+
+fn BadFlags.has(self, number: Unbounded) -> Bool {
+  match self {
+    :exact => number == exact_flag
+    :range => lowest_flag.compare(number) <= 0 and number.compare(highest_flag) <= 0
+  }
+}
 
 // More than two hours at 24 scans a second.
 pub const max_scans = 200_000
@@ -82,12 +100,12 @@ fn find_line_break(text: Str) -> Int? {
 
 // Reads the scans in the order that they were measured, and ignores any other columns. It's how a
 // stored cast is read again, so it has to take all that any earlier build accepted.
-pub fn read_csv(text: Str) -> List<RawScan> {
-  read_rows(text) catch csv.ParseError(malformed) { fail malformed.error() }
+pub fn read_csv(text: Str, flags: BadFlags = :range) -> List<RawScan> {
+  read_rows(text, flags) catch csv.ParseError(malformed) { fail malformed.error() }
 }
 
 // csv.named_reader would refuse a repeated name, even among the columns that are ignored.
-fn read_rows(text: Str) -> List<RawScan> {
+fn read_rows(text: Str, flags: BadFlags) -> List<RawScan> {
   var reader = csv.reader(text, ','), scans = List<RawScan>()
   reader.max_cells = max_columns
   if not reader.next() { fail no_scans() }
@@ -106,9 +124,9 @@ fn read_rows(text: Str) -> List<RawScan> {
     }
 
     scans.push(RawScan {
-      pressure: read_cell(reader, pressure),
-      temperature: read_cell(reader, temperature),
-      conductivity: read_cell(reader, conductivity),
+      pressure: read_cell(reader, pressure, flags),
+      temperature: read_cell(reader, temperature, flags),
+      conductivity: read_cell(reader, conductivity, flags),
     })
   }
 
@@ -132,14 +150,14 @@ fn find_column(header: [Text], name: Literal) -> Column {
 }
 
 // Returns none for a missing reading.
-fn read_cell(reader: csv.Reader, column: Column) -> Reading? {
+fn read_cell(reader: csv.Reader, column: Column, flags: BadFlags) -> Reading? {
   cell = reader.row[column.at].trim()
 
   // Most cells need no rounding, and this is the fastest way to read those.
   if Fixed.read(cell) is some(exact) and Reading.of(exact) is some(reading) { return reading }
 
   // This comes before rounding, which would take the bad flag for 0.
-  if is_missing(cell) { return none }
+  if is_missing(cell, flags) { return none }
   if read_rounded(cell) is some(number) and Reading.of(number) is some(reading) { return reading }
 
   fail error.bad_request(
@@ -148,18 +166,11 @@ fn read_cell(reader: csv.Reader, column: Column) -> Reading? {
   )
 }
 
-fn is_missing(cell: Str) -> Bool {
+fn is_missing(cell: Str, flags: BadFlags) -> Bool {
   cell.is_empty()
     or cell.equals_no_case_ascii("nan")
     or cell.equals_no_case_ascii("na")
-    or is_bad_flag(cell)
-}
-
-// Sea-Bird's software writes -9.99e-29 in place of a reading that it has rejected.
-fn is_bad_flag(cell: Str) -> Bool {
-  number = decimal.split(cell) else return false
-  (digits, exponent) = number.significant()
-  number.is_negative and digits == "999" and exponent == -31
+    or (Unbounded.read(cell) is some(number) and flags.has(number))
 }
 
 // Rounds to the nearest millionth, with a tie going to the even digit. It works on the digits as

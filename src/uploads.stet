@@ -11,7 +11,7 @@ import ./casts { Cast, CastNumber, cast_columns }
 import ./code { CruiseCode, StationCode }
 import ./cruises
 import ./profile
-import ./scan
+import ./scan { BadFlags }
 
 // A ship's link may be slow, and the largest cast takes a while to process.
 const options = http.Options {
@@ -59,10 +59,10 @@ fn upload(
   counts = made.counts
   cast = row.required(tx.execute_one<Cast>("""
     insert into {ship.own_casts()} (
-      cruise, station, number, vessel, raw_csv, settings,
+      cruise, station, number, vessel, raw_csv, bad_flags, settings,
       scans, spikes, out_of_range, in_air, soak, loops, upcast, bins, inversions)
     values (
-      {cruise}, {station}, {number}, {ship.vessel}, {raw_csv}, {AsText(settings)},
+      {cruise}, {station}, {number}, {ship.vessel}, {raw_csv}, {BadFlags.range}, {AsText(settings)},
       {counts.scans}, {counts.spikes}, {counts.out_of_range}, {counts.in_air}, {counts.soak},
       {counts.loops}, {counts.upcast}, {counts.bins}, {counts.inversions})
     returning {cast_columns}

@@ -78,7 +78,7 @@ def check_unrounded_cast(scans):
     """Uploads floats as a script prints them, with gaps, and compares with Python's rounding."""
     manager, key = set_up_lab("cy")
     rng = random.Random(2)
-    missing = ["", "nan", "NA", "-9.990e-29"]
+    missing = ["", "nan", "NA", "-9.990e-29", format(-9.99e-29, ".18e"), "-9.99000024e-29"]
 
     def cell(value):
         if rng.random() < 0.01:
