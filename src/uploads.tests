@@ -3,8 +3,8 @@ import tasks
 import server/scenarios { TestClient, anonymous }
 import server/test_db
 import ./scenes {
-  add_ship, column, header, is_refused_as, lab_at_sea, new_lab, noted_cast, plain_cast, sample_cast,
-  upload_cast, with_server,
+  add_ship, column, even_cast, fifty_scans, header, is_refused_as, lab_at_sea, new_lab, noted_cast,
+  plain_cast, sample_cast, upload_cast, with_server,
 }
 
 with scenarios, keys.Keys, KeyChecks = scenes.test_keys()
@@ -193,6 +193,46 @@ test "a cast with a bad reading, or with no whole scan, is refused and leaves it
     expect no_whole_scan.status() == 400 and no_whole_scan.contains(`"no_scans"`)
     expect stored() == [["0", "0"]]
     expect upload_cast(ship, "A1", 1, plain_cast).status() == 201
+  })
+}
+
+// The even cast, with this conductivity on its last few scans.
+fn ending_in(conductivity: Str, last: Int) -> Text {
+  fifty_scans(scan => "10,{if scan > 50 - last { conductivity } else { "3.5" }}")
+}
+
+test "a cast in mS/cm is refused, and leaves its number free for the corrected one" {
+  with_server(() => {
+    (_, ship) = lab_at_sea("ann")
+    gappy = fifty_scans(scan => match scan {
+      1..=30 => ",3.5"
+      31..=39 => "10,3.5"
+      else => "10,35"
+    })
+
+    for cast in [ending_in("35", 50), ending_in("35", 26), gappy, ending_in("90", 50)] {
+      refused = upload_cast(ship, "A1", 1, cast)
+      expect is_refused_as(refused, "wrong_units") and refused.contains("must be in S/m")
+    }
+
+    expect stored() == [["0", "0"]]
+    expect upload_cast(ship, "A1", 1, even_cast()).status() == 201
+  })
+}
+
+test "a cast isn't taken for mS/cm if only half of it could be, or its readings are just wild" {
+  with_server(() => {
+    (_, ship) = lab_at_sea("ann")
+    for number, (conductivity, last, out_of_range, bins) in [
+      ("35", 25, 25, 3),
+      ("9", 50, 0, 5),
+      ("9999", 40, 40, 1),
+    ] {
+      reply = upload_cast(ship, "A1", number, ending_in(conductivity, last))
+      expect reply.status() == 201
+      expect reply.int_at("counts.out_of_range") == out_of_range
+      expect reply.int_at("counts.bins") == bins
+    }
   })
 }
 
