@@ -226,6 +226,39 @@ test "a cast with two columns for one reading is refused, since either could be 
   expect read_csv("{repeated},{header}1,2,3,4\n") fails error.Error { status: 400, .. }
 }
 
+// In S/m, and salty enough to be out of range once it's in mS/cm.
+type Salty = Reading where 0.9 < it <= 9
+
+// The other scans are on deck, wild or incomplete, and their conductivity is the same in both
+// casts.
+test "a cast that's mostly seawater is accepted in S/m, and refused in mS/cm" (
+  first: Salty,
+  rest: List<Salty>,
+  seed: u64,
+) {
+  var rng = random.new(seed), others = List<Text>()
+  water = [first] + rest
+  whole_others = max(water.size - 1 + rng.below(4) - rng.below(4), 0)
+  for _ in 0..whole_others {
+    others.push("-1,99,{["0", "-35", "9.0000004", "90.000001", "9999"][rng.below(5)]}")
+  }
+
+  for _ in 0..rng.below(20) {
+    others.push([",10,35", "1,nan,35", "1,10,", "1,-9.99000024e-29,35", ",10,3.5"][rng.below(5)])
+  }
+
+  for scale in [1, 10] {
+    var rows = others + water.map(conductivity => "1,10,{Fixed(conductivity) * scale}")
+    rng.shuffle(edit rows)
+    outcome = scans_or_refusal(header + rows.join("\n"))
+    expect if scale == 10 and water.size > whole_others {
+      outcome.starts_with("wrong_units")
+    } else {
+      outcome == "{rows.size} scans"
+    }
+  }
+}
+
 fn in_range(pressure: Reading, temperature: Reading, conductivity: Reading) -> Bool {
   Scan { pressure, temperature, conductivity }.is_in_range()
 }
