@@ -38,7 +38,8 @@ None.
 - A row of only commas is a scan with every reading missing, but an empty line isn't a scan.
 - A quote that's still open at the end of a line gets `line_break` if more text follows, even if it's
   never closed. A line ends in LF or CR LF, so a lone CR in a quoted cell is no line break.
-- A cast whose complete scans are all out of range is stored. Only one with none gets `no_scans`.
+- A cast whose complete scans are all out of range is stored, unless it gets `wrong_units`. Only one
+  with none gets `no_scans`.
 - A spike is more than a limit from the median of the scans around it, in pressure, temperature or
   conductivity. A steep but steady gradient is therefore kept.
 - Where wild readings are most of a neighbourhood, they're its median. So by default, 15 °C three

@@ -100,6 +100,10 @@ then beyond ±1,000,000, gets 400 `bad_reading`.
 
 A flag that's printed with too few places, as `-0.000000`, can't be told from 0, and is read as 0.
 
+If more than half of the scans that have all three readings have a conductivity over 9 and at most
+90, the upload gets 400 `wrong_units`. Brackish or fresh water in mS/cm can still pass, since it
+reads 9 or less, and its salinity and density are then wrong.
+
 **After upgrading** from a build that only knew the exact flag, -9.99e-29, reprocess each cruise.
 Until then its stored casts still read the rest of that range as 0.
 

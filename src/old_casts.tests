@@ -133,3 +133,8 @@ test "a stored cast that's left with no whole scan can still be reprocessed" {
   use_and_reprocess(cast, check_all_out_of_range)
   expect scan.read_upload(cast.sent) fails error.Error { code: "no_scans", .. }
 }
+
+test "a stored cast in mS/cm is read as it was" {
+  sent = fifty_scans(_ => "10,35")
+  use_and_reprocess(OldCast { sent, read_as: sent }, check_all_out_of_range)
+}

@@ -46,6 +46,11 @@ fn RawScan.has_missing_reading(self) -> Bool {
   @pressure is none or @temperature is none or @conductivity is none
 }
 
+// Whether it's complete, and its conductivity is out of range in S/m but wouldn't be in mS/cm.
+fn RawScan.seems_in_ms_per_cm(self) -> Bool {
+  not @has_missing_reading() and @conductivity is some(conductivity) and 9 < conductivity <= 90
+}
+
 // Returns the scan, unless a reading is missing or out of range. Only these are compared and
 // averaged.
 pub fn RawScan.if_in_range(self) -> Scan? {
@@ -77,7 +82,12 @@ pub fn read_upload(text: Str) -> List<RawScan> {
   }
 
   scans = read_csv(text)
-  if scans.all(scan => scan.has_missing_reading()) { fail no_scans() }
+  complete = scans.count(scan => not scan.has_missing_reading())
+  if complete == 0 { fail no_scans() }
+  if 2 * scans.count(scan => scan.seems_in_ms_per_cm()) > complete {
+    fail error.bad_request("Conductivity must be in S/m, and not mS/cm.", code: "wrong_units")
+  }
+
   scans
 }
 
