@@ -1,6 +1,6 @@
 import keys
 import tasks
-import server/scenarios { TestClient, anonymous }
+import server/scenarios { Reply, TestClient, anonymous }
 import server/test_db
 import ./scenes {
   add_ship, column, even_cast, fifty_scans, header, is_refused_as, lab_at_sea, new_lab, noted_cast,
@@ -233,6 +233,25 @@ test "a cast isn't taken for mS/cm if only half of it could be, or its readings 
       expect reply.int_at("counts.out_of_range") == out_of_range
       expect reply.int_at("counts.bins") == bins
     }
+  })
+}
+
+fn upload_range(ship: TestClient, range: Str, body: Str) -> Reply {
+  upload_cast(ship.with_header("content-range", range), "A1", 1, body)
+}
+
+test "part of a file is refused, and leaves its number free for the whole" {
+  with_server(() => {
+    (_, ship) = lab_at_sea("ann")
+    whole = even_cast()
+    for range in ["bytes 0-264/595", "bytes 0-264/*", "bytes 0-594/595"] {
+      expect is_refused_as(upload_range(ship, range, whole[..265]), "partial_upload")
+    }
+
+    expect stored() == [["0", "0"]]
+    reply = upload_range(ship, "bytes 0-594/595", whole)
+    expect reply.status() == 201 and reply.int_at("counts.scans") == 50
+    expect upload_cast(ship, "A1", 1, whole).status() == 200
   })
 }
 
