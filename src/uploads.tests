@@ -1,4 +1,5 @@
 import keys
+import random
 import tasks
 import server/scenarios { Reply, TestClient, anonymous }
 import server/test_db
@@ -252,6 +253,44 @@ test "part of a file is refused, and leaves its number free for the whole" {
     reply = upload_range(ship, "bytes 0-594/595", whole)
     expect reply.status() == 201 and reply.int_at("counts.scans") == 50
     expect upload_cast(ship, "A1", 1, whole).status() == 200
+  })
+}
+
+// A character here is three bytes, so some pieces end inside one.
+test "no piece of a file is stored or taken for another cast, wherever it's cut" (seed: u64) {
+  set_time_limit(120s)
+  with_server(() => {
+    (_, ship) = lab_at_sea("ann")
+    whole = noted_cast(_ => "≈≈")
+    var rng = random.new(seed)
+    for status in [201, 200] {
+      for _ in 0..5 {
+        cut = 1 + rng.below(whole.size - 1)
+        total = if rng.below(2) == 0 { "*" } else { "{whole.size}" }
+        for (start, end) in [(0, cut), (cut, whole.size)] {
+          reply = ship.with_header("content-range", "bytes {start}-{end - 1}/{total}")
+            .call_with_bytes("PUT", "/cruises/jan/stations/A1/casts/1", whole.bytes[start..end])
+          expect is_refused_as(reply, "partial_upload")
+        }
+      }
+
+      expect upload_range(ship, "bytes 0-{whole.size - 1}/{whole.size}", whole).status() == status
+      expect test_db.rows("select raw_csv from ctd_cast") == [[whole]]
+    }
+  })
+}
+
+test "a Content-Range that doesn't say that it's the whole file is refused" {
+  with_server(() => {
+    (_, ship) = lab_at_sea("ann")
+    for range in [
+      "", "bytes 0-594/*", "bytes */595", "bytes 0-595/595", "bytes 0-593/595", "bytes 1-594/595",
+      "bytes 0-594/596", "bytes 0-594/5950", "items 0-594/595", "0-594/595",
+    ] {
+      expect is_refused_as(upload_range(ship, range, even_cast()), "partial_upload")
+    }
+
+    expect stored() == [["0", "0"]]
   })
 }
 
