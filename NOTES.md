@@ -67,6 +67,9 @@ None.
 - A cruise has to be added before a ship uploads to it, and any of the lab's vessels then may.
 - A cast is known by its cruise, vessel, station and number. The same bytes again get 200, and
   different ones get 409 until the cast is corrected or a manager deletes it.
+- Part of a file gets `partial_upload` even where a cast is stored, unless it's all the bytes of a
+  cast that is or was there. That's a retry, whatever its `Content-Range`. `line_break` and
+  `wrong_units` come after 409 `taken`, as `bad_reading` does.
 - Any of the lab's scientists may correct a cast's station and number, any number of times, but not
   its cruise or its vessel. A queued cast stays queued, and no profile is remade.
 - A corrected cast's bytes get 200 at any station and number that it has had, unless another cast is

@@ -88,6 +88,10 @@ columns are ignored. A cast has at most 200,000 scans, 1,000 columns and 20 MiB.
 A cell may be quoted, but if any runs over more than one line, even in the header, the upload gets
 400 `line_break`, naming the line where that cell begins. Look there for a stray quote.
 
+A cast has to come whole, in one request. An upload with a `Content-Range` gets 400
+`partial_upload`, unless that's `bytes 0-M/N`, where N is the body's length and M is N - 1. A part
+with no such header can't be told from a short cast, so send a file only once it's finished.
+
 A ship should retry after 503. On a starved machine a large upload can get that, since the database
 ends a transaction that has been idle for 3 s. Sending the same bytes again is safe.
 

@@ -1,6 +1,7 @@
 // Ships upload raw casts, which are processed as they arrive.
 import error
 import json { AsText }
+import sql
 import uuid { Uuid }
 import server/db { Tx }
 import server/http { Response, SignedIn }
@@ -34,14 +35,17 @@ fn upload(
   cruise: CruiseCode,
   station: StationCode,
   number: CastNumber,
+  request: http.Request,
   body: http.Body,
 ) -> Response {
   ship = access.admit_ship(caller, edit tx)
   settings = cruises.settings_of(edit tx, ship.cruises(), cruise)
-  raw_csv = body.bytes.utf8() else fail error.bad_request("The cast isn't UTF-8 text.")
+  if is_partial(request, body) and not is_stored(ship, edit tx, cruise, station, number, body) {
+    fail error.bad_request("Send the whole cast in one request.", code: "partial_upload")
+  }
 
-  in_place =
-    ship.own_casts().where("cruise = {cruise} and station = {station} and number = {number}")
+  raw_csv = body.bytes.utf8() else fail error.bad_request("The cast isn't UTF-8 text.")
+  in_place = own_cast_at(ship, cruise, station, number)
   if tx.one<Cast>("select {cast_columns} from {in_place}") is some(earlier) {
     is_repeat = row.required(tx.one<Bool>("select raw_csv = {raw_csv} from {in_place}"))
     if not is_repeat {
@@ -69,6 +73,40 @@ fn upload(
     """))
   _ = tx.insert_all(access.bins_of(ship.own_casts()).under_parent(cast.id), made.levels)
   http.json(201, json.encode(cast))
+}
+
+// Some clients send a Content-Range for a whole file.
+fn is_partial(request: http.Request, body: http.Body) -> Bool {
+  range = request.header("content-range") catch error.Error { status: 400, .. } {
+    return true  // It was sent twice, or isn't text.
+  }
+
+  size = body.bytes.size
+  range is some(given) and not given.equals_no_case_ascii("bytes 0-{size - 1}/{size}")
+}
+
+fn own_cast_at(
+  ship: Ship,
+  cruise: CruiseCode,
+  station: StationCode,
+  number: CastNumber,
+) -> sql.Writable<access.Casts> {
+  ship.own_casts().where("cruise = {cruise} and station = {station} and number = {number}")
+}
+
+// Whether a cast with these bytes has this station and number, or has had them.
+fn is_stored(
+  ship: Ship,
+  edit tx: Tx,
+  cruise: CruiseCode,
+  station: StationCode,
+  number: CastNumber,
+  body: http.Body,
+) -> Bool {
+  raw_csv = body.bytes.utf8() else return false
+  in_place = own_cast_at(ship, cruise, station, number)
+  tx.one<Uuid>("select id from {in_place} where raw_csv = {raw_csv}") is not none
+    or find_corrected(ship, edit tx, cruise, station, number, raw_csv) is not none
 }
 
 // Returns the cast with these bytes that had this station and number until it was corrected.

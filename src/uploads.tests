@@ -284,13 +284,28 @@ test "a Content-Range that doesn't say that it's the whole file is refused" {
   with_server(() => {
     (_, ship) = lab_at_sea("ann")
     for range in [
-      "", "bytes 0-594/*", "bytes */595", "bytes 0-595/595", "bytes 0-593/595", "bytes 1-594/595",
+      " ", "bytes 0-594/*", "bytes */595", "bytes 0-595/595", "bytes 0-593/595", "bytes 1-594/595",
       "bytes 0-594/596", "bytes 0-594/5950", "items 0-594/595", "0-594/595",
     ] {
       expect is_refused_as(upload_range(ship, range, even_cast()), "partial_upload")
     }
 
     expect stored() == [["0", "0"]]
+    expect upload_range(ship, "Bytes 0-594/595", even_cast()).status() == 201
+  })
+}
+
+// An earlier build stored the part, header and all, and the ship may yet send it again.
+test "a stored cast's retry isn't refused as a part, even once the cast has been corrected" {
+  with_server(() => {
+    (ann, ship) = lab_at_sea("ann")
+    (whole, range) = (even_cast(), "bytes 0-264/595")
+    id = upload_cast(ship, "A1", 1, whole[..265]).text_at("id")
+    expect upload_range(ship, range, whole[..265]).status() == 200
+    expect ann.patch("/casts/{id}", `{"number":99}`).status() == 200
+    expect upload_range(ship, range, whole[..265]).text_at("id") == id
+    expect upload_cast(ship, "A1", 1, whole).status() == 201
+    expect upload_range(ship, range, whole[..265]).status() == 409
   })
 }
 
