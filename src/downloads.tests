@@ -50,6 +50,26 @@ test "a cruise's sheet has its own casts' profiles, in order" {
   })
 }
 
+fn file_name(download: Reply) -> Text {
+  download.header("content-disposition").split('"').get(1) else panic("it has no name")
+}
+
+test "a station's sheet is named for its station" {
+  with_server(() => {
+    (ann, ship) = lab_at_sea("ann")
+    for station in ["A", "B"] { _ = upload_cast(ship, station, 1, scenes.even_cast()) }
+    for (query, name, bins) in [
+      ("?station=A", "jan_A_profiles.csv", 5),
+      ("?station=B", "jan_B_profiles.csv", 5),
+      ("", "jan_profiles.csv", 10),
+      ("?station=", "jan_profiles.csv", 10),
+    ] {
+      sheet = ann.get("/cruises/jan/profiles.csv{query}")
+      expect file_name(sheet) == name and column(sheet.body, "station").size == bins
+    }
+  })
+}
+
 test "the scans' sheet shows what the cast's own settings left out" {
   with_server(() => {
     (ann, ship) = lab_at_sea("ann")
