@@ -165,4 +165,18 @@ test "a download is refused exactly when it covers a queued cast, whichever are 
   })
 }
 
+test "no two downloads have the same name, whichever casts there are" (drawn: DrawnCasts) {
+  set_time_limit(120s)
+  with_server(() => {
+    (ann, ship) = lab_at_sea("ann")
+    _ = ann.post("/cruises", `{"code":"feb"}`)
+
+    // A sheet of casts with different settings would be refused.
+    alike = drawn.map(cast => Drawn { ..cast, is_tuned: false })
+    ids = List.filled_by(alike.size, at => upload_drawn(ann, ship, at, alike[at]))
+    names = every_download(alike, ids).map(((path, _)) => file_name(ann.get(path)))
+    expect names.filter(name => names.count(other => other == name) > 1) == []
+  })
+}
+
 fn is_same(a: Reply, b: Reply) -> Bool { a.status() == b.status() and a.body == b.body }
