@@ -82,6 +82,8 @@ None.
   (409), and last if they have over 200,000 bins in all (422).
 - Casts have different settings if any one setting differs, even `soak_depth` while `enabled` is
   false. A trim isn't a setting.
+- A file's name joins codes with `_`, which a code may hold too. So the cruise `jan_A` and station
+  `A` of `jan` both download as `jan_A_profiles.csv`.
 - In a sheet, `is_inversion` is 1 or 0.
 - A code for a vessel, a cruise or a station has 1 to 64 letters, digits, `.`, `_` or `-`, and
   begins with a letter or a digit. Its case matters.

@@ -79,7 +79,8 @@ Changing a password ends that person's sessions and cancels their unused invitat
 ships' keys, and the people who have already joined.
 
 A download gets 409 `reprocessing` while any cast that it would cover is queued, so a script should
-try again shortly. With `station`, only that station's casts count.
+try again shortly. With `station`, only that station's casts count. A cruise's sheet is named as in
+`jan_profiles.csv`, and a station's as in `jan_A_profiles.csv`.
 
 An upload is CSV in UTF-8. It has one each of the columns `pressure_dbar`, `temperature_c` (ITS-90)
 and `conductivity_s_m` (S/m, not mS/cm), with its scans in the order that they were measured. Other

@@ -7,7 +7,9 @@ import ./scenes { add_colleague, add_ship, lab_at_sea, upload_cast, with_server 
 
 with scenarios, keys.Keys, KeyChecks = scenes.test_keys()
 
-// The lab's name is in each of its codes, which is how the test recognizes a leak.
+// The lab's name is in each of its codes, which is how the test recognizes a leak. The station's
+// dots keep that a word of its own in a sheet's name, so that the test can see when it's only an
+// echo of the caller's query.
 fn set_up_lab(name: Str) -> Customer {
   manager = scenes.new_lab(name)
   scientist = add_colleague(manager, "{name}2", "scientist")
@@ -15,7 +17,7 @@ fn set_up_lab(name: Str) -> Customer {
   ship = add_ship(manager, "{name}-vessel")
   _ = manager.post("/cruises", json.object().put("code", "{name}-cruise").finish())
   for number in 1..=2 {
-    path = "/cruises/{name}-cruise/stations/{name}-station/casts/{number}"
+    path = "/cruises/{name}-cruise/stations/at.{name}-station.1/casts/{number}"
     expect ship.put(path, scenes.sample_cast, :text).status() == 201
   }
 

@@ -52,7 +52,8 @@ fn download_cruise(
 ) -> Response {
   chosen = casts.on_cruise(scientist, edit tx, cruise, filter)
   check_can_be_one_sheet(edit tx, scientist.casts().where(chosen))
-  sheets.download("{cruise}_profiles.csv", profile_sheet(scientist, edit tx, chosen))
+  stem = if filter.station is some(station) { "{cruise}_{station}" } else { "{cruise}" }
+  sheets.download("{stem}_profiles.csv", profile_sheet(scientist, edit tx, chosen))
 }
 
 data Extent is Row { queued: Int, bins: Int, different_settings: Int }
