@@ -215,6 +215,12 @@ test "a quote that's left open is a line break, however the cell ends and howeve
     == "line_break: On line 2"
 }
 
+test "a line break is found in the last of the most columns that a cast can have" {
+  others = ",".repeat(max_columns - 3)
+  text = "{header.trim()}{others}\n1,10,3.5{others}\"on\n2,10,3.5{others}off\"\n"
+  expect read_csv(text).size == 1 and scans_or_refusal(text) == "line_break: On line 2"
+}
+
 // A refusal is its code, and its message up to the first comma.
 fn scans_or_refusal(text: Str) -> Text {
   scans = read_upload(text) catch e { return "{e.client_code()}: {e.public_message().cut(',').0}" }

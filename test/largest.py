@@ -106,6 +106,21 @@ def check_unrounded_cast(scans):
     call("PUT", "/cruises/jan/stations/A1/casts/2", key, longest, 201)
 
 
+def check_refusals(scans):
+    """Sends the largest uploads whose faults are found last."""
+    _, key = set_up_lab("flo")
+    path = "/cruises/jan/stations/A1/casts/1"
+    lines = as_csv(scans, padding=60).splitlines()
+    quoted = "\n".join('"' + line.replace(",", '","') + '"' for line in lines)
+    refusal = call("PUT", path, key, quoted[:-1] + '\n"', 400)
+    assert refusal["code"] == "line_break" and f"line {MAX_SCANS + 1}," in refusal["error"]
+    assert call("PUT", path, key, '""\n' * (MAX_BODY // 3), 400)["code"] == "missing_column"
+    assert call("PUT", path, key, '"' + "\n" * (MAX_BODY - 2) + '"', 400)["code"] == "line_break"
+    in_ms_per_cm = as_csv([scan[:2] + [scan[2] * 10] for scan in scans])
+    assert call("PUT", path, key, in_ms_per_cm, 400)["code"] == "wrong_units"
+    assert call("PUT", path, key, quoted, 201)["counts"]["scans"] == MAX_SCANS
+
+
 def make_whole_cast():
     """Returns the deck, a soak to 10 dbar, a descent in a swell and the way back."""
     legs = [(2_000, 0, 0), (1_000, 0, 10), (3_000, 10, 10), (1_000, 10, 1), (100_000, 1, 4_000)]
@@ -205,6 +220,7 @@ def run():
     assert len(call("GET", "/cruises/jan/profiles.csv", bo)) == 1
 
     check_unrounded_cast(scans)
+    check_refusals(scans)
     check_downcast()
 
     # The largest trim: the longest upload, the widest window and the most bins.
