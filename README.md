@@ -109,6 +109,8 @@ If more than half of the scans that have all three readings have a conductivity 
 90, the upload gets 400 `wrong_units`. Brackish or fresh water in mS/cm can still pass, since it
 reads 9 or less, and its salinity and density are then wrong.
 
+These refusals never apply to a cast that's already stored, and a ship's retry of it still gets 200.
+
 **After upgrading** from a build that only knew the exact flag, -9.99e-29, reprocess each cruise.
 Until then its stored casts still read the rest of that range as 0.
 
@@ -254,6 +256,10 @@ counts of each verdict are right, or that a profile follows its trim.
 **Only tested:**
 - Reading an upload, which includes which cells are missing and how a number is rounded, and which
   scans are in range.
+- Which uploads are refused, that those store nothing, and that one that's accepted has a scan for
+  each line after its header that isn't empty.
+- That a stored cast that would be refused or read differently today can still be sent again,
+  trimmed, reprocessed and downloaded, and that its `scans.csv` agrees with its counts and profile.
 - The seawater formulas, against UNESCO's check values, brackish check values, a shelf cast by
   TEOS-10, and a plain version from fresh water to salt. All of those were written from memory of
   their sources, so compare one real cast with your present tools.
@@ -265,7 +271,7 @@ counts of each verdict are right, or that a profile follows its trim.
   ship's retry doesn't store a corrected cast again.
 - That a cast from before there were `downcast` settings has their defaults, and can share a sheet
   with a new one.
-- That a download is refused exactly when it would cover a queued cast.
+- That a download is refused exactly when it would cover a queued cast, and how its file is named.
 - Signing in, and that every route keeps labs and roles apart. One scene is played with and without
   a lab's casts, cruises, settings and vessels, and outsiders have to be sent the same bytes. It
   doesn't compare how long replies take, and a refusal does tell that an account's name is taken.
