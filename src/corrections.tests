@@ -211,6 +211,10 @@ test "a correction takes the longest station and the largest number that an uplo
 
 // ## A ship's retries
 
+fn expect_retry_of(scientist: TestClient, cast: Str, reply: Reply) {
+  expect reply.status() == 200 and reply.body == scientist.get(cast).json_at("cast")
+}
+
 test "a corrected cast isn't stored again when it's sent to any place that it has had" {
   with_server(() => {
     (ann, ship) = lab_at_sea("ann")
@@ -221,8 +225,7 @@ test "a corrected cast isn't stored again when it's sent to any place that it ha
 
     before = stored()
     for station in ["A", "B", "C"] {
-      retry = upload_cast(ship, station, 1, cast_x)
-      expect retry.status() == 200 and retry.body == ann.get(x).json_at("cast")
+      expect_retry_of(ann, x, upload_cast(ship, station, 1, cast_x))
     }
 
     expect stored() == before
@@ -232,10 +235,29 @@ test "a corrected cast isn't stored again when it's sent to any place that it ha
     expect is_taken(upload_cast(ship, "A", 1, cast_x))
     expect_corrected(ann, y, `{"number":2}`, "A", 2)
     for (cast, csv) in [(x, cast_x), (y, cast_y)] {
-      expect upload_cast(ship, "A", 1, csv).body == ann.get(cast).json_at("cast")
+      expect_retry_of(ann, cast, upload_cast(ship, "A", 1, csv))
     }
 
     expect listed(ann) == [y, x]
+  })
+}
+
+test "of several casts with the same bytes, a retry gets the one that's there, or else the oldest" {
+  with_server(() => {
+    (ann, ship) = lab_at_sea("ann")
+    csv = scenes.even_cast()
+    x = upload(ship, "A", 1, csv)
+    expect_corrected(ann, x, `{"station":"B"}`, "B", 1)
+    y = upload(ship, "C", 1, csv)
+    expect_corrected(ann, y, `{"station":"A"}`, "A", 1)
+    expect_retry_of(ann, y, upload_cast(ship, "A", 1, csv))
+
+    expect_corrected(ann, y, `{"station":"D"}`, "D", 1)
+    expect_retry_of(ann, x, upload_cast(ship, "A", 1, csv))
+    expect ann.delete(x).status() == 204
+    expect_retry_of(ann, y, upload_cast(ship, "A", 1, csv))
+    expect ann.delete(y).status() == 204
+    _ = upload(ship, "A", 1, csv)
   })
 }
 

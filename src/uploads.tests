@@ -309,6 +309,99 @@ test "a stored cast's retry isn't refused as a part, even once the cast has been
   })
 }
 
+// ## Which answer comes first
+
+fn answer(reply: Reply) -> Text {
+  if reply.status() < 400 { return "{reply.status()}" }
+  reason = if reply.contains(`"code"`) { "code" } else { "error" }
+  "{reply.status()} {reply.text_at(reason)}"
+}
+
+fn as_a_part(ship: TestClient) -> TestClient {
+  ship.with_header("content-range", "bytes 0-264/595")
+}
+
+test "where a cast is stored, a part is refused first, and other bytes are taken before they're read" {
+  with_server(() => {
+    (_, ship) = lab_at_sea("ann")
+    expect upload_cast(ship, "A", 1, even_cast()).status() == 201
+    cases: List<(List<u8>, Str, Str)> = [
+      ([255], "400 The cast isn't UTF-8 text.", "400 partial_upload"),
+      (copy header.bytes, "409 taken", "400 partial_upload"),
+      (ending_in("35", 50).into_bytes(), "409 taken", "400 partial_upload"),
+      (even_cast().into_bytes(), "200", "200"),
+    ]
+
+    for (body, as_whole, as_part) in cases {
+      for (sender, expected) in [(copy ship, as_whole), (as_a_part(ship), as_part)] {
+        expect answer(sender.call_with_bytes("PUT", "/cruises/jan/stations/A/casts/1", body))
+          == expected
+        expect sender.call_with_bytes("PUT", "/cruises/feb/stations/A/casts/1", body).status()
+          == 404
+      }
+    }
+  })
+}
+
+test "where a cast was until it was corrected, any other bytes are a new upload" {
+  with_server(() => {
+    (ann, ship) = lab_at_sea("ann")
+    whole = even_cast()
+    id = upload_cast(ship, "A", 1, whole).text_at("id")
+    expect ann.patch("/casts/{id}", `{"station":"B"}`).status() == 200
+
+    expect answer(upload_cast(ship, "A", 1, ending_in("35", 50))) == "400 wrong_units"
+    expect answer(upload_cast(as_a_part(ship), "A", 1, whole[..265])) == "400 partial_upload"
+    retry = upload_cast(as_a_part(ship), "A", 1, whole)
+    expect retry.status() == 200 and retry.text_at("id") == id and retry.text_at("station") == "B"
+    short = upload_cast(ship, "A", 1, whole[..265])
+    expect short.status() == 201 and short.int_at("counts.scans") == 20
+  })
+}
+
+// One scan, in this many columns.
+fn wide_cast(columns: Int) -> Text {
+  others = ",".repeat(columns - 3)
+  "{header.trim()}{others}\n1,10,3.5{others}\n"
+}
+
+test "a new cast's line break is refused before its columns, and a bad reading before its units" {
+  with_server(() => {
+    (_, ship) = lab_at_sea("ann")
+    for (cast, expected, detail) in [
+      (even_cast().replace("pressure_dbar", "depth"), "400 missing_column", "pressure_dbar"),
+      (scenes.stray_quotes_cast().replace("pressure_dbar", "depth"), "400 line_break", "line 7,"),
+      (ending_in("35", 50) + "5.0,warm,35\n", "400 bad_reading", "line 52,"),
+      (
+        noted_cast(_ => "1").replace("note", "pressure_dbar"),
+        "400 repeated_column",
+        "pressure_dbar",
+      ),
+    ] {
+      refused = upload_cast(ship, "A", 1, cast)
+      expect answer(refused) == expected and refused.contains(detail)
+    }
+
+    expect upload_cast(ship, "A", 1, wide_cast(1_001)).status() == 400
+    expect upload_cast(ship, "A", 1, wide_cast(1_000)).status() == 201
+  })
+}
+
+test "a NUL, which Postgres can't hold, gets the same refusal in a part as in a whole cast" {
+  with_server(() => {
+    (_, ship) = lab_at_sea("ann")
+    _ = upload_cast(ship, "taken", 1)
+    for station in ["free", "taken"] {
+      for sender in [copy ship, as_a_part(ship)] {
+        expect answer(upload_cast(sender, station, 1, "note,{header}\0,1,10,3.5\n"))
+          == "400 a value is invalid"
+      }
+    }
+  })
+}
+
+// ## Several uploads at once, and failures
+
 test "a cast is stored once and never replaced, even by uploads at the same moment" {
   with_server(() => {
     (ann, ship) = lab_at_sea("ann")

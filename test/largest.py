@@ -193,7 +193,7 @@ def run():
     casts = "/cruises/jan/stations/A1/casts"
     cast = "/casts/" + call("PUT", f"{casts}/1", key, largest, 201)["id"]
     call("PUT", f"{casts}/1", key, largest, 200)
-    call("PUT", f"{casts}/2", key, as_csv(scans + scans[:1]), 413)
+    assert call("PUT", f"{casts}/2", key, as_csv(scans + scans[:1]), 413)["code"] == "too_many_scans"
     call("PUT", f"{casts}/2", key, "," * MAX_BODY, 400)
     check_profile(call("GET", f"{cast}/profile.csv", ann), scans)
 
