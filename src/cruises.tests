@@ -1,6 +1,6 @@
 import keys
 import tasks
-import server/scenarios
+import server/scenarios { Reply }
 import ./scenes { add_colleague, new_lab, with_server }
 import ./despike
 
@@ -49,5 +49,30 @@ test "a setting that's out of range or misspelled changes nothing" {
     }
 
     expect json.decode<Settings>(ann.get(path).body) == Settings {}
+  })
+}
+
+fn codes(page: Reply) -> List<Text> {
+  List.filled_by(page.int_at("items.size"), at => page.text_at("items.{at}.code"))
+}
+
+test "cruises and vessels are listed by code, a page at a time" {
+  with_server(() => {
+    ann = new_lab("ann")
+    (list, first, second, third) =
+      each(("/cruises", "feb", "jan", "mar"), ("/vessels", "gull", "skua", "tern"))
+    for code in [third, second, first] {
+      expect ann.post(list, json.object().put("code", code).finish()).status() == 201
+    }
+
+    page = ann.get("{list}?limit=2")
+    expect codes(page) == [first, second]
+    last_page = ann.get("{list}?limit=2&after={page.text_at("next")}")
+    expect codes(last_page) == [third] and not last_page.contains(`"next"`)
+
+    expect codes(ann.get("{list}?limit=500")) == [first, second, third]
+    for query in ["limit=0", "limit=501", "after=x"] {
+      expect ann.get("{list}?{query}").status() == 400
+    }
   })
 }

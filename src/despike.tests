@@ -39,6 +39,13 @@ test marks_for {
   [], 2                                => ""
 }
 
+test "wild readings can outvote good ones, and a spike on a gradient can take good ones with it" {
+  alternating: [Reading] = [10, 10, 15, 10, 15, 10, 15, 10, 10]
+  expect marks_for(alternating, 2) == "..^...^.."
+  expect marks_for(alternating, 3) == "..^.^.^.."
+  expect marks_for([19, 19, 19, 18, 17, 30, 15, 14, 14, 14], 2) == "...^^^...."
+}
+
 test "a jump in pressure or conductivity is a spike too" {
   calm = at_temperature(10)
   wild = each(Scan { ..calm, pressure: 15.1 }, Scan { ..calm, conductivity: 3.44 })

@@ -3,6 +3,7 @@ import keys
 import server/scenarios { Reply, TestClient }
 import server/test_db
 import ./scenes { column, lab_at_sea, sample_cast, upload_cast, with_server }
+import ./whole_cast
 
 with scenarios, keys.Keys, KeyChecks = scenes.test_keys()
 
@@ -67,6 +68,27 @@ test "a station's sheet is named for its station" {
       sheet = ann.get("/cruises/jan/profiles.csv{query}")
       expect file_name(sheet) == name and column(sheet.body, "station").size == bins
     }
+  })
+}
+
+test "any setting that differs keeps casts out of one sheet, even one that has no effect" {
+  with_server(() => {
+    (ann, ship) = lab_at_sea("ann")
+    _ = upload_cast(ship, "A", 1, scenes.even_cast())
+    whole_cast.change(ann, `{"downcast":{"soak_depth":6}}`)
+    _ = upload_cast(ship, "a", 1, scenes.even_cast())
+    mixed = ann.get("/cruises/jan/profiles.csv")
+    expect mixed.status() == 409 and mixed.text_at("code") == "mixed_settings"
+
+    // A station's case matters, and one that has no casts gets just the header.
+    for (station, bins) in [("A", 5), ("a", 5), ("Z", 0)] {
+      sheet = ann.get("/cruises/jan/profiles.csv?station={station}")
+      expect sheet.status() == 200 and sheet.body.lines().size == 1 + bins
+      expect column(sheet.body, "station") == List.filled(bins, Text(station))
+    }
+
+    whole_cast.reprocess_with(ann, `{}`)
+    expect column(ann.get("/cruises/jan/profiles.csv").body, "station").size == 10
   })
 }
 

@@ -25,6 +25,24 @@ test "a fall of just the threshold isn't flagged" {
   expect flags(scans, Settings { inversion_threshold: fall - 0.0001 }) == [false, true]
 }
 
+test "finer bins hide a steady inversion, until the threshold is lowered with them" {
+  warming = List.filled_by(100, at => RawScan {
+    pressure: Fixed(0.1) * at,
+    temperature: 10 + Fixed(0.01) * at,
+    conductivity: 3.5,
+  })
+
+  fine = Settings { bin_size: 0.2, min_scans: 2 }
+  for (settings, bins, inversions) in [
+    (Settings {}, 10, 9),
+    (fine, 50, 0),
+    (Settings { ..fine, inversion_threshold: 0.006 }, 50, 49),
+  ] {
+    counts = process(warming, settings).counts
+    expect counts.bins == bins and counts.inversions == inversions
+  }
+}
+
 test "a bin that isn't emitted is compared with nothing" {
   light = RawScan { pressure: 1.5, temperature: 10, conductivity: 3.46 }
   scans = cast_of([(0.5, 3.5)]) + [light] + cast_of([(2.5, 3.501)])
