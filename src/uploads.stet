@@ -1,7 +1,7 @@
 // Ships upload raw casts, which are processed as they arrive.
 import error
 import json { AsText }
-import sql
+import sql { Row }
 import uuid { Uuid }
 import server/db { Tx }
 import server/http { Response, SignedIn }
@@ -28,6 +28,8 @@ pub fn add_routes(edit router: http.Router<Text>) {
   })
 }
 
+data Destination { cruise: CruiseCode, station: StationCode, number: CastNumber }
+
 // A ship that missed the reply can send the same cast again, but can never replace one.
 fn upload(
   caller: SignedIn<Text>,
@@ -40,24 +42,14 @@ fn upload(
 ) -> Response {
   ship = access.admit_ship(caller, edit tx)
   settings = cruises.settings_of(edit tx, ship.cruises(), cruise)
-  if is_partial(request, body) and not is_stored(ship, edit tx, cruise, station, number, body) {
-    fail error.bad_request("Send the whole cast in one request.", code: "partial_upload")
-  }
+  to = Destination { cruise, station, number }
+  is_part = is_partial(request, body)
+  raw_csv = body.bytes.utf8() else fail if is_part { partial_upload() } else { not_utf8() }
 
-  raw_csv = body.bytes.utf8() else fail error.bad_request("The cast isn't UTF-8 text.")
-  in_place = own_cast_at(ship, cruise, station, number)
-  if tx.one<Cast>("select {cast_columns} from {in_place}") is some(earlier) {
-    is_repeat = row.required(tx.one<Bool>("select raw_csv = {raw_csv} from {in_place}"))
-    if not is_repeat {
-      fail error.conflict("A different cast has that number.", code: "taken")
-    }
-
-    return http.json(200, json.encode(earlier))
-  }
-
-  if find_corrected(ship, edit tx, cruise, station, number, raw_csv) is some(earlier) {
-    return http.json(200, json.encode(earlier))
-  }
+  earlier = look_up(ship, edit tx, to, raw_csv, is_part)
+  if is_part and earlier.original is none { fail partial_upload() }
+  if earlier.is_taken { fail taken() }
+  if earlier.original is some(cast) { return http.json(200, json.encode(cast)) }
 
   made = profile.process(scan.read_upload(raw_csv), settings)
   counts = made.counts
@@ -75,6 +67,16 @@ fn upload(
   http.json(201, json.encode(cast))
 }
 
+fn partial_upload() -> error.Error {
+  error.bad_request("Send the whole cast in one request.", code: "partial_upload")
+}
+
+fn not_utf8() -> error.Error { error.bad_request("The cast isn't UTF-8 text.") }
+
+fn taken() -> error.Error {
+  error.conflict("A different cast has that number.", code: "taken")
+}
+
 // Some clients send a Content-Range for a whole file.
 fn is_partial(request: http.Request, body: http.Body) -> Bool {
   range = request.header("content-range") catch error.Error { status: 400, .. } {
@@ -85,43 +87,44 @@ fn is_partial(request: http.Request, body: http.Body) -> Bool {
   range is some(given) and not given.equals_no_case_ascii("bytes 0-{size - 1}/{size}")
 }
 
-fn own_cast_at(
-  ship: Ship,
-  cruise: CruiseCode,
-  station: StationCode,
-  number: CastNumber,
-) -> sql.Writable<access.Casts> {
-  ship.own_casts().where("cruise = {cruise} and station = {station} and number = {number}")
+// ## Telling a retry from a new cast
+
+// `original` is a cast with the upload's bytes that is or was at its destination. That `is_taken`
+// if a cast with other bytes is there now.
+data Earlier { original: Cast?, is_taken: Bool }
+
+fn look_up(ship: Ship, edit tx: Tx, to: Destination, raw_csv: Str, is_part: Bool) -> Earlier {
+  // Most uploads are whole and go to a free place, so their scans aren't sent to be compared.
+  is_usual = not is_part and tx.one<Uuid>("select id from {cast_at(ship, to)}") is none
+  occupant = if is_usual { none } else { compare_occupant(ship, edit tx, to, raw_csv) }
+  if occupant is some(there) and there.has_same_bytes {
+    return Earlier { original: there.cast, is_taken: false }
+  }
+
+  // A whole upload to a place that's taken is refused whatever was there before.
+  is_taken = occupant is not none
+  if is_taken and not is_part { return Earlier { original: none, is_taken } }
+  Earlier { original: find_corrected(ship, edit tx, to, raw_csv), is_taken }
 }
 
-// Whether a cast with these bytes has this station and number, or has had them.
-fn is_stored(
-  ship: Ship,
-  edit tx: Tx,
-  cruise: CruiseCode,
-  station: StationCode,
-  number: CastNumber,
-  body: http.Body,
-) -> Bool {
-  raw_csv = body.bytes.utf8() else return false
-  in_place = own_cast_at(ship, cruise, station, number)
-  tx.one<Uuid>("select id from {in_place} where raw_csv = {raw_csv}") is not none
-    or find_corrected(ship, edit tx, cruise, station, number, raw_csv) is not none
+fn cast_at(ship: Ship, to: Destination) -> sql.Writable<access.Casts> {
+  ship.own_casts().where("cruise = {to.cruise} and station = {to.station} and number = {to.number}")
 }
 
-// Returns the cast with these bytes that had this station and number until it was corrected.
-fn find_corrected(
-  ship: Ship,
-  edit tx: Tx,
-  cruise: CruiseCode,
-  station: StationCode,
-  number: CastNumber,
-  raw_csv: Str,
-) -> Cast? {
-  on_cruise = ship.own_casts().where("cruise = {cruise}")
+data Occupant is Row { cast: Cast, has_same_bytes: Bool }
+
+fn compare_occupant(ship: Ship, edit tx: Tx, to: Destination, raw_csv: Str) -> Occupant? {
+  tx.one<Occupant>(
+    "select {cast_columns}, raw_csv = {raw_csv} as has_same_bytes from {cast_at(ship, to)}"
+  )
+}
+
+// Returns the oldest cast with these bytes that was at the destination until it was corrected.
+fn find_corrected(ship: Ship, edit tx: Tx, to: Destination, raw_csv: Str) -> Cast? {
+  on_cruise = ship.own_casts().where("cruise = {to.cruise}")
   ids = tx.all<Uuid>("""
     select cast_id from {access.former_places_of(on_cruise)}
-    where station = {station} and number = {number}
+    where station = {to.station} and number = {to.number}
     """)
 
   // Most uploads stop here, without sending their scans to be compared.
