@@ -1,4 +1,4 @@
-// Scientists review stored casts by cruise and station.
+// Stored casts: adding one with its profile, and reviewing them by cruise and station.
 import error
 import json { AsText, Json }
 import sql { Row }
@@ -7,11 +7,11 @@ import server/db { Page, Tx }
 import server/http
 import server/row
 import server/verbs { Verbs }
-import ./access { Casts, Manager, Paging, Scientist }
+import ./access { Casts, Manager, Paging, Scientist, Ship }
 import ./code { CruiseCode, StationCode, VesselCode }
 import ./cruises
 import ./downcast { Trim }
-import ./profile { Counts, Level, Settings }
+import ./profile { Counts, Level, Profile, Settings }
 import ./scan { BadFlags, RawScan }
 
 pub fn add_routes(edit router: http.Router<Text>) {
@@ -45,6 +45,8 @@ pub const cast_columns: Sql = """
   id, cruise, station, number, vessel, uploaded_at, settings, first_scan, last_scan,
   scans, spikes, out_of_range, in_air, soak, loops, upcast, bins, inversions, is_queued
   """
+
+// ## Reviewing
 
 pub fn find(scientist: Scientist, edit tx: Tx, id: Uuid) -> Cast {
   error.found(tx.one<Cast>("select {cast_columns} from {scientist.casts()} where id = {id}"))
@@ -86,6 +88,52 @@ pub fn show_cast(scientist: Scientist, edit tx: Tx, id: Uuid) -> CastWithProfile
   CastWithProfile { cast, profile: tx.all<Level>("select * from {bins} order by top_dbar") }
 }
 
+// ## Storing
+
+// Where a ship files one of its casts.
+pub data Destination { cruise: CruiseCode, station: StationCode, number: CastNumber }
+pub Destination is Row
+
+pub fn sent_to(ship: Ship, to: Destination) -> sql.Writable<Casts> {
+  ship.own_casts().where("cruise = {to.cruise} and station = {to.station} and number = {to.number}")
+}
+
+data NewCast is Row {
+  to: Destination,
+  vessel: VesselCode,
+  raw_csv: Text,
+  bad_flags: BadFlags,
+  settings: AsText<Settings>,
+  counts: Counts,
+}
+
+fn add_bins(edit tx: Tx, casts: sql.Writable<Casts>, id: Uuid, levels: [Level]) {
+  _ = tx.insert_all(access.bins_of(casts).under_parent(id), levels)
+}
+
+// Stores a new cast, with the profile that was `made` from it under these settings.
+pub fn add(
+  ship: Ship,
+  edit tx: Tx,
+  to: Destination,
+  raw_csv: Str,
+  settings: Settings,
+  made: Profile,
+) -> Cast {
+  tx.insert(ship.own_casts(), NewCast {
+    to,
+    vessel: ship.vessel,
+    raw_csv,
+    bad_flags: :range,
+    settings: AsText(settings),
+    counts: made.counts,
+  })
+
+  cast = row.required(tx.one<Cast>("select {cast_columns} from {sent_to(ship, to)}"))
+  add_bins(edit tx, ship.own_casts(), cast.id, made.levels)
+  cast
+}
+
 data RawCast is Row { raw_csv: Text, bad_flags: BadFlags }
 
 // A profile and the sheet of its scans both start here, so that they agree.
@@ -104,7 +152,6 @@ pub fn remake_profile(
   trim: Trim,
 ) {
   made = profile.process(stored_scans(edit tx, casts.read_only(), id), settings, trim)
-
   tx.must_change("""
     update {casts} set
       settings = {AsText(settings)}, first_scan = {trim.first_scan}, last_scan = {trim.last_scan},
@@ -114,9 +161,8 @@ pub fn remake_profile(
       bins = {made.counts.bins}, inversions = {made.counts.inversions}
     where id = {id}
     """)
-  bins = access.bins_of(casts).under_parent(id)
-  tx.execute("delete from {bins} where cast_id = {id}")
-  _ = tx.insert_all(bins, made.levels)
+  tx.execute("delete from {access.bins_of(casts).under_parent(id)} where cast_id = {id}")
+  add_bins(edit tx, casts, id, made.levels)
 }
 
 // This is how wrong scans are put right, since a ship can't replace a cast.

@@ -1,18 +1,17 @@
 // Ships upload raw casts, which are processed as they arrive.
 import error
-import json { AsText }
+import json
 import sql { Row }
 import uuid { Uuid }
 import server/db { Tx }
 import server/http { Response, SignedIn }
-import server/row
 import server/verbs { Verbs }
 import ./access { Ship }
-import ./casts { Cast, CastNumber, cast_columns }
+import ./casts { Cast, CastNumber, Destination, cast_columns }
 import ./code { CruiseCode, StationCode }
 import ./cruises
 import ./profile
-import ./scan { BadFlags }
+import ./scan
 
 // A ship's link may be slow, and the largest cast takes a while to process.
 const options = http.Options {
@@ -27,8 +26,6 @@ pub fn add_routes(edit router: http.Router<Text>) {
     group.change("PUT /cruises/:cruise/stations/:station/casts/:number", upload)
   })
 }
-
-data Destination { cruise: CruiseCode, station: StationCode, number: CastNumber }
 
 // A ship that missed the reply can send the same cast again, but can never replace one.
 fn upload(
@@ -52,19 +49,7 @@ fn upload(
   if earlier.original is some(cast) { return http.json(200, json.encode(cast)) }
 
   made = profile.process(scan.read_upload(raw_csv), settings)
-  counts = made.counts
-  cast = row.required(tx.execute_one<Cast>("""
-    insert into {ship.own_casts()} (
-      cruise, station, number, vessel, raw_csv, bad_flags, settings,
-      scans, spikes, out_of_range, in_air, soak, loops, upcast, bins, inversions)
-    values (
-      {cruise}, {station}, {number}, {ship.vessel}, {raw_csv}, {BadFlags.range}, {AsText(settings)},
-      {counts.scans}, {counts.spikes}, {counts.out_of_range}, {counts.in_air}, {counts.soak},
-      {counts.loops}, {counts.upcast}, {counts.bins}, {counts.inversions})
-    returning {cast_columns}
-    """))
-  _ = tx.insert_all(access.bins_of(ship.own_casts()).under_parent(cast.id), made.levels)
-  http.json(201, json.encode(cast))
+  http.json(201, json.encode(casts.add(ship, edit tx, to, raw_csv, settings, made)))
 }
 
 fn partial_upload() -> error.Error {
@@ -95,7 +80,7 @@ data Earlier { original: Cast?, is_taken: Bool }
 
 fn look_up(ship: Ship, edit tx: Tx, to: Destination, raw_csv: Str, is_part: Bool) -> Earlier {
   // Most uploads are whole and go to a free place, so their scans aren't sent to be compared.
-  is_usual = not is_part and tx.one<Uuid>("select id from {cast_at(ship, to)}") is none
+  is_usual = not is_part and tx.one<Uuid>("select id from {casts.sent_to(ship, to)}") is none
   occupant = if is_usual { none } else { compare_occupant(ship, edit tx, to, raw_csv) }
   if occupant is some(there) and there.has_same_bytes {
     return Earlier { original: there.cast, is_taken: false }
@@ -107,15 +92,11 @@ fn look_up(ship: Ship, edit tx: Tx, to: Destination, raw_csv: Str, is_part: Bool
   Earlier { original: find_corrected(ship, edit tx, to, raw_csv), is_taken }
 }
 
-fn cast_at(ship: Ship, to: Destination) -> sql.Writable<access.Casts> {
-  ship.own_casts().where("cruise = {to.cruise} and station = {to.station} and number = {to.number}")
-}
-
 data Occupant is Row { cast: Cast, has_same_bytes: Bool }
 
 fn compare_occupant(ship: Ship, edit tx: Tx, to: Destination, raw_csv: Str) -> Occupant? {
   tx.one<Occupant>(
-    "select {cast_columns}, raw_csv = {raw_csv} as has_same_bytes from {cast_at(ship, to)}"
+    "select {cast_columns}, raw_csv = {raw_csv} as has_same_bytes from {casts.sent_to(ship, to)}"
   )
 }
 
