@@ -3,22 +3,25 @@ import server/access_test { Customer }
 import server/scenarios { Reply, TestClient, anonymous, wait }
 import server/test_db
 import server/two_worlds
-import ./scenes { add_colleague, add_ship, lab_at_sea, upload_cast, with_server }
+import ./helpers/callers { add_colleague, add_ship, lab_at_sea, new_lab, post_key }
+import ./helpers/requests { upload_cast }
+import ./helpers/samples { sample_cast }
+import ./helpers/scenes { test_keys, with_server }
 
-with scenarios, keys.Keys, KeyChecks = scenes.test_keys()
+with scenarios, keys.Keys, KeyChecks = test_keys()
 
 // The lab's name is in each of its codes, which is how the test recognizes a leak. The station's
 // dots keep that a word of its own in a sheet's name, so that the test can see when it's only an
 // echo of the caller's query.
 fn set_up_lab(name: Str) -> Customer {
-  manager = scenes.new_lab(name)
+  manager = new_lab(name)
   scientist = add_colleague(manager, "{name}2", "scientist")
   leaver = add_colleague(manager, "{name}3", "manager")
   ship = add_ship(manager, "{name}-vessel")
   _ = manager.post("/cruises", json.object().put("code", "{name}-cruise").finish())
   for number in 1..=2 {
     path = "/cruises/{name}-cruise/stations/at.{name}-station.1/casts/{number}"
-    expect ship.put(path, scenes.sample_cast, :text).status() == 201
+    expect ship.put(path, sample_cast, :text).status() == 201
   }
 
   manager_id = manager.get("/me").text_at("id")
@@ -113,7 +116,7 @@ test "nobody outside a lab can tell what casts, cruises, settings or vessels it 
     }
 
     wait(10s)
-    _ = (bo.get("/cruises/feb/casts"), bo.get("/vessels/skua/keys"), scenes.post_key(bo, "skua"))
+    _ = (bo.get("/cruises/feb/casts"), bo.get("/vessels/skua/keys"), post_key(bo, "skua"))
     _ = (bo.post("/cruises", `{"code":"feb"}`), bo.post("/vessels", `{"code":"skua"}`))
     worlds.also_get(["/cruises/jan/casts?limit=2"])
   }, except: known_writes)

@@ -1,8 +1,11 @@
 import keys
 import server/scenarios { Reply }
-import ./scenes { add_colleague, lab_at_sea, sample_cast, upload_cast, with_server }
+import ./helpers/callers { add_colleague, lab_at_sea }
+import ./helpers/requests { upload_cast }
+import ./helpers/samples { header, sample_cast }
+import ./helpers/scenes { test_keys, with_server }
 
-with scenarios, keys.Keys, KeyChecks = scenes.test_keys()
+with scenarios, keys.Keys, KeyChecks = test_keys()
 
 fn places(list: Reply) -> List<Text> {
   json.decode<List<Cast>>(list.json_at("items")).map(cast => "{cast.station}/{cast.number}")
@@ -29,7 +32,7 @@ test "a cruise's casts are listed by station and number, a page at a time" {
 test "the profile that's shown is exactly the one that was made" {
   with_server(() => {
     (ann, ship) = lab_at_sea("ann")
-    _ = upload_cast(ship, "A1", 1, "{scenes.header}{"7,10,3.5\n".repeat(3)}")
+    _ = upload_cast(ship, "A1", 1, "{header}{"7,10,3.5\n".repeat(3)}")
     shown = ann.get("/casts/{upload_cast(ship, "A1", 2).text_at("id")}")
     made = profile.process(scan.read_csv(sample_cast), Settings {})
     expect json.decode<List<Level>>(shown.json_at("profile")) == made.levels

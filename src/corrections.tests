@@ -7,13 +7,15 @@ import server/test_db
 import ./casts { Cast }
 import ./database
 import ./main
-import ./scenes {
-  add_colleague, add_ship, column, header, lab_at_sea, upload_cast, while_bins_are_held,
-  with_server,
-}
-import ./whole_cast { bins, change, counts, lab_picking_downcasts, reprocess_with, rows_at }
+import ./helpers/backdoor { while_bins_are_held }
+import ./helpers/callers { add_colleague, add_ship, lab_at_sea }
+import ./helpers/replies { bins, column, counts, is_refused_as_queued }
+import ./helpers/requests { change, reprocess_with, send, upload_cast }
+import ./helpers/samples { even_cast, header, rows_at }
+import ./helpers/scenes { setup_code, test_keys, with_server }
+import ./helpers/whole_cast { lab_picking_downcasts }
 
-with scenarios, keys.Keys, KeyChecks = scenes.test_keys()
+with scenarios, keys.Keys, KeyChecks = test_keys()
 
 // Each has one bin. X's top is 0, and Y's is 1.
 const cast_x: Text = header + "0.2,10,3.5\n0.5,10,3.5\n0.8,10,3.5"
@@ -118,7 +120,7 @@ test "a place isn't taken by a cast of another vessel, cruise or lab, and those 
 test "a corrected cast keeps its own settings, trim and profile until it's reprocessed" {
   with_server(() => {
     (ann, ship) = lab_picking_downcasts("ann")
-    cast = whole_cast.upload(ship, "A", rows_at([1, 2, 3, 4, 5, 6, 7]))
+    cast = requests.upload(ship, "A", rows_at([1, 2, 3, 4, 5, 6, 7]))
     trim = `{"first_scan":2,"last_scan":6}`
     trimmed = counts(ann.put("{cast}/trim", trim))
     expect (trimmed.soak, trimmed.upcast, trimmed.bins) == (1, 1, 5)
@@ -147,7 +149,7 @@ test "a queued cast that's corrected stays queued, and holds up only its new sta
       wait(500ms)
       expect_corrected(ann, x, `{"station":"B"}`, "B", 1)
       expect ann.get(x).json_at("cast.is_queued") == "true"
-      expect scenes.is_refused_as_queued(ann.get("/cruises/jan/profiles.csv?station=B"))
+      expect is_refused_as_queued(ann.get("/cruises/jan/profiles.csv?station=B"))
       expect ann.get("/cruises/jan/profiles.csv?station=A").status() == 200
     }))
 
@@ -245,7 +247,7 @@ test "a corrected cast isn't stored again when it's sent to any place that it ha
 test "of several casts with the same bytes, a retry gets the one that's there, or else the oldest" {
   with_server(() => {
     (ann, ship) = lab_at_sea("ann")
-    csv = scenes.even_cast()
+    csv = even_cast()
     x = upload(ship, "A", 1, csv)
     expect_corrected(ann, x, `{"station":"B"}`, "B", 1)
     y = upload(ship, "C", 1, csv)
@@ -306,7 +308,7 @@ test "nothing is lost or stored twice when a cast is corrected, trimmed, reproce
     (ann, ship) = lab_picking_downcasts("ann")
     bo = add_colleague(ann, "bo", "scientist")
     rows = rows_at([1, 2, 3, 4, 5, 6, 7])
-    cast = whole_cast.upload(ship, "A", rows)
+    cast = requests.upload(ship, "A", rows)
     change(ann, `{"bin_size":2}`)
     statuses = simulate(only: [], () => tasks.map_index(5, i => {
       reply = match i {
@@ -314,7 +316,7 @@ test "nothing is lost or stored twice when a cast is corrected, trimmed, reproce
         1 => ann.patch(cast, `{"station":"C"}`)
         2 => bo.patch(cast, `{"number":3}`)
         3 => bo.put("{cast}/trim", `{"first_scan":2,"last_scan":6}`)
-        else => whole_cast.send(ship, "A", rows)
+        else => send(ship, "A", rows)
       }
 
       reply.status()
@@ -369,9 +371,9 @@ const before_upgrade: [Sql] = [
 
 test "a cast from before the upgrade can be corrected, and isn't stored again on a retry" {
   older = database.Migrations.steps[..19]
-  settings: [Str] = ["SETUP_CODE={scenes.setup_code}"]
+  settings: [Str] = ["SETUP_CODE={setup_code}"]
   test_db.run(main.main, older, settings: settings, inserts: before_upgrade, () => {
-    ann = scenarios.as_user("ann").with_login(scenes.join("ann", "code"))
+    ann = scenarios.as_user("ann").with_login(callers.join("ann", "code"))
     (cast, before) = (listed(ann)[0], stored())
     expect_corrected(ann, cast, `{"station":"B","number":2}`, "B", 2)
     expect upload_cast(add_ship(ann, "skua"), "A", 1, "{header}1.5,10,3.5").status() == 200

@@ -1,10 +1,11 @@
 import keys
 import tasks
 import server/scenarios { Reply }
-import ./scenes { add_colleague, new_lab, with_server }
 import ./despike
+import ./helpers/callers { add_colleague, new_lab }
+import ./helpers/scenes { test_keys, with_server }
 
-with scenarios, keys.Keys, KeyChecks = scenes.test_keys()
+with scenarios, keys.Keys, KeyChecks = test_keys()
 
 const path: Str = "/cruises/jan/settings"
 

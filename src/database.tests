@@ -3,9 +3,11 @@ import keys
 import sql
 import server/scenarios
 import server/test_db
-import ./scenes { lab_at_sea, upload_cast, with_server }
+import ./helpers/callers { lab_at_sea }
+import ./helpers/requests { upload_cast }
+import ./helpers/scenes { test_keys, with_server }
 
-with scenarios, keys.Keys, KeyChecks = scenes.test_keys()
+with scenarios, keys.Keys, KeyChecks = test_keys()
 
 // The sample has 10 good scans. Its three bins have 3 each, and the third is an inversion.
 fn with_sample_cast(scene: fn()) {

@@ -1,5 +1,5 @@
 import random
-import ./raw_scans { as_raw }
+import ./helpers/samples { as_raw }
 
 fn at_temperature(temperature: Reading) -> Scan {
   Scan { pressure: 10, temperature, conductivity: 3.5 }

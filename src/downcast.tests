@@ -7,13 +7,14 @@ import ./database
 import ./main
 import ./profile { Counts }
 import ./scan { RawScan }
-import ./scenes { lab_at_sea, with_server }
-import ./whole_cast {
-  bins, change, check_usual_downcast, counts, lab_picking_downcasts, reprocess_with, upload,
-  verdicts, whole_rows,
-}
+import ./helpers/callers { add_ship, lab_at_sea }
+import ./helpers/replies { bins, column, counts }
+import ./helpers/requests { change, reprocess_with, upload, upload_cast, verdicts }
+import ./helpers/samples { header, plain_cast }
+import ./helpers/scenes { setup_code, test_keys, with_server }
+import ./helpers/whole_cast { check_usual_downcast, lab_picking_downcasts, whole_rows }
 
-with scenarios, keys.Keys, KeyChecks = scenes.test_keys()
+with scenarios, keys.Keys, KeyChecks = test_keys()
 
 fn good_at(pressure: Reading, conductivity: Reading = 3.5) -> Judged {
   Judged { raw: RawScan { pressure, temperature: 10, conductivity }, verdict: :good }
@@ -226,7 +227,7 @@ const old_settings: Str =
 const old_cast: Str = "00000000-0000-4000-8000-000000000001"
 
 fn before_upgrade() -> List<Sql> {
-  raw_csv = scenes.header + "1.5,10,3.5\n".repeat(3)
+  raw_csv = header + "1.5,10,3.5\n".repeat(3)
   [
     "insert into lab values ('tenant:1', 'Coastal')",
     "insert into st_member (id, name, login_name, stamp) values ('bo', 'bo', 'bo', 'unused')",
@@ -248,9 +249,9 @@ fn before_upgrade() -> List<Sql> {
 
 test "a cast from before the upgrade has the defaults, and shares a sheet with a new one" {
   older = database.Migrations.steps[..17]
-  settings: [Str] = ["SETUP_CODE={scenes.setup_code}"]
+  settings: [Str] = ["SETUP_CODE={setup_code}"]
   test_db.run(main.main, older, settings: settings, inserts: before_upgrade(), () => {
-    ann = scenarios.as_user("ann").with_login(scenes.join("ann", "code"))
+    ann = scenarios.as_user("ann").with_login(callers.join("ann", "code"))
     shown = ann.get("/casts/{old_cast}")
     expect shown.json_at("cast.settings.downcast") == default_options
     expect ann.get("/cruises/jan/settings").body == shown.json_at("cast.settings")
@@ -258,12 +259,12 @@ test "a cast from before the upgrade has the defaults, and shares a sheet with a
     expect counts(shown) == Counts { scans: 3, spikes: 0, out_of_range: 0, bins: 1, inversions: 0 }
     expect bins(shown) == [(1, 3, 1.5)] and verdicts(ann, "/casts/{old_cast}") == "ggg"
 
-    ship = scenes.add_ship(ann, "tern")
-    _ = scenes.upload_cast(ship, "B", 1, scenes.plain_cast)
-    expect scenes.column(ann.get("/cruises/jan/profiles.csv").body, "station") == ["A", "B", "B"]
+    ship = add_ship(ann, "tern")
+    _ = upload_cast(ship, "B", 1, plain_cast)
+    expect column(ann.get("/cruises/jan/profiles.csv").body, "station") == ["A", "B", "B"]
 
     change(ann, `{"downcast":{"enabled":true}}`)
-    _ = scenes.upload_cast(ship, "A", 1, scenes.plain_cast)
+    _ = upload_cast(ship, "A", 1, plain_cast)
     expect ann.get("/cruises/jan/profiles.csv?station=A").contains(`"mixed_settings"`)
   })
 }

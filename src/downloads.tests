@@ -2,10 +2,13 @@ import json
 import keys
 import server/scenarios { Reply, TestClient }
 import server/test_db
-import ./scenes { column, lab_at_sea, sample_cast, upload_cast, with_server }
-import ./whole_cast
+import ./helpers/callers { lab_at_sea }
+import ./helpers/replies { column, is_refused_as_queued }
+import ./helpers/requests { change, reprocess_with, upload_cast }
+import ./helpers/samples { even_cast, header, sample_cast }
+import ./helpers/scenes { test_keys, with_server }
 
-with scenarios, keys.Keys, KeyChecks = scenes.test_keys()
+with scenarios, keys.Keys, KeyChecks = test_keys()
 
 test "a profile's sheet has each bin's values under their own names" {
   with_server(() => {
@@ -41,7 +44,7 @@ test "a cruise's sheet has its own casts' profiles, in order" {
   with_server(() => {
     ((ann, ship), (_, other_ship)) = (lab_at_sea("ann"), lab_at_sea("other"))
     _ = upload_cast(other_ship, "A1", 2)
-    expect upload_cast(ship, "A2", 1, "{scenes.header}1,10,3.5\n").int_at("counts.bins") == 0
+    expect upload_cast(ship, "A2", 1, "{header}1,10,3.5\n").int_at("counts.bins") == 0
     ids = [upload_cast(ship, "B2", 1).text_at("id"), upload_cast(ship, "A1", 1).text_at("id")]
     each_cast = ids.map(id => ann.get("/casts/{id}/profile.csv").body)
     expect ann.get("/cruises/jan/profiles.csv").body.lines()
@@ -58,7 +61,7 @@ fn file_name(download: Reply) -> Text {
 test "a station's sheet is named for its station" {
   with_server(() => {
     (ann, ship) = lab_at_sea("ann")
-    for station in ["A", "B"] { _ = upload_cast(ship, station, 1, scenes.even_cast()) }
+    for station in ["A", "B"] { _ = upload_cast(ship, station, 1, even_cast()) }
     for (query, name, bins) in [
       ("?station=A", "jan_A_profiles.csv", 5),
       ("?station=B", "jan_B_profiles.csv", 5),
@@ -74,9 +77,9 @@ test "a station's sheet is named for its station" {
 test "any setting that differs keeps casts out of one sheet, even one that has no effect" {
   with_server(() => {
     (ann, ship) = lab_at_sea("ann")
-    _ = upload_cast(ship, "A", 1, scenes.even_cast())
-    whole_cast.change(ann, `{"downcast":{"soak_depth":6}}`)
-    _ = upload_cast(ship, "a", 1, scenes.even_cast())
+    _ = upload_cast(ship, "A", 1, even_cast())
+    change(ann, `{"downcast":{"soak_depth":6}}`)
+    _ = upload_cast(ship, "a", 1, even_cast())
     mixed = ann.get("/cruises/jan/profiles.csv")
     expect mixed.status() == 409 and mixed.text_at("code") == "mixed_settings"
 
@@ -87,7 +90,7 @@ test "any setting that differs keeps casts out of one sheet, even one that has n
       expect column(sheet.body, "station") == List.filled(bins, Text(station))
     }
 
-    whole_cast.reprocess_with(ann, `{}`)
+    reprocess_with(ann, `{}`)
     expect column(ann.get("/cruises/jan/profiles.csv").body, "station").size == 10
   })
 }
@@ -122,7 +125,7 @@ fn upload_drawn(manager: TestClient, ship: TestClient, number: Int, cast: Drawn)
   cruise = "/cruises/{cast.cruise.name}"
   min_scans = if cast.is_tuned { 2 } else { 3 }
   _ = manager.patch("{cruise}/settings", json.object().put("min_scans", min_scans).finish())
-  scans = scenes.header + "1,10,3.5\n".repeat(if cast.has_bins { 3 } else { 1 })
+  scans = header + "1,10,3.5\n".repeat(if cast.has_bins { 3 } else { 1 })
   ship.put("{cruise}/stations/{cast.station.name}/casts/{number}", scans, :text).text_at("id")
 }
 
@@ -176,11 +179,7 @@ test "a download is refused exactly when it covers a queued cast, whichever are 
 
     for at, (path, is_queued) in downloads {
       reply = ann.get(path)
-      expect if is_queued {
-        scenes.is_refused_as_queued(reply)
-      } else {
-        is_same(reply, before[at].0)
-      }
+      expect if is_queued { is_refused_as_queued(reply) } else { is_same(reply, before[at].0) }
 
       expect is_same(other.get(path), before[at].1)
     }

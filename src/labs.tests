@@ -1,9 +1,10 @@
 import keys
 import server/scenarios
 import server/test_db
-import ./scenes { post_lab, setup_code, with_server }
+import ./helpers/callers { post_lab }
+import ./helpers/scenes { setup_code, test_keys, with_server }
 
-with scenarios, Keys, keys.KeyChecks = scenes.test_keys()
+with scenarios, Keys, keys.KeyChecks = test_keys()
 
 test "a lab is set up only with the setup code" {
   with_server(() => {

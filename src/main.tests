@@ -8,11 +8,14 @@ import ./casts { Cast }
 import ./despike
 import ./downcast { Trim }
 import ./profile { Counts, Level, Settings }
-import ./raw_scans { as_raw }
 import ./scan { Fixed, Scan }
-import ./scenes { lab_at_sea, upload_cast, with_server }
+import ./helpers/callers { lab_at_sea }
+import ./helpers/replies { column }
+import ./helpers/requests { change, upload, upload_cast }
+import ./helpers/samples { as_raw, header }
+import ./helpers/scenes { test_keys, with_server }
 
-with scenarios, keys.Keys, KeyChecks = scenes.test_keys()
+with scenarios, keys.Keys, KeyChecks = test_keys()
 
 // There are few of each, so that an upload is often a repeat or a clash.
 type Number = Int where 1 <= it <= 3
@@ -67,7 +70,7 @@ fn coastal_cast(seed: CastSeed) -> List<Scan> {
 
 fn as_row(scan: Scan) -> Text { "{scan.pressure},{scan.temperature},{scan.conductivity}" }
 
-fn as_csv(scans: [Scan]) -> Text { scenes.header + scans.map(as_row).join("\n") }
+fn as_csv(scans: [Scan]) -> Text { header + scans.map(as_row).join("\n") }
 
 // Most settings would leave that cast with one bin or none.
 fn likely_settings(seed: u64) -> Settings {
@@ -136,7 +139,7 @@ fn check_cast(ann: TestClient, stored: Stored) {
   expect scan.read_csv(sheet) == scans
   expect sheet.count(",spike") == made.counts.spikes
   expect sheet.count(",out_of_range") == made.counts.out_of_range
-  expect scenes.column(sheet, "verdict")
+  expect column(sheet, "verdict")
     == profile.judge(scans, stored.settings, stored.trim).map(judged => "{judged.verdict.name}")
 }
 
@@ -262,7 +265,7 @@ test "scans with missing readings change nothing else about a cast, wherever the
       expected.insert(at, shown)
     }
 
-    gappy = upload_cast(ship, "A1", 2, scenes.header + rows.join("\n"))
+    gappy = upload_cast(ship, "A1", 2, header + rows.join("\n"))
     expect gappy.status() == 201
     counts = json.decode<Counts>(whole.json_at("counts"))
     expect json.decode<Counts>(gappy.json_at("counts"))

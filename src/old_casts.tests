@@ -10,10 +10,14 @@ import ./database
 import ./main
 import ./profile { Settings }
 import ./scan
-import ./scenes { column, fifty_scans, upload_cast }
-import ./whole_cast { bins, counts }
+import ./helpers/callers { add_ship }
+import ./helpers/gappy_cast { check_three_missing, with_three_temperatures }
+import ./helpers/replies { bins, column, counts }
+import ./helpers/requests { reprocess_with, upload_cast }
+import ./helpers/samples { even_cast, fifty_scans, stray_quotes_cast }
+import ./helpers/scenes { setup_code, test_keys }
 
-with scenarios, keys.Keys, KeyChecks = scenes.test_keys()
+with scenarios, keys.Keys, KeyChecks = test_keys()
 
 // `read_as` is a plain cast with the scans that the earlier build found in `sent`.
 data OldCast { sent: Text, read_as: Text }
@@ -47,11 +51,11 @@ fn after_upgrade(cast: OldCast, scene: fn(TestClient, TestClient, Str)) {
   ]
 
   older = database.Migrations.steps[..21]
-  settings: [Str] = ["SETUP_CODE={scenes.setup_code}"]
+  settings: [Str] = ["SETUP_CODE={setup_code}"]
   test_db.run(main.main, older, settings: settings, inserts: lab + [cast.insert()], () => {
-    ann = scenarios.as_user("ann").with_login(scenes.join("ann", "code"))
+    ann = scenarios.as_user("ann").with_login(callers.join("ann", "code"))
     path = "/casts/{ann.get("/cruises/jan/casts").text_at("items.0.id")}"
-    scene(ann, scenes.add_ship(ann, "tern"), path)
+    scene(ann, add_ship(ann, "tern"), path)
   })
 }
 
@@ -84,16 +88,16 @@ fn check_usable(ann: TestClient, ship: TestClient, path: Str, sent: Str) {
 fn use_and_reprocess(cast: OldCast, check: fn(TestClient, Str)) {
   after_upgrade(cast, (ann, ship, path) => {
     check_usable(ann, ship, path, cast.sent)
-    whole_cast.reprocess_with(ann, `{}`)
+    reprocess_with(ann, `{}`)
     check_usable(ann, ship, path, cast.sent)
     check(ann, path)
   })
 }
 
 test "a stored cast whose quotes swallowed scans is read as it was" {
-  lines = scenes.even_cast().lines().map(line => "{line}")
+  lines = even_cast().lines().map(line => "{line}")
   read_as = (lines[..7] + lines[42..]).join("\n")
-  use_and_reprocess(OldCast { sent: scenes.stray_quotes_cast(), read_as }, (ann, path) => {
+  use_and_reprocess(OldCast { sent: stray_quotes_cast(), read_as }, (ann, path) => {
     shown = ann.get(path)
     expect counts(shown).scans == 15 and bins(shown) == [(0, 6, 0.25), (4, 9, 4.5)]
   })
@@ -103,20 +107,20 @@ const rewritten_flag: Str = "-9.989999999999999992e-29"
 
 test "a stored cast takes a rewritten bad flag as missing once it's reprocessed" {
   cast = OldCast {
-    sent: scenes.with_three_temperatures(rewritten_flag),
-    read_as: scenes.with_three_temperatures("0"),
+    sent: with_three_temperatures(rewritten_flag),
+    read_as: with_three_temperatures("0"),
   }
 
-  use_and_reprocess(cast, (ann, path) => scenes.check_three_missing(ann, path))
+  use_and_reprocess(cast, (ann, path) => check_three_missing(ann, path))
 }
 
 test "a stored cast's exact bad flags are missing before it's reprocessed too" {
   cast = OldCast {
-    sent: scenes.with_three_temperatures("-9.990e-29"),
-    read_as: scenes.with_three_temperatures(""),
+    sent: with_three_temperatures("-9.990e-29"),
+    read_as: with_three_temperatures(""),
   }
 
-  use_and_reprocess(cast, (ann, path) => scenes.check_three_missing(ann, path))
+  use_and_reprocess(cast, (ann, path) => check_three_missing(ann, path))
 }
 
 fn check_all_out_of_range(ann: TestClient, path: Str) {

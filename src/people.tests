@@ -3,22 +3,25 @@ import tasks
 import server/scenarios { Reply, TestClient, as_user, day, kill, start, wait }
 import server/test_db
 import ./main
-import ./scenes {
-  add_colleague, change_password, new_invitation, new_lab, password_of, post_invitation,
-  with_server,
+import ./helpers/backdoor { while_bins_are_held }
+import ./helpers/callers {
+  add_colleague, change_password, lab_at_sea, log_in, new_invitation, new_lab, password_of,
+  post_invitation,
 }
+import ./helpers/requests { upload_cast }
+import ./helpers/scenes { setup_code, test_keys, with_server }
 
-with scenarios, Keys, keys.KeyChecks = scenes.test_keys()
+with scenarios, Keys, keys.KeyChecks = test_keys()
 
 test "an invitation lets one person into its lab, in its role" {
   with_server(() => {
     (ann, other) = (new_lab("ann"), new_lab("other"))
     code = new_invitation(ann, "scientist")
-    expect scenes.join("ann", "a guess").status() == 403
-    expect scenes.join("ann", code).status() == 409
+    expect callers.join("ann", "a guess").status() == 403
+    expect callers.join("ann", code).status() == 409
 
     names = ["bo", "cy"]
-    expect tasks.map_index(2, i => scenes.join(names[i], code).status()).sorted() == [201, 403]
+    expect tasks.map_index(2, i => callers.join(names[i], code).status()).sorted() == [201, 403]
     expect ann.get("/scientists").int_at("items.size") == 2
     expect other.get("/scientists").int_at("items.size") == 1
 
@@ -42,7 +45,7 @@ test "a session alone can't make an invitation, which takes a manager's own pass
 
     made = post_invitation(ann, role, password_of("ann"))
     expect made.status() == 201
-    expect ["bo", "cy"].map(name => scenes.join(name, made.text_at("code")).status()) == [201, 403]
+    expect ["bo", "cy"].map(name => callers.join(name, made.text_at("code")).status()) == [201, 403]
 
     di = add_colleague(ann, "di", "scientist")
     expect post_invitation(di, role, password_of("di")).status() == 403
@@ -63,7 +66,7 @@ fn guess_often(manager: TestClient, paths: [Str]) -> List<(Int, Bool)> {
 
 test "guessing is slowed for an invitation just as for a key, and they share one count" {
   with_server(() => {
-    (ann, _) = scenes.lab_at_sea("ann")
+    (ann, _) = lab_at_sea("ann")
     paths = ["/vessels/tern/keys", "/invitations"]
     tried = each(paths[..1], paths[1..], paths[..])
     guesses = guess_often(ann, tried)
@@ -76,20 +79,20 @@ test "guessing is slowed for an invitation just as for a key, and they share one
 
 test "a new password cancels that person's unused invitations, and nothing else" {
   with_server(() => {
-    (ann, ship) = scenes.lab_at_sea("ann")
+    (ann, ship) = lab_at_sea("ann")
     bo = add_colleague(ann, "bo", "manager")
     (used, unused) = (new_invitation(ann, "scientist"), new_invitation(ann, "manager"))
     from_bo = new_invitation(bo, "scientist")
-    cy = as_user("cy").with_login(scenes.join("cy", used))
+    cy = as_user("cy").with_login(callers.join("cy", used))
 
     expect is_forbidden(change_password(ann, "a guess", "a newer secret"), "bad_password")
     expect test_db.rows("select count(*) from invitation") == [["2"]]
     expect change_password(ann, password_of("ann"), "a newer secret").status() == 200
 
-    expect is_forbidden(scenes.join("di", unused), "bad_code")
-    expect scenes.join("di", from_bo).status() == 201
+    expect is_forbidden(callers.join("di", unused), "bad_code")
+    expect callers.join("di", from_bo).status() == 201
     expect cy.get("/me").status() == 200
-    expect scenes.upload_cast(ship, "A1", 1).status() == 201
+    expect upload_cast(ship, "A1", 1).status() == 201
   })
 }
 
@@ -101,7 +104,7 @@ test "an invitation lasts a week" {
       kill()
       wait(day * days)
       start([])
-      expect scenes.join("after{days}", code).status() == status
+      expect callers.join("after{days}", code).status() == status
     }
   })
 }
@@ -113,7 +116,7 @@ test "someone who is removed loses their sessions and their invitations" {
     (code, path) = (new_invitation(bo, "manager"), "/scientists/{bo.get("/me").text_at("id")}")
     expect other.delete(path).status() == 404 and bo.delete(path).status() == 409
     expect ann.delete(path).status() == 204
-    expect bo.get("/me").status() == 401 and scenes.join("bo", code).status() == 403
+    expect bo.get("/me").status() == 401 and callers.join("bo", code).status() == 403
   })
 }
 
@@ -179,14 +182,14 @@ test "an invitation works only while the password that was given for it is its m
 }
 
 fn check_joining(name: Str, invitation: Invitation) {
-  reply = scenes.join(name, invitation.code)
+  reply = callers.join(name, invitation.code)
   expect if invitation.is_live { reply.status() == 201 } else { is_forbidden(reply, "bad_code") }
 }
 
 // Ann changes her password at about the moment that a thief, who has the old one, uses it to
 // invite.
 fn race_with_new_password(ann: TestClient, head_start: Duration) {
-  thief = as_user("thief").with_login(scenes.log_in("ann", password_of("ann")))
+  thief = as_user("thief").with_login(log_in("ann", password_of("ann")))
   replies = tasks.map_index(2, i => {
     if i == 0 {
       wait(max(head_start, 0s))
@@ -199,7 +202,7 @@ fn race_with_new_password(ann: TestClient, head_start: Duration) {
 
   expect replies[0].status() == 200
   if replies[1].status() == 201 {
-    expect is_forbidden(scenes.join("thief", replies[1].text_at("code")), "bad_code")
+    expect is_forbidden(callers.join("thief", replies[1].text_at("code")), "bad_code")
   } else {
     expect replies[1].status() == 401 or is_forbidden(replies[1], "bad_password")
   }
@@ -218,10 +221,10 @@ test "an invitation that's made as the password changes doesn't outlast it" {
 
 test "nor does one that waits for the lab's lock, with its password already checked" {
   with_server(() => {
-    (ann, ship) = scenes.lab_at_sea("ann")
-    _ = scenes.upload_cast(ship, "A1", 1)
+    (ann, ship) = lab_at_sea("ann")
+    _ = upload_cast(ship, "A1", 1)
     head_start = each(-500ms, 500ms)
-    scenes.while_bins_are_held("A1", 2500ms, () => {
+    while_bins_are_held("A1", 2500ms, () => {
       _ = ann.post("/cruises/jan/reprocess", "")
       wait(1s)
       expect ann.get("/cruises/jan/casts").contains(`"is_queued":true`)
@@ -252,9 +255,9 @@ const before_upgrade: [Sql] = [
 
 test "an upgrade keeps an old invitation only if its maker's password is known to be unchanged" {
   older = database.Migrations.steps[..16]
-  settings: [Str] = ["SETUP_CODE={scenes.setup_code}"]
+  settings: [Str] = ["SETUP_CODE={setup_code}"]
   test_db.run(main.main, older, settings: settings, inserts: before_upgrade, () => {
-    statuses = ["ann", "bo", "cy"].map(maker => scenes.join("from_{maker}", maker).status())
+    statuses = ["ann", "bo", "cy"].map(maker => callers.join("from_{maker}", maker).status())
     expect statuses == [201, 403, 403]
   })
 }

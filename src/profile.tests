@@ -1,4 +1,4 @@
-import ./raw_scans { as_raw }
+import ./helpers/samples { as_raw }
 
 // Three scans in each bin, at 10 °C, so the water that conducts less is lighter.
 fn cast_of(layers: [(Reading, Reading)]) -> List<RawScan> {

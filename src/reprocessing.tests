@@ -4,12 +4,14 @@ import server/scenarios { Reply, TestClient, becomes_true, wait }
 import ./casts { Cast }
 import ./scan
 import ./profile { Level, Settings }
-import ./scenes {
-  column, is_refused_as_queued, lab_at_sea, plain_cast, sample_cast, upload_cast,
-  while_bins_are_held, with_server,
-}
+import ./helpers/backdoor { while_bins_are_held }
+import ./helpers/callers { lab_at_sea }
+import ./helpers/replies { column, is_refused_as_queued }
+import ./helpers/requests { upload_cast }
+import ./helpers/samples { plain_cast, sample_cast }
+import ./helpers/scenes { test_keys, with_server }
 
-with scenarios, keys.Keys, KeyChecks = scenes.test_keys()
+with scenarios, keys.Keys, KeyChecks = test_keys()
 
 const coarse: Str = `{"bin_size":2,"despike":{"max_temperature_jump":20}}`
 

@@ -1,5 +1,5 @@
 import random
-import ./raw_scans { as_raw }
+import ./helpers/samples { as_raw }
 
 const header: Str = "pressure_dbar,temperature_c,conductivity_s_m\n"
 

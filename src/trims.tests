@@ -5,13 +5,15 @@ import server/scenarios { Reply, TestClient, anonymous, becomes_true, wait }
 import ./casts { Cast }
 import ./profile { Counts, Level }
 import ./scan
-import ./scenes { add_colleague, column, lab_at_sea, while_bins_are_held, with_server }
-import ./whole_cast {
-  bins, change, check_usual_downcast, counts, lab_picking_downcasts, reprocess_with, rows_at, send,
-  upload, verdicts, whole_rows,
-}
+import ./helpers/backdoor { while_bins_are_held }
+import ./helpers/callers { add_colleague, lab_at_sea }
+import ./helpers/replies { bins, column, counts }
+import ./helpers/requests { change, reprocess_with, send, upload, verdicts }
+import ./helpers/samples { header, rows_at }
+import ./helpers/scenes { test_keys, with_server }
+import ./helpers/whole_cast { check_usual_downcast, lab_picking_downcasts, whole_rows }
 
-with scenarios, keys.Keys, KeyChecks = scenes.test_keys()
+with scenarios, keys.Keys, KeyChecks = test_keys()
 
 const no_trim: Str = `{"first_scan":null,"last_scan":null}`
 const middle: Str = `{"first_scan":11,"last_scan":16}`
@@ -139,7 +141,7 @@ test "a trim that doesn't fit, or isn't from one of the lab's scientists, change
 // Returns the cast, having checked that its profile is the whole cast's under what's shown with it.
 fn checked(shown: Reply) -> Cast {
   cast = json.decode<Cast>(shown.json_at("cast"))
-  scans = scan.read_csv(scenes.header + whole_rows().join("\n"))
+  scans = scan.read_csv(header + whole_rows().join("\n"))
   made = profile.process(scans, cast.settings.value, cast.trim)
   expect cast.counts == made.counts
   expect json.decode<List<Level>>(shown.json_at("profile")) == made.levels

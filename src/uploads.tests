@@ -3,12 +3,16 @@ import random
 import tasks
 import server/scenarios { Reply, TestClient, anonymous }
 import server/test_db
-import ./scenes {
-  add_ship, column, even_cast, fifty_scans, header, is_refused_as, lab_at_sea, new_lab, noted_cast,
-  plain_cast, sample_cast, upload_cast, with_server,
+import ./helpers/callers { add_colleague, add_ship, lab_at_sea, new_lab }
+import ./helpers/gappy_cast { check_three_missing, with_three_temperatures }
+import ./helpers/replies { column, is_refused_as }
+import ./helpers/requests { upload_cast }
+import ./helpers/samples {
+  even_cast, fifty_scans, header, noted_cast, plain_cast, sample_cast, stray_quotes_cast,
 }
+import ./helpers/scenes { test_keys, with_server }
 
-with scenarios, keys.Keys, KeyChecks = scenes.test_keys()
+with scenarios, keys.Keys, KeyChecks = test_keys()
 
 fn stored() -> List<List<Text?>> {
   test_db.rows("select (select count(*) from ctd_cast), (select count(*) from bin)")
@@ -46,7 +50,7 @@ test "only a live key uploads, only to its own lab, and it can do nothing else" 
 test "a key still works once the manager who made it is removed" {
   with_server(() => {
     (ann, ship) = lab_at_sea("ann")
-    bo = scenes.add_colleague(ann, "bo", "manager")
+    bo = add_colleague(ann, "bo", "manager")
     expect bo.delete("/scientists/{ann.get("/me").text_at("id")}").status() == 204
     expect upload_cast(ship, "A1", 1).status() == 201
 
@@ -82,7 +86,7 @@ test "a cast whose quotes would swallow scans is refused, and one with a quoted 
     (_, ship) = lab_at_sea("ann")
     line_end = each("\n", "\r\n")
     dittos = noted_cast(scan => if scan > 2 { "\"" } else { "" })
-    for (cast, line) in [(scenes.stray_quotes_cast(), 7), (dittos, 4)] {
+    for (cast, line) in [(stray_quotes_cast(), 7), (dittos, 4)] {
       refused = upload_cast(ship, "A1", 1, cast.replace("\n", line_end))
       expect is_refused_as(refused, "line_break") and refused.contains("line {line},")
     }
@@ -148,13 +152,13 @@ test "the bad flag is missing as analysis tools rewrite it, and a number just be
     for number, flag in [
       "-9.989999999999999992e-29", "-9.99000024e-29", "-9.991e-29", "-9.989e-29",
     ] {
-      reply = upload_cast(ship, "A", number, scenes.with_three_temperatures(flag))
+      reply = upload_cast(ship, "A", number, with_three_temperatures(flag))
       expect reply.status() == 201
-      scenes.check_three_missing(ann, "/casts/{reply.text_at("id")}")
+      check_three_missing(ann, "/casts/{reply.text_at("id")}")
     }
 
     for number, tiny in ["-9.9911e-29", "-9.9889e-29", "9.99e-29", "-0.000000"] {
-      reply = upload_cast(ship, "B", number, scenes.with_three_temperatures(tiny))
+      reply = upload_cast(ship, "B", number, with_three_temperatures(tiny))
       shown = ann.get("/casts/{reply.text_at("id")}")
       expect shown.int_at("cast.counts.out_of_range") == 0
       expect shown.int_at("profile.1.good_scans") == 10
@@ -370,7 +374,7 @@ test "a new cast's line break is refused before its columns, and a bad reading b
     (_, ship) = lab_at_sea("ann")
     for (cast, expected, detail) in [
       (even_cast().replace("pressure_dbar", "depth"), "400 missing_column", "pressure_dbar"),
-      (scenes.stray_quotes_cast().replace("pressure_dbar", "depth"), "400 line_break", "line 7,"),
+      (stray_quotes_cast().replace("pressure_dbar", "depth"), "400 line_break", "line 7,"),
       (ending_in("35", 50) + "5.0,warm,35\n", "400 bad_reading", "line 52,"),
       (
         noted_cast(_ => "1").replace("note", "pressure_dbar"),

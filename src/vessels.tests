@@ -1,8 +1,9 @@
 import keys
 import server/scenarios
-import ./scenes { add_colleague, new_lab, post_key, with_server }
+import ./helpers/callers { add_colleague, new_lab, post_key }
+import ./helpers/scenes { test_keys, with_server }
 
-with scenarios, keys.Keys, KeyChecks = scenes.test_keys()
+with scenarios, keys.Keys, KeyChecks = test_keys()
 
 test "only a manager adds a vessel, and its code is the lab's own" {
   with_server(() => {

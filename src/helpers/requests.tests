@@ -1,0 +1,48 @@
+// What a ship or a scientist does with the cruise jan and its casts.
+import server/scenarios { Reply, TestClient, becomes_true }
+import ./replies { column }
+import ./samples { header, sample_cast }
+
+pub fn upload_cast(ship: TestClient, station: Str, number: Int, csv: Str = sample_cast) -> Reply {
+  ship.put("/cruises/jan/stations/{station}/casts/{number}", csv, :text)
+}
+
+pub fn send(ship: TestClient, station: Str, rows: [Text]) -> Reply {
+  upload_cast(ship, station, 1, header + rows.join("\n"))
+}
+
+// Returns the new cast's path.
+pub fn upload(ship: TestClient, station: Str, rows: [Text]) -> Text {
+  reply = send(ship, station, rows)
+  expect reply.status() == 201
+  "/casts/{reply.text_at("id")}"
+}
+
+pub fn change(scientist: TestClient, settings: Str) {
+  expect scientist.patch("/cruises/jan/settings", settings).status() == 200
+}
+
+pub fn reprocess_with(scientist: TestClient, settings: Str) {
+  change(scientist, settings)
+  expect scientist.post("/cruises/jan/reprocess", "").status() == 202
+  expect becomes_true(
+    5m,
+    () => not scientist.get("/cruises/jan/casts").contains(`"is_queued":true`),
+  )
+}
+
+// The first letter of each scan's verdict, but ^ for a spike and x if it's out of range.
+pub fn verdicts(scientist: TestClient, cast: Str) -> Text {
+  marks = column(scientist.get("{cast}/scans.csv").body, "verdict").map(name => match name[..] {
+    "in_air" => "i"
+    "soak" => "s"
+    "good" => "g"
+    "loop" => "l"
+    "upcast" => "u"
+    "spike" => "^"
+    "out_of_range" => "x"
+    else => panic("that's no verdict")
+  })
+
+  marks.join("")
+}
