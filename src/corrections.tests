@@ -7,10 +7,12 @@ import server/test_db
 import ./casts { Cast }
 import ./database
 import ./main
-import ./helpers/backdoor { while_bins_are_held }
+import ./helpers/backdoor { all_rows, while_bins_are_held }
 import ./helpers/callers { add_colleague, add_ship, lab_at_sea }
-import ./helpers/replies { bins, column, counts, is_refused_as_queued }
-import ./helpers/requests { change, reprocess_with, send, upload_cast }
+import ./helpers/replies { bins, column, counts, is_refused, is_refused_as_queued }
+import ./helpers/requests {
+  change, listed_casts, reprocess_with, send, upload_cast, wait_for_reprocessing,
+}
 import ./helpers/samples { even_cast, header, rows_at }
 import ./helpers/scenes { setup_code, test_keys, with_server }
 import ./helpers/whole_cast { lab_picking_downcasts }
@@ -38,15 +40,8 @@ fn expect_corrected(scientist: TestClient, cast: Str, body: Str, station: Str, n
   expect reply.json_at("profile") == before.json_at("profile")
 }
 
-fn listed(scientist: TestClient, query: Str = "") -> List<Text> {
-  items = scientist.get("/cruises/jan/casts{query}").json_at("items")
-  json.decode<List<Cast>>(items).map(cast => "/casts/{cast.id}")
-}
-
-fn is_taken(reply: Reply) -> Bool { reply.status() == 409 and reply.contains(`"taken"`) }
-
-fn stored() -> List<List<Text?>> {
-  test_db.rows("select c::text from ctd_cast c union all select b::text from bin b order by 1")
+fn listed_paths(scientist: TestClient, query: Str = "") -> List<Text> {
+  listed_casts(scientist, query).map(cast => "/casts/{cast.id}")
 }
 
 test "lists, sheets and the names of files follow a correction" {
@@ -56,7 +51,7 @@ test "lists, sheets and the names of files follow a correction" {
     scans = ann.get("{x}/scans.csv").body
 
     expect_corrected(ann, x, `{"station":"B"}`, "B", 1)
-    expect listed(ann, "?station=A").is_empty() and listed(ann, "?station=B") == [x]
+    expect listed_paths(ann, "?station=A").is_empty() and listed_paths(ann, "?station=B") == [x]
     expect column(ann.get("/cruises/jan/profiles.csv?station=A").body, "station").is_empty()
     expect column(ann.get("/cruises/jan/profiles.csv?station=B").body, "station") == ["B"]
 
@@ -73,9 +68,9 @@ test "a corrected cast takes its new place, and leaves its former one to another
   with_server(() => {
     (ann, ship) = lab_at_sea("ann")
     x = upload(ship, "A", 1, cast_x)
-    expect is_taken(upload_cast(ship, "A", 1, cast_y))
+    expect is_refused(upload_cast(ship, "A", 1, cast_y), 409, "taken")
     expect_corrected(ann, x, `{"station":"B","number":1}`, "B", 1)
-    expect is_taken(upload_cast(ship, "B", 1, cast_y))
+    expect is_refused(upload_cast(ship, "B", 1, cast_y), 409, "taken")
     _ = upload(ship, "A", 1, cast_y)
 
     sheet = ann.get("/cruises/jan/profiles.csv").body
@@ -88,15 +83,15 @@ test "a cast can't take another's place, but two can be swapped by way of a spar
   with_server(() => {
     (ann, ship) = lab_at_sea("ann")
     (x, y) = (upload(ship, "A", 1, cast_x), upload(ship, "A", 2, cast_y))
-    before = stored()
-    expect is_taken(ann.patch(x, `{"number":2}`))
+    before = all_rows()
+    expect is_refused(ann.patch(x, `{"number":2}`), 409, "taken")
     for same in [`{}`, `{"station":"A","number":1}`] { expect_corrected(ann, x, same, "A", 1) }
-    expect stored() == before
+    expect all_rows() == before
 
     expect_corrected(ann, x, `{"number":99}`, "A", 99)
     expect_corrected(ann, y, `{"number":1}`, "A", 1)
     expect_corrected(ann, x, `{"number":2}`, "A", 2)
-    expect listed(ann) == [y, x]
+    expect listed_paths(ann) == [y, x]
   })
 }
 
@@ -108,12 +103,12 @@ test "a place isn't taken by a cast of another vessel, cruise or lab, and those 
     gulls = upload(add_ship(ann, "gull"), "B", 1, cast_y)
     expect tern.put("/cruises/feb/stations/B/casts/1", cast_y, :text).status() == 201
     _ = upload(other_ship, "B", 1, cast_y)
-    before = stored()
+    before = all_rows()
 
     expect_corrected(ann, x, `{"station":"B"}`, "B", 1)
-    expect listed(ann) == [gulls, x]
+    expect listed_paths(ann) == [gulls, x]
     expect_corrected(ann, x, `{"station":"A"}`, "A", 1)
-    expect stored() == before
+    expect all_rows() == before
   })
 }
 
@@ -153,7 +148,8 @@ test "a queued cast that's corrected stays queued, and holds up only its new sta
       expect ann.get("/cruises/jan/profiles.csv?station=A").status() == 200
     }))
 
-    expect becomes_true(5m, () => ann.get("{x}/profile.csv").status() == 200)
+    wait_for_reprocessing(ann)
+    expect ann.get("{x}/profile.csv").status() == 200
     expect ann.get("{x}/profile.csv").body
         .lines()[1..]
         .map(line => line.starts_with("jan,B,1,tern,0.000000,2.000000,3,"))
@@ -165,7 +161,7 @@ test "a correction that's malformed, or isn't from one of the lab's scientists, 
   with_server(() => {
     ((ann, ship), (other, _)) = (lab_at_sea("ann"), lab_at_sea("other"))
     x = upload(ship, "A", 1, cast_x)
-    before = stored()
+    before = all_rows()
     for body in [
       `{"station":""}`,
       `{"station":"A 1"}`,
@@ -194,7 +190,7 @@ test "a correction that's malformed, or isn't from one of the lab's scientists, 
     to_b = `{"station":"B"}`
     for body in [to_b, `{}`] { expect other.patch(x, body).status() == 404 }
     for caller in [ship, anonymous()] { expect caller.patch(x, to_b).status() == 401 }
-    expect stored() == before
+    expect all_rows() == before
     expect_corrected(add_colleague(ann, "bo", "scientist"), x, to_b, "B", 1)
   })
 }
@@ -225,22 +221,22 @@ test "a corrected cast isn't stored again when it's sent to any place that it ha
       expect_corrected(ann, x, json.object().put("station", station).finish(), station, 1)
     }
 
-    before = stored()
+    before = all_rows()
     for station in ["A", "B", "C"] {
       expect_retry_of(ann, x, upload_cast(ship, station, 1, cast_x))
     }
 
-    expect stored() == before
+    expect all_rows() == before
 
     // Once another cast is there, an upload is compared with that one.
     y = upload(ship, "A", 1, cast_y)
-    expect is_taken(upload_cast(ship, "A", 1, cast_x))
+    expect is_refused(upload_cast(ship, "A", 1, cast_x), 409, "taken")
     expect_corrected(ann, y, `{"number":2}`, "A", 2)
     for (cast, csv) in [(x, cast_x), (y, cast_y)] {
       expect_retry_of(ann, cast, upload_cast(ship, "A", 1, csv))
     }
 
-    expect listed(ann) == [y, x]
+    expect listed_paths(ann) == [y, x]
   })
 }
 
@@ -294,11 +290,12 @@ test "of two corrections and an upload that want one place at once, just one get
       scientists[i].patch(paths[i], `{"station":"B","number":1}`)
     }))
 
-    winner = replies.find_where(reply => not is_taken(reply)) else panic("all were refused")
-    expect replies.count(is_taken) == 2
+    refused = replies.map(reply => is_refused(reply, 409, "taken"))
+    winner = refused.find(false) else panic("all were refused")
+    expect refused.count(was_refused => was_refused) == 2
     expect replies[winner].status() == if winner == 2 { 201 } else { 200 }
-    expect listed(ann, "?station=B").size == 1
-    expect listed(ann, "?station=A") == paths.filter(path => paths.find(path) != winner)
+    expect listed_paths(ann, "?station=B").size == 1
+    expect listed_paths(ann, "?station=A") == paths.filter(path => paths.find(path) != winner)
   })
 }
 
@@ -322,8 +319,9 @@ test "nothing is lost or stored twice when a cast is corrected, trimmed, reproce
       reply.status()
     }))
 
-    expect statuses == [202, 200, 200, 200, 200] and listed(ann) == [cast]
-    expect becomes_true(5m, () => ann.get("{cast}/profile.csv").status() == 200)
+    expect statuses == [202, 200, 200, 200, 200] and listed_paths(ann) == [cast]
+    wait_for_reprocessing(ann)
+    expect ann.get("{cast}/profile.csv").status() == 200
     shown = ann.get(cast)
     expect shown.text_at("cast.station") == "C" and shown.int_at("cast.number") == 3
     expect bins(shown) == [(2, 2, 2.5), (4, 2, 4.5), (6, 1, 6)]
@@ -337,7 +335,7 @@ test "a correction is saved whole or not at all, whatever fails" {
     x = upload(ship, "A", 1, cast_x)
     reply = simulate(() => ann.patch(x, `{"station":"B","number":2}`))
     expect becomes_true(2m, () => upload_cast(ship, "A", 1, cast_x).end is :status(200))
-    expect listed(ann) == [x]
+    expect listed_paths(ann) == [x]
     shown = ann.get(x)
     now = "{shown.text_at("cast.station")} {shown.int_at("cast.number")}"
     expect now == "B 2" or (reply.end is not :status(200) and now == "A 1")
@@ -374,10 +372,10 @@ test "a cast from before the upgrade can be corrected, and isn't stored again on
   settings: [Str] = ["SETUP_CODE={setup_code}"]
   test_db.run(main.main, older, settings: settings, inserts: before_upgrade, () => {
     ann = scenarios.as_user("ann").with_login(callers.join("ann", "code"))
-    (cast, before) = (listed(ann)[0], stored())
+    (cast, before) = (listed_paths(ann)[0], all_rows())
     expect_corrected(ann, cast, `{"station":"B","number":2}`, "B", 2)
     expect upload_cast(add_ship(ann, "skua"), "A", 1, "{header}1.5,10,3.5").status() == 200
     expect_corrected(ann, cast, `{"station":"A","number":1}`, "A", 1)
-    expect stored() == before
+    expect all_rows() == before
   })
 }

@@ -1,9 +1,9 @@
 import json
 import keys
 import server/scenarios { Reply, TestClient }
-import server/test_db
+import ./helpers/backdoor { leave_queued }
 import ./helpers/callers { lab_at_sea }
-import ./helpers/replies { column, is_refused_as_queued }
+import ./helpers/replies { column, is_refused, is_refused_as_queued }
 import ./helpers/requests { change, reprocess_with, upload_cast }
 import ./helpers/samples { even_cast, header, sample_cast }
 import ./helpers/scenes { test_keys, with_server }
@@ -80,8 +80,7 @@ test "any setting that differs keeps casts out of one sheet, even one that has n
     _ = upload_cast(ship, "A", 1, even_cast())
     change(ann, `{"downcast":{"soak_depth":6}}`)
     _ = upload_cast(ship, "a", 1, even_cast())
-    mixed = ann.get("/cruises/jan/profiles.csv")
-    expect mixed.status() == 409 and mixed.text_at("code") == "mixed_settings"
+    expect is_refused(ann.get("/cruises/jan/profiles.csv"), 409, "mixed_settings")
 
     // A station's case matters, and one that has no casts gets just the header.
     for (station, bins) in [("A", 5), ("a", 5), ("Z", 0)] {
@@ -127,15 +126,6 @@ fn upload_drawn(manager: TestClient, ship: TestClient, number: Int, cast: Drawn)
   _ = manager.patch("{cruise}/settings", json.object().put("min_scans", min_scans).finish())
   scans = header + "1,10,3.5\n".repeat(if cast.has_bins { 3 } else { 1 })
   ship.put("{cruise}/stations/{cast.station.name}/casts/{number}", scans, :text).text_at("id")
-}
-
-// It has no job, so it stays queued.
-fn leave_queued(id: Str) {
-  with db.Pool = db.new_pool(), db.Db = test_db.of_scene() {
-    db.transaction(tx => {
-      tx.must_change(db.unchecked("update ctd_cast set is_queued = true where id::text = {id}"))
-    })
-  }
 }
 
 // Returns the path of every download, and whether it covers a queued cast.

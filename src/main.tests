@@ -4,14 +4,13 @@ import json
 import keys
 import random
 import server/scenarios { TestClient, becomes_true, kill, start }
-import ./casts { Cast }
 import ./despike
 import ./downcast { Trim }
 import ./profile { Counts, Level, Settings }
 import ./scan { Fixed, Scan }
 import ./helpers/callers { lab_at_sea }
-import ./helpers/replies { column }
-import ./helpers/requests { change, upload, upload_cast }
+import ./helpers/replies { checked_cast, column }
+import ./helpers/requests { change, listed_casts, upload, upload_cast, wait_for_reprocessing }
 import ./helpers/samples { as_raw, header }
 import ./helpers/scenes { test_keys, with_server }
 
@@ -125,27 +124,22 @@ fn correct(ann: TestClient, edit model: List<Stored>, at: Int, station: Station?
   }
 }
 
-fn check_cast(ann: TestClient, stored: Stored) {
+fn check_against_model(ann: TestClient, stored: Stored) {
   scans = coastal_cast(stored.seed).map(as_raw)
-  made = profile.process(scans, stored.settings, stored.trim)
-  shown = ann.get("/casts/{stored.id}")
-  cast = json.decode<Cast>(shown.json_at("cast"))
+  cast = checked_cast(ann.get("/casts/{stored.id}"), scans)
   expect cast.settings.value == stored.settings and cast.trim == stored.trim
   expect Str(cast.station) == stored.place.station.code() and cast.number == stored.place.number
-  expect cast.counts == made.counts
-  expect json.decode<List<Level>>(shown.json_at("profile")) == made.levels
 
   sheet = ann.get("/casts/{stored.id}/scans.csv").body
   expect scan.read_csv(sheet) == scans
-  expect sheet.count(",spike") == made.counts.spikes
-  expect sheet.count(",out_of_range") == made.counts.out_of_range
+  expect sheet.count(",spike") == cast.counts.spikes
+  expect sheet.count(",out_of_range") == cast.counts.out_of_range
   expect column(sheet, "verdict")
     == profile.judge(scans, stored.settings, stored.trim).map(judged => "{judged.verdict.name}")
 }
 
 fn check_cruise(ann: TestClient, model: [Stored]) {
-  listed = json.decode<List<Cast>>(ann.get("/cruises/jan/casts").json_at("items"))
-  expect listed.map(cast => "{cast.id}") == model.map(stored => stored.id)
+  expect listed_casts(ann).map(cast => "{cast.id}") == model.map(stored => stored.id)
 
   sheet = ann.get("/cruises/jan/profiles.csv")
   if model.any(stored => stored.settings != model[0].settings) {
@@ -203,10 +197,7 @@ test "what's stored and shown is the profile of each raw cast under its settings
         }
         :reprocess => {
           expect ann.post("/cruises/jan/reprocess", "").int_at("queued") == model.size
-          expect becomes_true(
-            5m,
-            () => not ann.get("/cruises/jan/casts").contains(`"is_queued":true`),
-          )
+          wait_for_reprocessing(ann)
           for edit stored in model { stored.settings = current }
         }
         :delete(number) => {
@@ -221,7 +212,7 @@ test "what's stored and shown is the profile of each raw cast under its settings
       }
 
       model.sort_by(stored => (stored.place.station.code(), stored.place.number))
-      for stored in model { check_cast(ann, stored) }
+      for stored in model { check_against_model(ann, stored) }
       check_cruise(ann, model)
     }
   })

@@ -8,6 +8,7 @@ import ./helpers/callers {
   add_colleague, change_password, lab_at_sea, log_in, new_invitation, new_lab, password_of,
   post_invitation,
 }
+import ./helpers/replies { is_refused }
 import ./helpers/requests { upload_cast }
 import ./helpers/scenes { setup_code, test_keys, with_server }
 
@@ -31,16 +32,12 @@ test "an invitation lets one person into its lab, in its role" {
   })
 }
 
-fn is_forbidden(reply: Reply, code: Str) -> Bool {
-  reply.status() == 403 and reply.contains("\"{code}\"")
-}
-
 test "a session alone can't make an invitation, which takes a manager's own password" {
   with_server(() => {
     ann = new_lab("ann")
     role = each("scientist", "manager")
     expect ann.post("/invitations", json.object().put("role", role).finish()).status() == 400
-    expect is_forbidden(post_invitation(ann, role, "a guess"), "bad_password")
+    expect is_refused(post_invitation(ann, role, "a guess"), 403, "bad_password")
     expect test_db.rows("select count(*) from invitation") == [["0"]]
 
     made = post_invitation(ann, role, password_of("ann"))
@@ -85,11 +82,11 @@ test "a new password cancels that person's unused invitations, and nothing else"
     from_bo = new_invitation(bo, "scientist")
     cy = as_user("cy").with_login(callers.join("cy", used))
 
-    expect is_forbidden(change_password(ann, "a guess", "a newer secret"), "bad_password")
+    expect is_refused(change_password(ann, "a guess", "a newer secret"), 403, "bad_password")
     expect test_db.rows("select count(*) from invitation") == [["2"]]
     expect change_password(ann, password_of("ann"), "a newer secret").status() == 200
 
-    expect is_forbidden(callers.join("di", unused), "bad_code")
+    expect is_refused(callers.join("di", unused), 403, "bad_code")
     expect callers.join("di", from_bo).status() == 201
     expect cy.get("/me").status() == 200
     expect upload_cast(ship, "A1", 1).status() == 201
@@ -154,7 +151,7 @@ test "an invitation works only while the password that was given for it is its m
         }
         :guess_to_invite(who) => {
           refused = post_invitation(managers[Int(who)], "manager", passwords[1 - Int(who)])
-          expect is_forbidden(refused, "bad_password")
+          expect is_refused(refused, 403, "bad_password")
         }
         :new_password(who) => {
           changed = change_password(managers[Int(who)], passwords[Int(who)], "password number {at}")
@@ -166,7 +163,7 @@ test "an invitation works only while the password that was given for it is its m
         }
         :guess_to_change(who) => {
           refused = change_password(managers[Int(who)], "a guess", "the thief's password")
-          expect is_forbidden(refused, "bad_password")
+          expect is_refused(refused, 403, "bad_password")
         }
         :join(pick) => {
           edit invitation = model[Int(pick) % model.size]
@@ -183,7 +180,7 @@ test "an invitation works only while the password that was given for it is its m
 
 fn check_joining(name: Str, invitation: Invitation) {
   reply = callers.join(name, invitation.code)
-  expect if invitation.is_live { reply.status() == 201 } else { is_forbidden(reply, "bad_code") }
+  expect if invitation.is_live { reply.status() == 201 } else { is_refused(reply, 403, "bad_code") }
 }
 
 // Ann changes her password at about the moment that a thief, who has the old one, uses it to
@@ -202,9 +199,9 @@ fn race_with_new_password(ann: TestClient, head_start: Duration) {
 
   expect replies[0].status() == 200
   if replies[1].status() == 201 {
-    expect is_forbidden(callers.join("thief", replies[1].text_at("code")), "bad_code")
+    expect is_refused(callers.join("thief", replies[1].text_at("code")), 403, "bad_code")
   } else {
-    expect replies[1].status() == 401 or is_forbidden(replies[1], "bad_password")
+    expect replies[1].status() == 401 or is_refused(replies[1], 403, "bad_password")
   }
 
   expect test_db.rows("select count(*) from invitation") == [["0"]]

@@ -1,40 +1,25 @@
 import keys
 import tasks
 import server/scenarios { Reply, TestClient, becomes_true, wait }
-import ./casts { Cast }
-import ./scan
+import ./scan { RawScan }
 import ./profile { Level, Settings }
 import ./helpers/backdoor { while_bins_are_held }
 import ./helpers/callers { lab_at_sea }
-import ./helpers/replies { column, is_refused_as_queued }
-import ./helpers/requests { upload_cast }
+import ./helpers/replies { checked_cast, column, is_refused_as_queued }
+import ./helpers/requests { listed_casts, upload_cast, wait_for_reprocessing }
 import ./helpers/samples { plain_cast, sample_cast }
 import ./helpers/scenes { test_keys, with_server }
 
 with scenarios, keys.Keys, KeyChecks = test_keys()
 
+const sample_scans: List<RawScan> = scan.read_csv(sample_cast)
 const coarse: Str = `{"bin_size":2,"despike":{"max_temperature_jump":20}}`
 
-fn listed(ann: TestClient) -> List<Cast> {
-  json.decode<List<Cast>>(ann.get("/cruises/jan/casts").json_at("items"))
-}
-
-fn finish(ann: TestClient) {
-  expect becomes_true(5m, () => listed(ann).all(cast => not cast.is_queued))
-}
-
-// Returns the cast's settings, having checked that they're the ones that its profile was made with.
-fn checked_settings(ann: TestClient, id: Uuid) -> Settings {
-  shown = ann.get("/casts/{id}")
-  cast = json.decode<Cast>(shown.json_at("cast"))
-  made = profile.process(scan.read_csv(sample_cast), cast.settings.value)
-  expect cast.counts == made.counts
-  expect json.decode<List<Level>>(shown.json_at("profile")) == made.levels
-  cast.settings.value
-}
-
+// Each of these is the sample cast, and is checked against its profile.
 fn all_settings(ann: TestClient) -> List<Settings> {
-  listed(ann).map(cast => checked_settings(ann, cast.id))
+  listed_casts(ann).map(cast => {
+    checked_cast(ann.get("/casts/{cast.id}"), sample_scans).settings.value
+  })
 }
 
 test "new settings reach a cruise's stored casts only when it's reprocessed" {
@@ -52,7 +37,7 @@ test "new settings reach a cruise's stored casts only when it's reprocessed" {
 
     queued = ann.post("/cruises/jan/reprocess", "")
     expect queued.status() == 202 and queued.int_at("queued") == 2
-    finish(ann)
+    wait_for_reprocessing(ann)
     expect all_settings(ann) == [changed, changed] and all_settings(other) == [Settings {}]
     expect ann.get("/cruises/jan/profiles.csv").status() == 200
   })
@@ -66,7 +51,7 @@ test "going back to the old settings gives the old profile" {
     for (settings, spikes) in [(coarse, 0), (json.encode(Settings {})[..], 1)] {
       _ = ann.patch("/cruises/jan/settings", settings)
       _ = ann.post("/cruises/jan/reprocess", "")
-      finish(ann)
+      wait_for_reprocessing(ann)
       expect ann.get(path).int_at("cast.counts.spikes") == spikes
     }
 
@@ -83,11 +68,11 @@ test "every cast ends on the last settings, though people and a ship act at once
       _ = ann.patch("/cruises/jan/settings", json.object().put("min_scans", i + 1).finish())
       expect ann.post("/cruises/jan/reprocess", "").status() == 202
       if i == 1 { expect ann.delete("/casts/{ids[0]}").status() == 204 }
-      _ = checked_settings(ann, Uuid.read(ids[1]) else panic("that's an id"))
+      _ = checked_cast(ann.get("/casts/{ids[1]}"), sample_scans)
       i
     })
 
-    finish(ann)
+    wait_for_reprocessing(ann)
     last = json.decode<Settings>(ann.get("/cruises/jan/settings").body)
     expect all_settings(ann) == List.filled(5, last)
   })
@@ -99,7 +84,7 @@ test "a reader sees a whole old profile or a whole new one, and never a sheet of
   with_server(() => {
     (ann, ship) = lab_at_sea("ann")
     _ = (upload_cast(ship, "A1", 1), upload_cast(ship, "A1", 2))
-    id = listed(ann)[0].id
+    id = listed_casts(ann)[0].id
     before = ann.get("/cruises/jan/profiles.csv").body
     changed = json.decode<Settings>(ann.patch("/cruises/jan/settings", coarse).body)
 
@@ -112,9 +97,9 @@ test "a reader sees a whole old profile or a whole new one, and never a sheet of
       var sheets = List<Reply>()
       for _ in 0..12 {
         if i % 2 == 0 {
-          _ = checked_settings(ann, id)
+          _ = checked_cast(ann.get("/casts/{id}"), sample_scans)
         } else {
-          was_queued = listed(ann).any(cast => cast.is_queued)
+          was_queued = listed_casts(ann).any(cast => cast.is_queued)
           sheet = ann.get("/cruises/jan/profiles.csv")
           expect not (was_queued and sheet.body == before)
           sheets.push(sheet)
@@ -124,7 +109,7 @@ test "a reader sees a whole old profile or a whole new one, and never a sheet of
       sheets
     }))
 
-    finish(ann)
+    wait_for_reprocessing(ann)
     expect all_settings(ann) == [changed, changed]
     after = ann.get("/cruises/jan/profiles.csv").body
     for sheets in seen {
@@ -142,12 +127,12 @@ test "a request that comes while a cast's job is running isn't lost" {
     while_bins_are_held("A1", 2s, () => {
       expect ann.post("/cruises/jan/reprocess", "").int_at("queued") == 1
       wait(1s)
-      expect listed(ann)[0].is_queued and all_settings(ann) == [Settings {}]
+      expect listed_casts(ann)[0].is_queued and all_settings(ann) == [Settings {}]
       expect ann.patch("/cruises/jan/settings", coarse).status() == 200
       expect ann.post("/cruises/jan/reprocess", "").status() == 202
     })
 
-    finish(ann)
+    wait_for_reprocessing(ann)
     expect all_settings(ann) == [json.decode<Settings>(coarse)]
   })
 }
@@ -161,7 +146,7 @@ test "a download straight after reprocessing is refused, and then has the new pr
 
     while_bins_are_held("A", 2s, () => {
       _ = ann.post("/cruises/jan/reprocess", "")
-      expect listed(ann).map(cast => cast.is_queued) == [true, true]
+      expect listed_casts(ann).map(cast => cast.is_queued) == [true, true]
       expect is_refused_as_queued(ann.get("/cruises/jan/profiles.csv"))
       for id in ids {
         expect is_refused_as_queued(ann.get("/casts/{id}/profile.csv"))
@@ -170,7 +155,7 @@ test "a download straight after reprocessing is refused, and then has the new pr
       }
     })
 
-    finish(ann)
+    wait_for_reprocessing(ann)
     expect column(ann.get("/cruises/jan/profiles.csv").body, "bottom_dbar")
       == ["2.000000", "2.000000"]
   })
@@ -184,7 +169,7 @@ test "a station that's done can be downloaded while another is queued" {
     while_bins_are_held("B", 2s, () => {
       _ = ann.post("/cruises/jan/reprocess", "")
       wait(1s)
-      expect listed(ann).map(cast => cast.is_queued) == [false, true]
+      expect listed_casts(ann).map(cast => cast.is_queued) == [false, true]
       expect is_refused_as_queued(ann.get("/cruises/jan/profiles.csv"))
       expect column(ann.get("/cruises/jan/profiles.csv?station=A").body, "bottom_dbar")
         == ["2.000000"]
@@ -206,7 +191,7 @@ test "reprocessing that was accepted is finished, whatever fails" {
     })
 
     expect becomes_true(2m, () => ann.get("/cruises/jan/casts").end is :status(200))
-    finish(ann)
+    wait_for_reprocessing(ann)
     now = all_settings(ann)
     expect now == [changed, changed]
       or (reply.end is not :status(202) and now == [Settings {}, Settings {}])

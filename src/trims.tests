@@ -2,19 +2,19 @@ import json
 import keys
 import tasks
 import server/scenarios { Reply, TestClient, anonymous, becomes_true, wait }
-import ./casts { Cast }
 import ./profile { Counts, Level }
-import ./scan
+import ./scan { RawScan }
 import ./helpers/backdoor { while_bins_are_held }
 import ./helpers/callers { add_colleague, lab_at_sea }
-import ./helpers/replies { bins, column, counts }
-import ./helpers/requests { change, reprocess_with, send, upload, verdicts }
+import ./helpers/replies { bins, checked_cast, column, counts }
+import ./helpers/requests { change, reprocess_with, send, upload, verdicts, wait_for_reprocessing }
 import ./helpers/samples { header, rows_at }
 import ./helpers/scenes { test_keys, with_server }
 import ./helpers/whole_cast { check_usual_downcast, lab_picking_downcasts, whole_rows }
 
 with scenarios, keys.Keys, KeyChecks = test_keys()
 
+const whole_scans: List<RawScan> = scan.read_csv(header + whole_rows().join("\n"))
 const no_trim: Str = `{"first_scan":null,"last_scan":null}`
 const middle: Str = `{"first_scan":11,"last_scan":16}`
 
@@ -138,22 +138,7 @@ test "a trim that doesn't fit, or isn't from one of the lab's scientists, change
   })
 }
 
-// Returns the cast, having checked that its profile is the whole cast's under what's shown with it.
-fn checked(shown: Reply) -> Cast {
-  cast = json.decode<Cast>(shown.json_at("cast"))
-  scans = scan.read_csv(header + whole_rows().join("\n"))
-  made = profile.process(scans, cast.settings.value, cast.trim)
-  expect cast.counts == made.counts
-  expect json.decode<List<Level>>(shown.json_at("profile")) == made.levels
-  cast
-}
-
-fn finish_reprocessing(scientist: TestClient, cast: Str) {
-  expect becomes_true(5m, () => {
-    shown = scientist.get(cast)
-    shown.end is :status(200) and not checked(shown).is_queued
-  })
-}
+// ## Beside reprocessing, and with failures
 
 // The trim waits for the lab's lock behind A's job, and gets it ahead of B's.
 test "a queued cast that's trimmed stays queued, and its job keeps the trim" {
@@ -164,11 +149,11 @@ test "a queued cast that's trimmed stays queued, and its job keeps the trim" {
     while_bins_are_held("A", 2s, () => {
       _ = ann.post("/cruises/jan/reprocess", "")
       wait(1s)
-      trimmed = checked(ann.put("{cast}/trim", middle))
+      trimmed = checked_cast(ann.put("{cast}/trim", middle), whole_scans)
       expect trimmed.is_queued and trimmed.settings.value.bin_size == 1 and trimmed.counts.bins == 3
     })
 
-    finish_reprocessing(ann, cast)
+    wait_for_reprocessing(ann, () => _ = checked_cast(ann.get(cast), whole_scans))
     expect bins(ann.get(cast)) == [(2, 3, 3.166667), (4, 1, 4.5)]
   })
 }
@@ -181,7 +166,7 @@ test "a trim that comes while its cast's job is running is applied to the new se
     while_bins_are_held("A", 2s, () => {
       _ = ann.post("/cruises/jan/reprocess", "")
       wait(1s)
-      expect not checked(trim(ann, cast, middle)).is_queued
+      expect not checked_cast(trim(ann, cast, middle), whole_scans).is_queued
     })
 
     expect bins(ann.get(cast)) == [(2, 3, 3.166667), (4, 1, 4.5)]
@@ -203,13 +188,14 @@ test "a profile matches what's shown with it, though people trim and reprocess a
         expect scientist.post("/cruises/jan/reprocess", "").status() == 202
       }
 
-      expect checked(scientist.put("{cast}/trim", json.encode(wanted))).trim == wanted
-      for _ in 0..3 { _ = checked(scientist.get(cast)) }
+      expect checked_cast(scientist.put("{cast}/trim", json.encode(wanted)), whole_scans).trim
+        == wanted
+      for _ in 0..3 { _ = checked_cast(scientist.get(cast), whole_scans) }
       wanted
     }))
 
-    finish_reprocessing(ann, cast)
-    last = checked(ann.get(cast))
+    wait_for_reprocessing(ann, () => _ = checked_cast(ann.get(cast), whole_scans))
+    last = checked_cast(ann.get(cast), whole_scans)
     expect sent.has(last.trim) and last.settings.value.bin_size == 2
   })
 }
@@ -221,7 +207,7 @@ test "a trim is saved whole or not at all, whatever fails" {
     cast = upload(ship, "A", whole_rows())
     reply = simulate(() => ann.put("{cast}/trim", middle))
     expect becomes_true(2m, () => ann.get(cast).end is :status(200))
-    now = json.encode(checked(ann.get(cast)).trim)
+    now = json.encode(checked_cast(ann.get(cast), whole_scans).trim)
     expect now == middle or (reply.end is not :status(200) and now == no_trim)
   })
 }

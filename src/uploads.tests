@@ -3,20 +3,17 @@ import random
 import tasks
 import server/scenarios { Reply, TestClient, anonymous }
 import server/test_db
+import ./helpers/backdoor { row_counts }
 import ./helpers/callers { add_colleague, add_ship, lab_at_sea, new_lab }
 import ./helpers/gappy_cast { check_three_missing, with_three_temperatures }
-import ./helpers/replies { column, is_refused_as }
-import ./helpers/requests { upload_cast }
+import ./helpers/replies { column, is_refused }
+import ./helpers/requests { upload_cast, wait_for_reprocessing }
 import ./helpers/samples {
   even_cast, fifty_scans, header, noted_cast, plain_cast, sample_cast, stray_quotes_cast,
 }
 import ./helpers/scenes { test_keys, with_server }
 
 with scenarios, keys.Keys, KeyChecks = test_keys()
-
-fn stored() -> List<List<Text?>> {
-  test_db.rows("select (select count(*) from ctd_cast), (select count(*) from bin)")
-}
 
 test "an uploaded cast is processed with its cruise's settings" {
   with_server(() => {
@@ -43,7 +40,7 @@ test "only a live key uploads, only to its own lab, and it can do nothing else" 
 
     _ = ann.delete("/vessels/tern/keys/{ann.get("/vessels/tern/keys").text_at("items.0.id")}")
     expect upload_cast(ship, "A1", 1).status() == 401
-    expect stored() == [["0", "0"]]
+    expect row_counts() == [["0", "0"]]
   })
 }
 
@@ -66,7 +63,7 @@ test "a cast in which no bin has enough good scans is stored, with an empty prof
     scans = each("1,10,3.5\n1,10,3.5\n", "-1,10,0\n")
     id = upload_cast(ship, "A1", 1, "{header}{scans}").text_at("id")
     expect ann.get("/casts/{id}").json_at("profile") == "[]"
-    expect stored() == [["1", "0"]]
+    expect row_counts() == [["1", "0"]]
   })
 }
 
@@ -77,7 +74,7 @@ test "a cast that can't be read is refused with its line, and nothing is stored"
     expect refused.status() == 400 and refused.contains("line 3, temperature_c")
     expect upload_cast(ship, "A1", 1, "note,{header}\0,1,10,3.5\n").status() == 400
     expect ship.call_with_bytes("PUT", "/cruises/jan/stations/A1/casts/1", [255]).status() == 400
-    expect stored() == [["0", "0"]]
+    expect row_counts() == [["0", "0"]]
   })
 }
 
@@ -88,10 +85,10 @@ test "a cast whose quotes would swallow scans is refused, and one with a quoted 
     dittos = noted_cast(scan => if scan > 2 { "\"" } else { "" })
     for (cast, line) in [(stray_quotes_cast(), 7), (dittos, 4)] {
       refused = upload_cast(ship, "A1", 1, cast.replace("\n", line_end))
-      expect is_refused_as(refused, "line_break") and refused.contains("line {line},")
+      expect is_refused(refused, 400, "line_break") and refused.contains("line {line},")
     }
 
-    expect stored() == [["0", "0"]]
+    expect row_counts() == [["0", "0"]]
     quoted = noted_cast(scan => if scan == 6 { `"pump on, ""late"""` } else { "" })
     reply = upload_cast(ship, "A1", 1, quoted.replace("\n", line_end))
     expect reply.status() == 201
@@ -118,7 +115,7 @@ test "a cast with a missing reading is stored, and that scan is set aside" {
     check_one_missing_temperature(ann, reply.text_at("id"))
 
     expect ann.post("/cruises/jan/reprocess", "").int_at("queued") == 1
-    scenarios.wait(10s)
+    wait_for_reprocessing(ann)
     check_one_missing_temperature(ann, reply.text_at("id"))
   })
 }
@@ -191,12 +188,12 @@ test "a cast with a bad reading, or with no whole scan, is refused and leaves it
     (_, ship) = lab_at_sea("ann")
     for bad in ["abc", "inf", "1000001"] {
       refused = upload_cast(ship, "A1", 1, "{plain_cast}\n1.9,{bad},3.5")
-      expect refused.status() == 400 and refused.contains(`"bad_reading"`)
+      expect is_refused(refused, 400, "bad_reading")
     }
 
     no_whole_scan = upload_cast(ship, "A1", 1, "{header}0.2,,3.5\nnan,10,3.5\n")
-    expect no_whole_scan.status() == 400 and no_whole_scan.contains(`"no_scans"`)
-    expect stored() == [["0", "0"]]
+    expect is_refused(no_whole_scan, 400, "no_scans")
+    expect row_counts() == [["0", "0"]]
     expect upload_cast(ship, "A1", 1, plain_cast).status() == 201
   })
 }
@@ -217,10 +214,10 @@ test "a cast in mS/cm is refused, and leaves its number free for the corrected o
 
     for cast in [ending_in("35", 50), ending_in("35", 26), gappy, ending_in("90", 50)] {
       refused = upload_cast(ship, "A1", 1, cast)
-      expect is_refused_as(refused, "wrong_units") and refused.contains("must be in S/m")
+      expect is_refused(refused, 400, "wrong_units") and refused.contains("must be in S/m")
     }
 
-    expect stored() == [["0", "0"]]
+    expect row_counts() == [["0", "0"]]
     expect upload_cast(ship, "A1", 1, even_cast()).status() == 201
   })
 }
@@ -250,10 +247,10 @@ test "part of a file is refused, and leaves its number free for the whole" {
     (_, ship) = lab_at_sea("ann")
     whole = even_cast()
     for range in ["bytes 0-264/595", "bytes 0-264/*", "bytes 0-594/595"] {
-      expect is_refused_as(upload_range(ship, range, whole[..265]), "partial_upload")
+      expect is_refused(upload_range(ship, range, whole[..265]), 400, "partial_upload")
     }
 
-    expect stored() == [["0", "0"]]
+    expect row_counts() == [["0", "0"]]
     reply = upload_range(ship, "bytes 0-594/595", whole)
     expect reply.status() == 201 and reply.int_at("counts.scans") == 50
     expect upload_cast(ship, "A1", 1, whole).status() == 200
@@ -274,7 +271,7 @@ test "no piece of a file is stored or taken for another cast, wherever it's cut"
         for (start, end) in [(0, cut), (cut, whole.size)] {
           reply = ship.with_header("content-range", "bytes {start}-{end - 1}/{total}")
             .call_with_bytes("PUT", "/cruises/jan/stations/A1/casts/1", whole.bytes[start..end])
-          expect is_refused_as(reply, "partial_upload")
+          expect is_refused(reply, 400, "partial_upload")
         }
       }
 
@@ -291,10 +288,10 @@ test "a Content-Range that doesn't say that it's the whole file is refused" {
       " ", "bytes 0-594/*", "bytes */595", "bytes 0-595/595", "bytes 0-593/595", "bytes 1-594/595",
       "bytes 0-594/596", "bytes 0-594/5950", "items 0-594/595", "0-594/595",
     ] {
-      expect is_refused_as(upload_range(ship, range, even_cast()), "partial_upload")
+      expect is_refused(upload_range(ship, range, even_cast()), 400, "partial_upload")
     }
 
-    expect stored() == [["0", "0"]]
+    expect row_counts() == [["0", "0"]]
     expect upload_range(ship, "Bytes 0-594/595", even_cast()).status() == 201
   })
 }
@@ -426,6 +423,6 @@ test "a retry leaves one whole cast, whatever failed the first time" {
     (_, ship) = lab_at_sea("ann")
     _ = simulate(() => upload_cast(ship, "A1", 1))
     expect scenarios.becomes_true(2m, () => upload_cast(ship, "A1", 1).end is :status(200))
-    expect stored() == [["1", "3"]]
+    expect row_counts() == [["1", "3"]]
   })
 }

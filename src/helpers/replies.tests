@@ -2,8 +2,9 @@
 import csv
 import json
 import server/scenarios { Reply }
+import ../casts { Cast }
 import ../profile { Counts, Level }
-import ../scan { Fixed }
+import ../scan { Fixed, RawScan }
 
 // Returns the cells in one column of a downloaded sheet.
 pub fn column(sheet: Str, name: Str) -> List<Text> {
@@ -12,12 +13,12 @@ pub fn column(sheet: Str, name: Str) -> List<Text> {
   cells
 }
 
-pub fn is_refused_as(reply: Reply, code: Str) -> Bool {
-  reply.status() == 400 and reply.contains("\"{code}\"")
+pub fn is_refused(reply: Reply, status: Int, code: Str) -> Bool {
+  reply.status() == status and reply.text_at("code") == code
 }
 
 pub fn is_refused_as_queued(reply: Reply) -> Bool {
-  reply.status() == 409 and reply.contains(`"reprocessing"`) and reply.contains("again shortly")
+  is_refused(reply, 409, "reprocessing") and reply.contains("again shortly")
 }
 
 pub fn counts(shown: Reply) -> Counts { json.decode<Counts>(shown.json_at("cast.counts")) }
@@ -26,4 +27,14 @@ pub fn counts(shown: Reply) -> Counts { json.decode<Counts>(shown.json_at("cast.
 pub fn bins(shown: Reply) -> List<(Fixed, Int, Fixed)> {
   json.decode<List<Level>>(shown.json_at("profile"))
     .map(level => (level.top_dbar, level.good_scans, Fixed(level.pressure_dbar)))
+}
+
+// Returns the cast that's shown, having checked that its counts and profile are what these scans
+// give under the settings and the trim that are shown with it.
+pub fn checked_cast(shown: Reply, scans: [RawScan]) -> Cast {
+  cast = json.decode<Cast>(shown.json_at("cast"))
+  made = profile.process(scans, cast.settings.value, cast.trim)
+  expect cast.counts == made.counts
+  expect json.decode<List<Level>>(shown.json_at("profile")) == made.levels
+  cast
 }

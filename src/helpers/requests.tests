@@ -1,5 +1,7 @@
 // What a ship or a scientist does with the cruise jan and its casts.
+import json
 import server/scenarios { Reply, TestClient, becomes_true }
+import ../casts { Cast }
 import ./replies { column }
 import ./samples { header, sample_cast }
 
@@ -22,13 +24,25 @@ pub fn change(scientist: TestClient, settings: Str) {
   expect scientist.patch("/cruises/jan/settings", settings).status() == 200
 }
 
+pub fn listed_casts(scientist: TestClient, query: Str = "") -> List<Cast> {
+  json.decode<List<Cast>>(scientist.get("/cruises/jan/casts{query}").json_at("items"))
+}
+
+pub fn check_nothing() {}
+
+// Runs `check` each time that it looks, which includes once when no cast is queued any more.
+pub fn wait_for_reprocessing(scientist: TestClient, check: fn() = check_nothing) {
+  expect becomes_true(5m, () => {
+    is_done = listed_casts(scientist).all(cast => not cast.is_queued)
+    check()
+    is_done
+  })
+}
+
 pub fn reprocess_with(scientist: TestClient, settings: Str) {
   change(scientist, settings)
   expect scientist.post("/cruises/jan/reprocess", "").status() == 202
-  expect becomes_true(
-    5m,
-    () => not scientist.get("/cruises/jan/casts").contains(`"is_queued":true`),
-  )
+  wait_for_reprocessing(scientist)
 }
 
 // The first letter of each scan's verdict, but ^ for a spike and x if it's out of range.
