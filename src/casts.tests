@@ -1,7 +1,7 @@
 import keys
 import server/scenarios { Reply }
 import ./helpers/callers { add_colleague, lab_at_sea }
-import ./helpers/requests { upload_cast }
+import ./helpers/requests { add_cast, upload_cast }
 import ./helpers/samples { header, sample_cast }
 import ./helpers/scenes { test_keys, with_server }
 
@@ -33,7 +33,7 @@ test "the profile that's shown is exactly the one that was made" {
   with_server(() => {
     (ann, ship) = lab_at_sea("ann")
     _ = upload_cast(ship, "A1", 1, "{header}{"7,10,3.5\n".repeat(3)}")
-    shown = ann.get("/casts/{upload_cast(ship, "A1", 2).text_at("id")}")
+    shown = ann.get(add_cast(ship, "A1", 2))
     made = profile.process(scan.read_csv(sample_cast), Settings {})
     expect json.decode<List<Level>>(shown.json_at("profile")) == made.levels
     expect shown.json_at("cast.settings") == json.encode(Settings {})
@@ -44,7 +44,7 @@ test "only the lab sees a cast, and only its manager deletes one" {
   with_server(() => {
     ((ann, ship), (other, _)) = (lab_at_sea("ann"), lab_at_sea("other"))
     bo = add_colleague(ann, "bo", "scientist")
-    path = "/casts/{upload_cast(ship, "A1", 1).text_at("id")}"
+    path = add_cast(ship, "A1", 1)
     expect places(other.get("/cruises/jan/casts")).is_empty()
     expect other.get(path).status() == 404 and other.delete(path).status() == 404
     expect bo.get(path).status() == 200 and bo.delete(path).status() == 403

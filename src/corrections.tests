@@ -11,9 +11,9 @@ import ./helpers/backdoor { all_rows, while_bins_are_held }
 import ./helpers/callers { add_colleague, add_ship, lab_at_sea }
 import ./helpers/replies { bins, column, counts, is_refused, is_refused_as_queued }
 import ./helpers/requests {
-  change, listed_casts, reprocess_with, send, upload_cast, wait_for_reprocessing,
+  add_cast, change_settings, listed_casts, reprocess_with, upload_cast, wait_for_reprocessing,
 }
-import ./helpers/samples { even_cast, header, rows_at }
+import ./helpers/samples { cast_at, even_cast, header }
 import ./helpers/scenes { setup_code, test_keys, with_server }
 import ./helpers/whole_cast { lab_picking_downcasts }
 
@@ -22,13 +22,6 @@ with scenarios, keys.Keys, KeyChecks = test_keys()
 // Each has one bin. X's top is 0, and Y's is 1.
 const cast_x: Text = header + "0.2,10,3.5\n0.5,10,3.5\n0.8,10,3.5"
 const cast_y: Text = header + "1.2,10,3.5\n1.5,10,3.5\n1.8,10,3.5"
-
-// Returns the new cast's path.
-fn upload(ship: TestClient, station: Str, number: Int, csv: Str) -> Text {
-  reply = upload_cast(ship, station, number, csv)
-  expect reply.status() == 201
-  "/casts/{reply.text_at("id")}"
-}
 
 // Checks that the cast is then at that station and number, and otherwise just as it was.
 fn expect_corrected(scientist: TestClient, cast: Str, body: Str, station: Str, number: Int) {
@@ -47,7 +40,7 @@ fn listed_paths(scientist: TestClient, query: Str = "") -> List<Text> {
 test "lists, sheets and the names of files follow a correction" {
   with_server(() => {
     (ann, ship) = lab_at_sea("ann")
-    x = upload(ship, "A", 1, cast_x)
+    x = add_cast(ship, "A", 1, cast_x)
     scans = ann.get("{x}/scans.csv").body
 
     expect_corrected(ann, x, `{"station":"B"}`, "B", 1)
@@ -67,11 +60,11 @@ test "lists, sheets and the names of files follow a correction" {
 test "a corrected cast takes its new place, and leaves its former one to another cast" {
   with_server(() => {
     (ann, ship) = lab_at_sea("ann")
-    x = upload(ship, "A", 1, cast_x)
+    x = add_cast(ship, "A", 1, cast_x)
     expect is_refused(upload_cast(ship, "A", 1, cast_y), 409, "taken")
     expect_corrected(ann, x, `{"station":"B","number":1}`, "B", 1)
     expect is_refused(upload_cast(ship, "B", 1, cast_y), 409, "taken")
-    _ = upload(ship, "A", 1, cast_y)
+    _ = add_cast(ship, "A", 1, cast_y)
 
     sheet = ann.get("/cruises/jan/profiles.csv").body
     expect column(sheet, "station") == ["A", "B"]
@@ -82,7 +75,7 @@ test "a corrected cast takes its new place, and leaves its former one to another
 test "a cast can't take another's place, but two can be swapped by way of a spare number" {
   with_server(() => {
     (ann, ship) = lab_at_sea("ann")
-    (x, y) = (upload(ship, "A", 1, cast_x), upload(ship, "A", 2, cast_y))
+    (x, y) = (add_cast(ship, "A", 1, cast_x), add_cast(ship, "A", 2, cast_y))
     before = all_rows()
     expect is_refused(ann.patch(x, `{"number":2}`), 409, "taken")
     for same in [`{}`, `{"station":"A","number":1}`] { expect_corrected(ann, x, same, "A", 1) }
@@ -99,10 +92,10 @@ test "a place isn't taken by a cast of another vessel, cruise or lab, and those 
   with_server(() => {
     ((ann, tern), (_, other_ship)) = (lab_at_sea("ann"), lab_at_sea("other"))
     _ = ann.post("/cruises", `{"code":"feb"}`)
-    x = upload(tern, "A", 1, cast_x)
-    gulls = upload(add_ship(ann, "gull"), "B", 1, cast_y)
+    x = add_cast(tern, "A", 1, cast_x)
+    gulls = add_cast(add_ship(ann, "gull"), "B", 1, cast_y)
     expect tern.put("/cruises/feb/stations/B/casts/1", cast_y, :text).status() == 201
-    _ = upload(other_ship, "B", 1, cast_y)
+    _ = add_cast(other_ship, "B", 1, cast_y)
     before = all_rows()
 
     expect_corrected(ann, x, `{"station":"B"}`, "B", 1)
@@ -115,12 +108,12 @@ test "a place isn't taken by a cast of another vessel, cruise or lab, and those 
 test "a corrected cast keeps its own settings, trim and profile until it's reprocessed" {
   with_server(() => {
     (ann, ship) = lab_picking_downcasts("ann")
-    cast = requests.upload(ship, "A", rows_at([1, 2, 3, 4, 5, 6, 7]))
+    cast = add_cast(ship, "A", 1, cast_at([1, 2, 3, 4, 5, 6, 7]))
     trim = `{"first_scan":2,"last_scan":6}`
     trimmed = counts(ann.put("{cast}/trim", trim))
     expect (trimmed.soak, trimmed.upcast, trimmed.bins) == (1, 1, 5)
 
-    change(ann, `{"bin_size":2}`)
+    change_settings(ann, `{"bin_size":2}`)
     expect_corrected(ann, cast, `{"station":"C","number":3}`, "C", 3)
     expect ann.get(cast).json_at("cast.settings.bin_size") == "1.000000"
 
@@ -137,8 +130,8 @@ test "a corrected cast keeps its own settings, trim and profile until it's repro
 test "a queued cast that's corrected stays queued, and holds up only its new station's sheet" {
   with_server(() => {
     (ann, ship) = lab_at_sea("ann")
-    (_, x) = (upload(ship, "0", 1, cast_y), upload(ship, "A", 1, cast_x))
-    change(ann, `{"bin_size":2}`)
+    (_, x) = (add_cast(ship, "0", 1, cast_y), add_cast(ship, "A", 1, cast_x))
+    change_settings(ann, `{"bin_size":2}`)
     while_bins_are_held("A", 2500ms, () => while_bins_are_held("0", 1500ms, () => {
       _ = ann.post("/cruises/jan/reprocess", "")
       wait(500ms)
@@ -160,7 +153,7 @@ test "a queued cast that's corrected stays queued, and holds up only its new sta
 test "a correction that's malformed, or isn't from one of the lab's scientists, changes nothing" {
   with_server(() => {
     ((ann, ship), (other, _)) = (lab_at_sea("ann"), lab_at_sea("other"))
-    x = upload(ship, "A", 1, cast_x)
+    x = add_cast(ship, "A", 1, cast_x)
     before = all_rows()
     for body in [
       `{"station":""}`,
@@ -199,7 +192,7 @@ test "a correction takes the longest station and the largest number that an uplo
   with_server(() => {
     (ann, ship) = lab_at_sea("ann")
     (station, number) = ("s".repeat(64), Int.max_value())
-    x = upload(ship, station, number, cast_x)
+    x = add_cast(ship, station, number, cast_x)
     expect_corrected(ann, x, `{"station":"A"}`, "A", number)
     expect_corrected(ann, x, `{"number":1}`, "A", 1)
     body = json.object().put("station", station).put("number", number).finish()
@@ -216,7 +209,7 @@ fn expect_retry_of(scientist: TestClient, cast: Str, reply: Reply) {
 test "a corrected cast isn't stored again when it's sent to any place that it has had" {
   with_server(() => {
     (ann, ship) = lab_at_sea("ann")
-    x = upload(ship, "A", 1, cast_x)
+    x = add_cast(ship, "A", 1, cast_x)
     for station in ["B", "A", "C"] {
       expect_corrected(ann, x, json.object().put("station", station).finish(), station, 1)
     }
@@ -229,7 +222,7 @@ test "a corrected cast isn't stored again when it's sent to any place that it ha
     expect all_rows() == before
 
     // Once another cast is there, an upload is compared with that one.
-    y = upload(ship, "A", 1, cast_y)
+    y = add_cast(ship, "A", 1, cast_y)
     expect is_refused(upload_cast(ship, "A", 1, cast_x), 409, "taken")
     expect_corrected(ann, y, `{"number":2}`, "A", 2)
     for (cast, csv) in [(x, cast_x), (y, cast_y)] {
@@ -244,9 +237,9 @@ test "of several casts with the same bytes, a retry gets the one that's there, o
   with_server(() => {
     (ann, ship) = lab_at_sea("ann")
     csv = even_cast()
-    x = upload(ship, "A", 1, csv)
+    x = add_cast(ship, "A", 1, csv)
     expect_corrected(ann, x, `{"station":"B"}`, "B", 1)
-    y = upload(ship, "C", 1, csv)
+    y = add_cast(ship, "C", 1, csv)
     expect_corrected(ann, y, `{"station":"A"}`, "A", 1)
     expect_retry_of(ann, y, upload_cast(ship, "A", 1, csv))
 
@@ -255,7 +248,7 @@ test "of several casts with the same bytes, a retry gets the one that's there, o
     expect ann.delete(x).status() == 204
     expect_retry_of(ann, y, upload_cast(ship, "A", 1, csv))
     expect ann.delete(y).status() == 204
-    _ = upload(ship, "A", 1, csv)
+    _ = add_cast(ship, "A", 1, csv)
   })
 }
 
@@ -263,15 +256,15 @@ test "a corrected cast's bytes are a new cast anywhere else, or once it's delete
   with_server(() => {
     ((ann, tern), (_, other_ship)) = (lab_at_sea("ann"), lab_at_sea("other"))
     _ = ann.post("/cruises", `{"code":"feb"}`)
-    x = upload(tern, "A", 1, cast_x)
+    x = add_cast(tern, "A", 1, cast_x)
     expect_corrected(ann, x, `{"station":"B","number":2}`, "B", 2)
 
-    _ = (upload(tern, "A", 2, cast_x), upload(tern, "B", 1, cast_x))
-    for ship in [add_ship(ann, "gull"), other_ship] { _ = upload(ship, "A", 1, cast_x) }
+    _ = (add_cast(tern, "A", 2, cast_x), add_cast(tern, "B", 1, cast_x))
+    for ship in [add_ship(ann, "gull"), other_ship] { _ = add_cast(ship, "A", 1, cast_x) }
     expect tern.put("/cruises/feb/stations/A/casts/1", cast_x, :text).status() == 201
 
     expect ann.delete(x).status() == 204
-    _ = upload(tern, "A", 1, cast_x)
+    _ = add_cast(tern, "A", 1, cast_x)
   })
 }
 
@@ -282,7 +275,7 @@ test "of two corrections and an upload that want one place at once, just one get
   with_server(() => {
     (ann, ship) = lab_at_sea("ann")
     scientists = [ann, add_colleague(ann, "bo", "scientist")]
-    paths = [upload(ship, "A", 1, cast_x), upload(ship, "A", 2, cast_x)]
+    paths = [add_cast(ship, "A", 1, cast_x), add_cast(ship, "A", 2, cast_x)]
     head_start = each(0ms, 1ms)
     replies = simulate(only: [], () => tasks.map_index(3, i => {
       if i == 2 { return upload_cast(ship, "B", 1, cast_y) }
@@ -304,16 +297,16 @@ test "nothing is lost or stored twice when a cast is corrected, trimmed, reproce
   with_server(() => {
     (ann, ship) = lab_picking_downcasts("ann")
     bo = add_colleague(ann, "bo", "scientist")
-    rows = rows_at([1, 2, 3, 4, 5, 6, 7])
-    cast = requests.upload(ship, "A", rows)
-    change(ann, `{"bin_size":2}`)
+    csv = cast_at([1, 2, 3, 4, 5, 6, 7])
+    cast = add_cast(ship, "A", 1, csv)
+    change_settings(ann, `{"bin_size":2}`)
     statuses = simulate(only: [], () => tasks.map_index(5, i => {
       reply = match i {
         0 => ann.post("/cruises/jan/reprocess", "")
         1 => ann.patch(cast, `{"station":"C"}`)
         2 => bo.patch(cast, `{"number":3}`)
         3 => bo.put("{cast}/trim", `{"first_scan":2,"last_scan":6}`)
-        else => send(ship, "A", rows)
+        else => upload_cast(ship, "A", 1, csv)
       }
 
       reply.status()
@@ -332,7 +325,7 @@ test "a correction is saved whole or not at all, whatever fails" {
   set_time_limit(120s)
   with_server(() => {
     (ann, ship) = lab_at_sea("ann")
-    x = upload(ship, "A", 1, cast_x)
+    x = add_cast(ship, "A", 1, cast_x)
     reply = simulate(() => ann.patch(x, `{"station":"B","number":2}`))
     expect becomes_true(2m, () => upload_cast(ship, "A", 1, cast_x).end is :status(200))
     expect listed_paths(ann) == [x]

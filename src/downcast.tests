@@ -9,10 +9,10 @@ import ./profile { Counts }
 import ./scan { RawScan }
 import ./helpers/callers { add_ship, lab_at_sea }
 import ./helpers/replies { bins, column, counts }
-import ./helpers/requests { change, reprocess_with, upload, upload_cast, verdicts }
-import ./helpers/samples { header, plain_cast }
+import ./helpers/requests { add_cast, change_settings, reprocess_with, upload_cast, verdicts }
+import ./helpers/samples { cast_of_rows, header, plain_cast }
 import ./helpers/scenes { setup_code, test_keys, with_server }
-import ./helpers/whole_cast { check_usual_downcast, lab_picking_downcasts, whole_rows }
+import ./helpers/whole_cast { check_usual_downcast, lab_picking_downcasts, whole_cast, whole_rows }
 
 with scenarios, keys.Keys, KeyChecks = test_keys()
 
@@ -149,7 +149,7 @@ test "the downcast of any cast is the one that the steps give" (seed: u64) {
 test "only a cast's downcast is averaged, or counts toward a bin's minimum" {
   with_server(() => {
     (ann, ship) = lab_picking_downcasts("ann")
-    cast = upload(ship, "A", whole_rows())
+    cast = add_cast(ship, "A", 1, whole_cast())
     check_usual_downcast(ann, cast)
 
     reprocess_with(ann, `{"min_scans":2}`)
@@ -165,8 +165,8 @@ test "the downcast isn't picked until that's enabled and the cast is reprocessed
   with_server(() => {
     (ann, ship) = lab_at_sea("ann")
     expect ann.get("/cruises/jan/settings").json_at("downcast") == default_options
-    change(ann, `{"min_scans":1}`)
-    cast = upload(ship, "A", whole_rows())
+    change_settings(ann, `{"min_scans":1}`)
+    cast = add_cast(ship, "A", 1, whole_cast())
     before = ann.get(cast)
     expect before.json_at("cast.trim") == `{"first_scan":null,"last_scan":null}`
     expect counts(before)
@@ -184,7 +184,7 @@ test "the downcast isn't picked until that's enabled and the cast is reprocessed
 test "the start is looked for once the cast has reached the soak's depth, if it ever does" {
   with_server(() => {
     (ann, ship) = lab_picking_downcasts("ann")
-    cast = upload(ship, "A", whole_rows())
+    cast = add_cast(ship, "A", 1, whole_cast())
     for settings in [`{"downcast":{"soak_depth":5.5}}`, `{"downcast":{"soak_depth":7}}`] {
       reprocess_with(ann, settings)
       check_usual_downcast(ann, cast)
@@ -202,7 +202,8 @@ test "a spike, or a scan that's out of range, takes no part in picking the downc
     for at, (row, mark) in [("90,10,3.5", "^"), ("6.9,18,3.5", "^"), ("-1,10,3.5", "x")] {
       var rows = whole_rows()
       rows[10] = row
-      expect verdicts(ann, upload(ship, "A{at}", rows)) == "iiisssssgg{mark}gllggglguu"
+      expect verdicts(ann, add_cast(ship, "A{at}", 1, cast_of_rows(rows)))
+        == "iiisssssgg{mark}gllggglguu"
     }
   })
 }
@@ -210,10 +211,10 @@ test "a spike, or a scan that's out of range, takes no part in picking the downc
 test "a scan is in air only under the least conductivity, and a cast may be all in air" {
   with_server(() => {
     (ann, ship) = lab_picking_downcasts("ann")
-    fresh = upload(ship, "A", ["1,10,0.002", "2,10,0.002", "3,10,0.001999"])
+    fresh = add_cast(ship, "A", 1, cast_of_rows(["1,10,0.002", "2,10,0.002", "3,10,0.001999"]))
     expect verdicts(ann, fresh) == "ggi"
 
-    deck = upload(ship, "B", whole_rows()[..3])
+    deck = add_cast(ship, "B", 1, cast_of_rows(whole_rows()[..3]))
     expect verdicts(ann, deck) == "iii" and bins(ann.get(deck)).is_empty()
   })
 }
@@ -263,7 +264,7 @@ test "a cast from before the upgrade has the defaults, and shares a sheet with a
     _ = upload_cast(ship, "B", 1, plain_cast)
     expect column(ann.get("/cruises/jan/profiles.csv").body, "station") == ["A", "B", "B"]
 
-    change(ann, `{"downcast":{"enabled":true}}`)
+    change_settings(ann, `{"downcast":{"enabled":true}}`)
     _ = upload_cast(ship, "A", 1, plain_cast)
     expect ann.get("/cruises/jan/profiles.csv?station=A").contains(`"mixed_settings"`)
   })

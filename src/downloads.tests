@@ -4,7 +4,7 @@ import server/scenarios { Reply, TestClient }
 import ./helpers/backdoor { leave_queued }
 import ./helpers/callers { lab_at_sea }
 import ./helpers/replies { column, is_refused, is_refused_as_queued }
-import ./helpers/requests { change, reprocess_with, upload_cast }
+import ./helpers/requests { change_settings, reprocess_with, upload_cast }
 import ./helpers/samples { even_cast, header, sample_cast }
 import ./helpers/scenes { test_keys, with_server }
 
@@ -78,7 +78,7 @@ test "any setting that differs keeps casts out of one sheet, even one that has n
   with_server(() => {
     (ann, ship) = lab_at_sea("ann")
     _ = upload_cast(ship, "A", 1, even_cast())
-    change(ann, `{"downcast":{"soak_depth":6}}`)
+    change_settings(ann, `{"downcast":{"soak_depth":6}}`)
     _ = upload_cast(ship, "a", 1, even_cast())
     expect is_refused(ann.get("/cruises/jan/profiles.csv"), 409, "mixed_settings")
 

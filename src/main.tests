@@ -10,8 +10,8 @@ import ./profile { Counts, Level, Settings }
 import ./scan { Fixed, Scan }
 import ./helpers/callers { lab_at_sea }
 import ./helpers/replies { checked_cast, column }
-import ./helpers/requests { change, listed_casts, upload, upload_cast, wait_for_reprocessing }
-import ./helpers/samples { as_raw, header }
+import ./helpers/requests { change_settings, listed_casts, upload_cast, wait_for_reprocessing }
+import ./helpers/samples { as_raw, cast_of_rows }
 import ./helpers/scenes { test_keys, with_server }
 
 with scenarios, keys.Keys, KeyChecks = test_keys()
@@ -69,7 +69,7 @@ fn coastal_cast(seed: CastSeed) -> List<Scan> {
 
 fn as_row(scan: Scan) -> Text { "{scan.pressure},{scan.temperature},{scan.conductivity}" }
 
-fn as_csv(scans: [Scan]) -> Text { header + scans.map(as_row).join("\n") }
+fn as_csv(scans: [Scan]) -> Text { cast_of_rows(scans.map(as_row)) }
 
 // Most settings would leave that cast with one bin or none.
 fn likely_settings(seed: u64) -> Settings {
@@ -98,7 +98,7 @@ fn with_downcast(settings: Settings, seed: u64) -> Settings {
 }
 
 fn set_settings(ann: TestClient, wanted: Settings) -> Settings {
-  expect ann.patch("/cruises/jan/settings", json.encode(wanted)).status() == 200
+  change_settings(ann, json.encode(wanted))
   wanted
 }
 
@@ -256,7 +256,7 @@ test "scans with missing readings change nothing else about a cast, wherever the
       expected.insert(at, shown)
     }
 
-    gappy = upload_cast(ship, "A1", 2, header + rows.join("\n"))
+    gappy = upload_cast(ship, "A1", 2, cast_of_rows(rows))
     expect gappy.status() == 201
     counts = json.decode<Counts>(whole.json_at("counts"))
     expect json.decode<Counts>(gappy.json_at("counts"))

@@ -6,7 +6,7 @@ import ./profile { Level, Settings }
 import ./helpers/backdoor { while_bins_are_held }
 import ./helpers/callers { lab_at_sea }
 import ./helpers/replies { checked_cast, column, is_refused_as_queued }
-import ./helpers/requests { listed_casts, upload_cast, wait_for_reprocessing }
+import ./helpers/requests { add_cast, listed_casts, upload_cast, wait_for_reprocessing }
 import ./helpers/samples { plain_cast, sample_cast }
 import ./helpers/scenes { test_keys, with_server }
 
@@ -46,7 +46,7 @@ test "new settings reach a cruise's stored casts only when it's reprocessed" {
 test "going back to the old settings gives the old profile" {
   with_server(() => {
     (ann, ship) = lab_at_sea("ann")
-    path = "/casts/{upload_cast(ship, "A1", 1).text_at("id")}"
+    path = add_cast(ship, "A1", 1)
     first = ann.get(path).body
     for (settings, spikes) in [(coarse, 0), (json.encode(Settings {})[..], 1)] {
       _ = ann.patch("/cruises/jan/settings", settings)

@@ -1,7 +1,5 @@
 import random
-import ./helpers/samples { as_raw }
-
-const header: Str = "pressure_dbar,temperature_c,conductivity_s_m\n"
+import ./helpers/samples { as_raw, header }
 
 test "columns are found by name, and others are ignored" {
   text =

@@ -7,14 +7,16 @@ import ./scan { RawScan }
 import ./helpers/backdoor { while_bins_are_held }
 import ./helpers/callers { add_colleague, lab_at_sea }
 import ./helpers/replies { bins, checked_cast, column, counts }
-import ./helpers/requests { change, reprocess_with, send, upload, verdicts, wait_for_reprocessing }
-import ./helpers/samples { header, rows_at }
+import ./helpers/requests {
+  add_cast, change_settings, reprocess_with, upload_cast, verdicts, wait_for_reprocessing,
+}
+import ./helpers/samples { cast_at, cast_of_rows, rows_at }
 import ./helpers/scenes { test_keys, with_server }
-import ./helpers/whole_cast { check_usual_downcast, lab_picking_downcasts, whole_rows }
+import ./helpers/whole_cast { check_usual_downcast, lab_picking_downcasts, whole_cast }
 
 with scenarios, keys.Keys, KeyChecks = test_keys()
 
-const whole_scans: List<RawScan> = scan.read_csv(header + whole_rows().join("\n"))
+const whole_scans: List<RawScan> = scan.read_csv(whole_cast())
 const no_trim: Str = `{"first_scan":null,"last_scan":null}`
 const middle: Str = `{"first_scan":11,"last_scan":16}`
 
@@ -35,7 +37,7 @@ fn check_middle(scientist: TestClient, cast: Str) {
 test "a trim replaces the last one, and an empty one clears it" {
   with_server(() => {
     (ann, ship) = lab_picking_downcasts("ann")
-    cast = upload(ship, "A", rows_at([1, 2, 3, 4, 5, 6, 7]))
+    cast = add_cast(ship, "A", 1, cast_at([1, 2, 3, 4, 5, 6, 7]))
     uploaded = ann.get(cast)
     expect uploaded.json_at("cast.trim") == no_trim
     expect verdicts(ann, cast) == "ssssggg" and bins(uploaded).size == 3
@@ -56,7 +58,7 @@ test "a trim replaces the last one, and an empty one clears it" {
 test "a trim outlasts a retry and reprocessing, and doesn't mix a cruise's settings" {
   with_server(() => {
     (ann, ship) = lab_picking_downcasts("ann")
-    (cast, other) = (upload(ship, "A", whole_rows()), upload(ship, "B", whole_rows()))
+    (cast, other) = (add_cast(ship, "A", 1, whole_cast()), add_cast(ship, "B", 1, whole_cast()))
     trimmed = trim(ann, cast, middle)
     check_middle(ann, cast)
     check_usual_downcast(ann, other)
@@ -64,7 +66,7 @@ test "a trim outlasts a retry and reprocessing, and doesn't mix a cruise's setti
     listed = ann.get("/cruises/jan/casts")
     expect listed.json_at("items.0.trim") == middle and listed.json_at("items.1.trim") == no_trim
 
-    retry = send(ship, "A", whole_rows())
+    retry = upload_cast(ship, "A", 1, whole_cast())
     expect retry.status() == 200 and retry.body == trimmed.json_at("cast")
     expect ann.get(cast).body == trimmed.body
     reprocess_with(ann, `{}`)
@@ -78,8 +80,8 @@ test "a trim outlasts a retry and reprocessing, and doesn't mix a cruise's setti
 test "a trim uses the cast's own settings, and does nothing while they don't pick the downcast" {
   with_server(() => {
     (ann, ship) = lab_picking_downcasts("ann")
-    cast = upload(ship, "A", whole_rows())
-    change(ann, `{"bin_size":2}`)
+    cast = add_cast(ship, "A", 1, whole_cast())
+    change_settings(ann, `{"bin_size":2}`)
     expect trim(ann, cast, middle).json_at("cast.settings.bin_size") == "1.000000"
     check_middle(ann, cast)
 
@@ -96,7 +98,8 @@ test "a trim uses the cast's own settings, and does nothing while they don't pic
 test "a trim's numbers count spikes and missing readings, but not empty lines" {
   with_server(() => {
     (ann, ship) = lab_picking_downcasts("ann")
-    cast = upload(ship, "A", [",,", "", "1,10,3.5", "2,30,3.5"] + rows_at([3, 4, 5]) + ["-1,10,0"])
+    rows = [",,", "", "1,10,3.5", "2,30,3.5"] + rows_at([3, 4, 5]) + ["-1,10,0"]
+    cast = add_cast(ship, "A", 1, cast_of_rows(rows))
     _ = trim(ann, cast, `{"first_scan":4,"last_scan":5}`)
     expect verdicts(ann, cast) == "xs^ggux"
     _ = trim(ann, cast, `{"first_scan":3,"last_scan":7}`)
@@ -108,7 +111,7 @@ test "a trim's numbers count spikes and missing readings, but not empty lines" {
 test "a trim that doesn't fit, or isn't from one of the lab's scientists, changes nothing" {
   with_server(() => {
     ((ann, ship), (other, _)) = (lab_picking_downcasts("ann"), lab_at_sea("other"))
-    cast = upload(ship, "A", whole_rows())
+    cast = add_cast(ship, "A", 1, whole_cast())
     for body in [
       `{"first_scan":0}`,
       `{"first_scan":1.5}`,
@@ -144,8 +147,8 @@ test "a trim that doesn't fit, or isn't from one of the lab's scientists, change
 test "a queued cast that's trimmed stays queued, and its job keeps the trim" {
   with_server(() => {
     (ann, ship) = lab_picking_downcasts("ann")
-    (_, cast) = (upload(ship, "A", whole_rows()), upload(ship, "B", whole_rows()))
-    change(ann, `{"bin_size":2}`)
+    (_, cast) = (add_cast(ship, "A", 1, whole_cast()), add_cast(ship, "B", 1, whole_cast()))
+    change_settings(ann, `{"bin_size":2}`)
     while_bins_are_held("A", 2s, () => {
       _ = ann.post("/cruises/jan/reprocess", "")
       wait(1s)
@@ -161,8 +164,8 @@ test "a queued cast that's trimmed stays queued, and its job keeps the trim" {
 test "a trim that comes while its cast's job is running is applied to the new settings" {
   with_server(() => {
     (ann, ship) = lab_picking_downcasts("ann")
-    cast = upload(ship, "A", whole_rows())
-    change(ann, `{"bin_size":2}`)
+    cast = add_cast(ship, "A", 1, whole_cast())
+    change_settings(ann, `{"bin_size":2}`)
     while_bins_are_held("A", 2s, () => {
       _ = ann.post("/cruises/jan/reprocess", "")
       wait(1s)
@@ -178,8 +181,8 @@ test "a profile matches what's shown with it, though people trim and reprocess a
   with_server(() => {
     (ann, ship) = lab_picking_downcasts("ann")
     scientists = [ann, add_colleague(ann, "bo", "scientist")]
-    cast = upload(ship, "A", whole_rows())
-    change(ann, `{"bin_size":2}`)
+    cast = add_cast(ship, "A", 1, whole_cast())
+    change_settings(ann, `{"bin_size":2}`)
     sent = simulate(only: [], () => tasks.map_index(4, i => {
       scientist = scientists[i % 2]
       wanted = Trim { first_scan: 9 + i, last_scan: 16 + i }
@@ -204,7 +207,7 @@ test "a trim is saved whole or not at all, whatever fails" {
   set_time_limit(120s)
   with_server(() => {
     (ann, ship) = lab_picking_downcasts("ann")
-    cast = upload(ship, "A", whole_rows())
+    cast = add_cast(ship, "A", 1, whole_cast())
     reply = simulate(() => ann.put("{cast}/trim", middle))
     expect becomes_true(2m, () => ann.get(cast).end is :status(200))
     now = json.encode(checked_cast(ann.get(cast), whole_scans).trim)
@@ -218,7 +221,7 @@ test "a trim is saved whole or not at all, whatever fails" {
 fn with_wrong_pressure(ship: TestClient, at: Int, pressure: Str) -> Text {
   var rows = rows_at([5, 4, 3, 2, 1, 2, 3, 4, 5, 6, 7, 8, 9])
   rows[at] = "{pressure},10,3.5"
-  upload(ship, "A", rows)
+  add_cast(ship, "A", 1, cast_of_rows(rows))
 }
 
 test "a wrong pressure that's taken for the start is mended by a first scan" {
@@ -245,7 +248,7 @@ test "a wrong pressure that's taken for the bottom, or makes loops, is mended by
 test "a cruise with no soaks keeps the top of each cast with a soak depth of 0" {
   with_server(() => {
     (ann, ship) = lab_picking_downcasts("ann")
-    change(ann, `{"downcast":{"soak_depth":0}}`)
-    expect verdicts(ann, upload(ship, "A", rows_at([1, 2, 3, 4, 5, 6, 7]))) == "ggggggg"
+    change_settings(ann, `{"downcast":{"soak_depth":0}}`)
+    expect verdicts(ann, add_cast(ship, "A", 1, cast_at([1, 2, 3, 4, 5, 6, 7]))) == "ggggggg"
   })
 }

@@ -3,24 +3,20 @@ import json
 import server/scenarios { Reply, TestClient, becomes_true }
 import ../casts { Cast }
 import ./replies { column }
-import ./samples { header, sample_cast }
+import ./samples { sample_cast }
 
 pub fn upload_cast(ship: TestClient, station: Str, number: Int, csv: Str = sample_cast) -> Reply {
   ship.put("/cruises/jan/stations/{station}/casts/{number}", csv, :text)
 }
 
-pub fn send(ship: TestClient, station: Str, rows: [Text]) -> Reply {
-  upload_cast(ship, station, 1, header + rows.join("\n"))
-}
-
-// Returns the new cast's path.
-pub fn upload(ship: TestClient, station: Str, rows: [Text]) -> Text {
-  reply = send(ship, station, rows)
+// Uploads a cast that has to be new and accepted, and returns its path.
+pub fn add_cast(ship: TestClient, station: Str, number: Int, csv: Str = sample_cast) -> Text {
+  reply = upload_cast(ship, station, number, csv)
   expect reply.status() == 201
   "/casts/{reply.text_at("id")}"
 }
 
-pub fn change(scientist: TestClient, settings: Str) {
+pub fn change_settings(scientist: TestClient, settings: Str) {
   expect scientist.patch("/cruises/jan/settings", settings).status() == 200
 }
 
@@ -40,7 +36,7 @@ pub fn wait_for_reprocessing(scientist: TestClient, check: fn() = check_nothing)
 }
 
 pub fn reprocess_with(scientist: TestClient, settings: Str) {
-  change(scientist, settings)
+  change_settings(scientist, settings)
   expect scientist.post("/cruises/jan/reprocess", "").status() == 202
   wait_for_reprocessing(scientist)
 }

@@ -52,7 +52,12 @@ pub fn stray_quotes_cast() -> Text {
   })
 }
 
+pub fn cast_of_rows(rows: [Text]) -> Text { header + rows.join("\n") }
+
+// Scans of the same water, at these pressures.
 pub fn rows_at(pressures: [Fixed]) -> List<Text> { pressures.map(pressure => "{pressure},10,3.5") }
+
+pub fn cast_at(pressures: [Fixed]) -> Text { cast_of_rows(rows_at(pressures)) }
 
 pub fn as_raw(scan: Scan) -> RawScan {
   RawScan {

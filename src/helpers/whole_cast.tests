@@ -2,8 +2,8 @@
 import server/scenarios { TestClient }
 import ./callers { lab_at_sea }
 import ./replies { bins }
-import ./requests { change, verdicts }
-import ./samples { rows_at }
+import ./requests { change_settings, verdicts }
+import ./samples { cast_of_rows, rows_at }
 
 // Its 21 scans begin with three on deck.
 pub fn whole_rows() -> List<Text> {
@@ -12,10 +12,12 @@ pub fn whole_rows() -> List<Text> {
   List.filled(3, Text("0.1,10,0")) + soak + descent + rows_at([4, 2])
 }
 
+pub fn whole_cast() -> Text { cast_of_rows(whole_rows()) }
+
 // Returns a manager and a ship, whose cruise picks the downcast and emits a bin of one scan.
 pub fn lab_picking_downcasts(name: Str) -> (TestClient, TestClient) {
   (manager, ship) = lab_at_sea(name)
-  change(manager, `{"min_scans":1,"downcast":{"enabled":true}}`)
+  change_settings(manager, `{"min_scans":1,"downcast":{"enabled":true}}`)
   (manager, ship)
 }
 
