@@ -1,12 +1,8 @@
 import json
 import keys
-import sql
 import tasks
 import server/scenarios { Reply, TestClient, anonymous, becomes_true, wait }
-import server/test_db
 import ./casts { Cast }
-import ./database
-import ./main
 import ./helpers/backdoor { all_rows, while_bins_are_held }
 import ./helpers/callers { add_colleague, add_ship, lab_at_sea }
 import ./helpers/replies { bins, column, counts, is_refused, is_refused_as_queued }
@@ -14,7 +10,8 @@ import ./helpers/requests {
   add_cast, change_settings, listed_casts, reprocess_with, upload_cast, wait_for_reprocessing,
 }
 import ./helpers/samples { cast_at, even_cast, header }
-import ./helpers/scenes { setup_code, test_keys, with_server }
+import ./helpers/scenes { test_keys, with_server }
+import ./helpers/upgrades { OldCast, with_cast_from_before }
 import ./helpers/whole_cast { lab_picking_downcasts }
 
 with scenarios, keys.Keys, KeyChecks = test_keys()
@@ -335,39 +332,17 @@ test "a correction is saved whole or not at all, whatever fails" {
   })
 }
 
-// ## An upgrade
+// ## Casts that are already stored
 
 // Its settings lack the `downcast` group, and a correction mustn't fill that in.
-const before_upgrade: [Sql] = [
-  "insert into lab values ('tenant:1', 'Coastal')",
-  "insert into st_member (id, name, login_name, stamp) values ('bo', 'bo', 'bo', 'unused')",
-  "insert into st_seat (tenant, who, role) values ('tenant:1', 'bo', 'manager')",
-  "insert into invitation values (sha256('code'), 'tenant:1', 'manager', 'bo', now() + '5 days')",
-  "insert into vessel (lab_id, code) values ('tenant:1', 'skua')",
-  """
-    insert into cruise values ('tenant:1', 'jan',
-      jsonb_build_object('bin_size', 1, 'min_scans', 1, 'inversion_threshold', 0.03))
-    """,
-  """
-    with added as (
-      insert into ctd_cast (lab_id, cruise, station, number, vessel, raw_csv, settings,
-        scans, spikes, out_of_range, bins, inversions)
-      select lab_id, code, 'A', 1, 'skua',
-        concat_ws(chr(10), 'pressure_dbar,temperature_c,conductivity_s_m', '1.5,10,3.5'),
-        settings, 1, 0, 0, 1, 0
-      from cruise returning id)
-    insert into bin select id, 1, 2, 1, 1.5, 10, 3.5, 31.8571, 1024.5041, false from added
-    """,
-]
-
-test "a cast from before the upgrade can be corrected, and isn't stored again on a retry" {
-  older = database.Migrations.steps[..19]
-  settings: [Str] = ["SETUP_CODE={setup_code}"]
-  test_db.run(main.main, older, settings: settings, inserts: before_upgrade, () => {
-    ann = scenarios.as_user("ann").with_login(callers.join("ann", "code"))
-    (cast, before) = (listed_paths(ann)[0], all_rows())
+test "a cast from before there were corrections can have one, and isn't stored again on a retry" {
+  sent = cast_at([1.5])
+  settings = `{"bin_size":1,"min_scans":1,"inversion_threshold":0.03}`
+  old_cast = OldCast { sent, read_as: sent, settings }
+  with_cast_from_before(:allow_cast_corrections, old_cast, (ann, ship, cast) => {
+    before = all_rows()
     expect_corrected(ann, cast, `{"station":"B","number":2}`, "B", 2)
-    expect upload_cast(add_ship(ann, "skua"), "A", 1, "{header}1.5,10,3.5").status() == 200
+    expect upload_cast(ship, "A", 1, sent).status() == 200
     expect_corrected(ann, cast, `{"station":"A","number":1}`, "A", 1)
     expect all_rows() == before
   })

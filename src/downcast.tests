@@ -1,17 +1,14 @@
 import keys
 import random
-import sql
 import server/scenarios
-import server/test_db
-import ./database
-import ./main
 import ./profile { Counts }
 import ./scan { RawScan }
 import ./helpers/callers { add_ship, lab_at_sea }
 import ./helpers/replies { bins, column, counts }
 import ./helpers/requests { add_cast, change_settings, reprocess_with, upload_cast, verdicts }
-import ./helpers/samples { cast_of_rows, header, plain_cast }
-import ./helpers/scenes { setup_code, test_keys, with_server }
+import ./helpers/samples { cast_at, cast_of_rows, plain_cast }
+import ./helpers/scenes { test_keys, with_server }
+import ./helpers/upgrades { OldCast, with_cast_from_before }
 import ./helpers/whole_cast { check_usual_downcast, lab_picking_downcasts, whole_cast, whole_rows }
 
 with scenarios, keys.Keys, KeyChecks = test_keys()
@@ -219,48 +216,24 @@ test "a scan is in air only under the least conductivity, and a cast may be all 
   })
 }
 
-// These are the settings as the last build wrote them.
+// The default settings, as they were stored before they had a `downcast` group.
 const old_settings: Str =
   `{"despike":{"neighbours":2,"max_pressure_jump":5.000000,"max_temperature_jump":0.500000,`
     + `"max_conductivity_jump":0.050000},"bin_size":1.000000,"min_scans":3,`
     + `"inversion_threshold":0.0300}`
 
-const old_cast: Str = "00000000-0000-4000-8000-000000000001"
-
-fn before_upgrade() -> List<Sql> {
-  raw_csv = header + "1.5,10,3.5\n".repeat(3)
-  [
-    "insert into lab values ('tenant:1', 'Coastal')",
-    "insert into st_member (id, name, login_name, stamp) values ('bo', 'bo', 'bo', 'unused')",
-    "insert into st_seat (tenant, who, role) values ('tenant:1', 'bo', 'manager')",
-    "insert into invitation values (sha256('code'), 'tenant:1', 'manager', 'bo', now() + '5 days')",
-    "insert into vessel (lab_id, code) values ('tenant:1', 'skua')",
-    "insert into cruise values ('tenant:1', 'jan', {old_settings}::text::jsonb)",
-    """
-      with added as (
-        insert into ctd_cast (id, lab_id, cruise, station, number, vessel, raw_csv, settings,
-          scans, spikes, out_of_range, bins, inversions)
-        select {old_cast}::text::uuid, lab_id, code, 'A', 1, 'skua', {raw_csv}, settings,
-          3, 0, 0, 1, 0
-        from cruise returning id)
-      insert into bin select id, 1, 2, 3, 1.5, 10, 3.5, 31.8571, 1024.5041, false from added
-      """,
-  ]
-}
-
-test "a cast from before the upgrade has the defaults, and shares a sheet with a new one" {
-  older = database.Migrations.steps[..17]
-  settings: [Str] = ["SETUP_CODE={setup_code}"]
-  test_db.run(main.main, older, settings: settings, inserts: before_upgrade(), () => {
-    ann = scenarios.as_user("ann").with_login(callers.join("ann", "code"))
-    shown = ann.get("/casts/{old_cast}")
+test "a cast from before there were downcast settings has their defaults, and can share a sheet" {
+  sent = cast_at([1.5, 1.5, 1.5])
+  old_cast = OldCast { sent, read_as: sent, settings: old_settings }
+  with_cast_from_before(:add_cast_downcast_counts, old_cast, (ann, _, cast) => {
+    shown = ann.get(cast)
     expect shown.json_at("cast.settings.downcast") == default_options
     expect ann.get("/cruises/jan/settings").body == shown.json_at("cast.settings")
     expect shown.json_at("cast.trim") == `{"first_scan":null,"last_scan":null}`
     expect counts(shown) == Counts { scans: 3, spikes: 0, out_of_range: 0, bins: 1, inversions: 0 }
-    expect bins(shown) == [(1, 3, 1.5)] and verdicts(ann, "/casts/{old_cast}") == "ggg"
+    expect bins(shown) == [(1, 3, 1.5)] and verdicts(ann, cast) == "ggg"
 
-    ship = add_ship(ann, "tern")
+    ship = add_ship(ann, "skua")
     _ = upload_cast(ship, "B", 1, plain_cast)
     expect column(ann.get("/cruises/jan/profiles.csv").body, "station") == ["A", "B", "B"]
 

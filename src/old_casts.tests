@@ -1,63 +1,18 @@
-// Casts that an earlier build stored, and that would be refused or read differently today.
+// Casts that were stored before `bad_flags` was, and would be refused or read differently today.
 import error
 import json
 import keys
-import sql
-import server/db { Schema }
 import server/scenarios { TestClient }
-import server/test_db
-import ./database
-import ./main
 import ./profile { Settings }
 import ./scan
-import ./helpers/callers { add_ship }
 import ./helpers/gappy_cast { check_three_missing, with_three_temperatures }
 import ./helpers/replies { bins, column, counts }
 import ./helpers/requests { reprocess_with, upload_cast }
 import ./helpers/samples { even_cast, fifty_scans, stray_quotes_cast }
-import ./helpers/scenes { setup_code, test_keys }
+import ./helpers/scenes { test_keys }
+import ./helpers/upgrades { OldCast, with_cast_from_before }
 
 with scenarios, keys.Keys, KeyChecks = test_keys()
-
-// `read_as` is a plain cast with the scans that the earlier build found in `sent`.
-data OldCast { sent: Text, read_as: Text }
-
-fn OldCast.insert(self) -> Sql {
-  made = profile.process(scan.read_csv(@read_as), Settings {})
-  """
-    with added as (
-      insert into ctd_cast (lab_id, cruise, station, number, vessel, raw_csv, settings,
-        scans, spikes, out_of_range, bins, inversions)
-      select lab_id, code, 'A', 1, 'tern', {@sent}, settings, {made.counts.scans},
-        {made.counts.spikes}, {made.counts.out_of_range}, {made.counts.bins},
-        {made.counts.inversions}
-      from cruise returning id)
-    insert into bin
-    select id, top_dbar, bottom_dbar, good_scans, pressure_dbar, temperature_c, conductivity_s_m,
-      salinity, potential_density_kg_m3, is_inversion
-    from added, jsonb_populate_recordset(null::bin, {json.encode(made.levels)}::text::jsonb)
-    """
-}
-
-// The scene is given a manager, the ship and the cast's path.
-fn after_upgrade(cast: OldCast, scene: fn(TestClient, TestClient, Str)) {
-  lab: List<Sql> = [
-    "insert into lab values ('tenant:1', 'Coastal')",
-    "insert into st_member (id, name, login_name, stamp) values ('bo', 'bo', 'bo', 'unused')",
-    "insert into st_seat (tenant, who, role) values ('tenant:1', 'bo', 'manager')",
-    "insert into invitation values (sha256('code'), 'tenant:1', 'manager', 'bo', now() + '5 days')",
-    "insert into vessel (lab_id, code) values ('tenant:1', 'tern')",
-    "insert into cruise values ('tenant:1', 'jan', {json.encode(Settings {})}::text::jsonb)",
-  ]
-
-  older = database.Migrations.steps[..21]
-  settings: [Str] = ["SETUP_CODE={setup_code}"]
-  test_db.run(main.main, older, settings: settings, inserts: lab + [cast.insert()], () => {
-    ann = scenarios.as_user("ann").with_login(callers.join("ann", "code"))
-    path = "/casts/{ann.get("/cruises/jan/casts").text_at("items.0.id")}"
-    scene(ann, add_ship(ann, "tern"), path)
-  })
-}
 
 fn check_downloads_agree(ann: TestClient, path: Str) {
   shown = ann.get(path)
@@ -86,7 +41,7 @@ fn check_usable(ann: TestClient, ship: TestClient, path: Str, sent: Str) {
 
 // Gives `check` the manager and the cast's path once it has been reprocessed.
 fn use_and_reprocess(cast: OldCast, check: fn(TestClient, Str)) {
-  after_upgrade(cast, (ann, ship, path) => {
+  with_cast_from_before(:add_cast_bad_flags, cast, (ann, ship, path) => {
     check_usable(ann, ship, path, cast.sent)
     reprocess_with(ann, `{}`)
     check_usable(ann, ship, path, cast.sent)

@@ -2,7 +2,6 @@ import keys
 import tasks
 import server/scenarios { Reply, TestClient, as_user, day, kill, start, wait }
 import server/test_db
-import ./main
 import ./helpers/backdoor { while_bins_are_held }
 import ./helpers/callers {
   add_colleague, change_password, lab_at_sea, log_in, new_invitation, new_lab, password_of,
@@ -10,7 +9,8 @@ import ./helpers/callers {
 }
 import ./helpers/replies { is_refused }
 import ./helpers/requests { upload_cast }
-import ./helpers/scenes { setup_code, test_keys, with_server }
+import ./helpers/scenes { test_keys, with_server }
+import ./helpers/upgrades { with_lab_from_before }
 
 with scenarios, Keys, keys.KeyChecks = test_keys()
 
@@ -232,8 +232,7 @@ test "nor does one that waits for the lab's lock, with its password already chec
 
 // Each manager made an invitation two days ago, whose code is their name. Ann's session is older
 // than that. Bo's is newer, as it would be after a new password, and Cy has none.
-const before_upgrade: [Sql] = [
-  "insert into lab values ('tenant:1', 'Coastal')",
+const old_invitations: [Sql] = [
   """
     insert into st_member (id, name, login_name, stamp)
     select name, name, name, 'unused' from unnest(array['ann', 'bo', 'cy']) name
@@ -250,10 +249,8 @@ const before_upgrade: [Sql] = [
     """,
 ]
 
-test "an upgrade keeps an old invitation only if its maker's password is known to be unchanged" {
-  older = database.Migrations.steps[..16]
-  settings: [Str] = ["SETUP_CODE={setup_code}"]
-  test_db.run(main.main, older, settings: settings, inserts: before_upgrade, () => {
+test "an invitation from before they took a password is kept only if that's known to be unchanged" {
+  with_lab_from_before(:cancel_invitations_of_old_passwords, old_invitations, () => {
     statuses = ["ann", "bo", "cy"].map(maker => callers.join("from_{maker}", maker).status())
     expect statuses == [201, 403, 403]
   })
