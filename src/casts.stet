@@ -12,7 +12,8 @@ import ./code { CruiseCode, StationCode, VesselCode }
 import ./cruises
 import ./downcast { Trim }
 import ./profile { Counts, Level, Profile, Settings }
-import ./scan { BadFlags, RawScan }
+import ./readings { BadFlags }
+import ./scan { RawScan }
 
 pub fn add_routes(edit router: http.Router<Text>) {
   router.query("GET /cruises/:cruise/casts", list_casts)
@@ -124,7 +125,7 @@ pub fn add(
     to,
     vessel: ship.vessel,
     raw_csv,
-    bad_flags: :range,
+    bad_flags: readings.current_flags,
     settings: AsText(settings),
     counts: made.counts,
   })

@@ -13,7 +13,7 @@ import ./casts
 import ./code { CruiseCode }
 import ./cruises
 import ./downcast { Trim }
-import ./scan { BadFlags }
+import ./readings
 
 pub fn add_routes(edit router: http.Router<Text>) {
   router.change("POST /cruises/:cruise/reprocess", queue_cruise)
@@ -58,7 +58,7 @@ fn reprocess(lab: Tenant, edit tx: Tx, id: Uuid) {
 
   // The cast may have been deleted, or done by a try that ended in a crash.
   cast = tx.execute_one<Waiting>("""
-    update {job.casts()} set is_queued = false, bad_flags = {BadFlags.range}
+    update {job.casts()} set is_queued = false, bad_flags = {readings.current_flags}
     where id = {id} and is_queued returning cruise, first_scan, last_scan
     """)
     else return

@@ -1,8 +1,7 @@
 // A raw cast's scans, and the CSV in which ships send them.
 import csv
-import decimal { Unbounded }
 import error
-import sql { Row }
+import ./readings { BadFlags, BadReading }
 
 // Readings are exact, so a pressure on a bin's bound, or a jump of just the limit, always falls on
 // the same side. The range is far wider than any sea's, so that a wild scan doesn't cost a ship its
@@ -15,23 +14,6 @@ pub data Scan { pressure: Reading, temperature: Reading, conductivity: Reading }
 
 // A scan as the ship sent it, with none for a reading that's missing.
 pub data RawScan { pressure: Reading?, temperature: Reading?, conductivity: Reading? }
-
-// Sea-Bird's software writes -9.99e-29 in place of a reading that it has rejected, and a tool that
-// has held that as a float prints a number near it. Casts are read with the `range` of those. But
-// one whose profile was made with just the `exact` flag is read that way until it's reprocessed.
-pub type BadFlags = exact | range
-pub BadFlags is Row
-
-const exact_flag = Unbounded.read("-9.99e-29") else panic("that's a number")
-const lowest_flag = Unbounded.read("-9.991e-29") else panic("that's a number")
-const highest_flag = Unbounded.read("-9.989e-29") else panic("that's a number")
-
-fn BadFlags.has(self, number: Unbounded) -> Bool {
-  match self {
-    :exact => number == exact_flag
-    :range => lowest_flag.compare(number) <= 0 and number.compare(highest_flag) <= 0
-  }
-}
 
 // More than two hours at 24 scans a second.
 pub const max_scans = 200_000
@@ -110,7 +92,7 @@ fn find_line_break(text: Str) -> Int? {
 
 // Reads the scans in the order that they were measured, and ignores any other columns. It's how a
 // stored cast is read again, so it has to take all that any earlier build accepted.
-pub fn read_csv(text: Str, flags: BadFlags = :range) -> List<RawScan> {
+pub fn read_csv(text: Str, flags: BadFlags = readings.current_flags) -> List<RawScan> {
   read_rows(text, flags) catch csv.ParseError(malformed) { fail malformed.error() }
 }
 
@@ -161,41 +143,10 @@ fn find_column(header: [Text], name: Literal) -> Column {
 
 // Returns none for a missing reading.
 fn read_cell(reader: csv.Reader, column: Column, flags: BadFlags) -> Reading? {
-  cell = reader.row[column.at].trim()
-
-  // Most cells need no rounding, and this is the fastest way to read those.
-  if Fixed.read(cell) is some(exact) and Reading.of(exact) is some(reading) { return reading }
-
-  // This comes before rounding, which would take the bad flag for 0.
-  if is_missing(cell, flags) { return none }
-  if read_rounded(cell) is some(number) and Reading.of(number) is some(reading) { return reading }
-
-  fail error.bad_request(
-    "On line {reader.line}, {column.name} must be a number within ±1000000, empty, nan or NA.",
-    code: "bad_reading",
-  )
-}
-
-fn is_missing(cell: Str, flags: BadFlags) -> Bool {
-  cell.is_empty()
-    or cell.equals_no_case_ascii("nan")
-    or cell.equals_no_case_ascii("na")
-    or (Unbounded.read(cell) is some(number) and flags.has(number))
-}
-
-// Rounds to the nearest millionth, with a tie going to the even digit. It works on the digits as
-// they're written, since a float would move a tie. Returns none if the number doesn't fit.
-fn read_rounded(cell: Str) -> Fixed? {
-  number = try decimal.split(cell)
-  (digits, exponent) = number.significant()
-  extra_places = max(-exponent - Fixed.places, 0)
-  if extra_places > digits.size { return Fixed(0) }
-
-  cut = digits.size - extra_places
-  (kept, dropped) = (try "0{digits[..cut]}".to_int(), digits[cut..])
-  var units = try decimal.from_digits(kept, exponent + extra_places, Fixed.places)
-
-  // The digits don't end in a zero, so they compare as text just as they do as a fraction.
-  if dropped > "5" or (dropped == "5" and units % 2 == 1) { units = try units.checked_add(1) }
-  Fixed.units(if number.is_negative { -units } else { units })
+  readings.parse(reader.row[column.at], flags) catch BadReading(_) {
+    fail error.bad_request(
+      "On line {reader.line}, {column.name} must be a number within ±1000000, empty, nan or NA.",
+      code: "bad_reading",
+    )
+  }
 }
