@@ -7,7 +7,7 @@ limits src/main.stet
 
   // One file says which rows a statement can reach. Plain SQL can reach any (stet doc POSTGRES).
   only src/access may use server/tables
-  only src/casts may use src/scan.read_csv
+  only src/casts, src/upload_csv may use src/cast_csv.read_stored
   only src/corrections may use src/access.Scientist.correctable_casts
   only src/people may use members.allowed_by_app
   only src/reprocessing may use src/access.admit_job

@@ -8,6 +8,7 @@ import server/http
 import server/row
 import server/verbs { Verbs }
 import ./access { Casts, Manager, Paging, Scientist, Ship }
+import ./cast_csv
 import ./code { CruiseCode, StationCode, VesselCode }
 import ./cruises
 import ./downcast { Trim }
@@ -140,7 +141,7 @@ data RawCast is Row { raw_csv: Text, bad_flags: BadFlags }
 // A profile and the sheet of its scans both start here, so that they agree.
 pub fn stored_scans(edit tx: Tx, casts: sql.Rows<Casts>, id: Uuid) -> List<RawScan> {
   raw = row.required(tx.one<RawCast>("select raw_csv, bad_flags from {casts} where id = {id}"))
-  scan.read_csv(raw.raw_csv, raw.bad_flags)
+  cast_csv.read_stored(raw.raw_csv, raw.bad_flags)
 }
 
 // The bins, the counts, the settings and the trim change together, so a reader sees the old profile

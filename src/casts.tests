@@ -2,7 +2,7 @@ import keys
 import server/scenarios { Reply }
 import ./helpers/callers { add_colleague, lab_at_sea }
 import ./helpers/requests { add_cast, upload_cast }
-import ./helpers/samples { header, sample_cast }
+import ./helpers/samples { header, sample_cast, scans_in }
 import ./helpers/scenes { test_keys, with_server }
 
 with scenarios, keys.Keys, KeyChecks = test_keys()
@@ -34,7 +34,7 @@ test "the profile that's shown is exactly the one that was made" {
     (ann, ship) = lab_at_sea("ann")
     _ = upload_cast(ship, "A1", 1, "{header}{"7,10,3.5\n".repeat(3)}")
     shown = ann.get(add_cast(ship, "A1", 2))
-    made = profile.process(scan.read_csv(sample_cast), Settings {})
+    made = profile.process(scans_in(sample_cast), Settings {})
     expect json.decode<List<Level>>(shown.json_at("profile")) == made.levels
     expect shown.json_at("cast.settings") == json.encode(Settings {})
   })

@@ -5,7 +5,7 @@ import ./helpers/backdoor { leave_queued }
 import ./helpers/callers { lab_at_sea }
 import ./helpers/replies { column, is_refused, is_refused_as_queued }
 import ./helpers/requests { change_settings, reprocess_with, upload_cast }
-import ./helpers/samples { even_cast, header, sample_cast }
+import ./helpers/samples { even_cast, header, sample_cast, scans_in }
 import ./helpers/scenes { test_keys, with_server }
 
 with scenarios, keys.Keys, KeyChecks = test_keys()
@@ -17,7 +17,7 @@ test "a profile's sheet has each bin's values under their own names" {
     expect sheet.header("content-type") == sheets.content_type
     expect sheet.header("content-disposition").contains("jan_tern_A1_7_profile.csv")
 
-    levels = profile.process(scan.read_csv(sample_cast), profile.Settings {}).levels
+    levels = profile.process(scans_in(sample_cast), profile.Settings {}).levels
     for (name, cells) in [
       ("cruise", "jan jan jan"),
       ("station", "A1 A1 A1"),
@@ -100,7 +100,7 @@ test "the scans' sheet shows what the cast's own settings left out" {
     id = upload_cast(ship, "A1", 1).text_at("id")
     _ = ann.patch("/cruises/jan/settings", `{"despike":{"max_temperature_jump":20}}`)
     sheet = ann.get("/casts/{id}/scans.csv").body
-    expect scan.read_csv(sheet) == scan.read_csv(sample_cast)
+    expect scans_in(sheet) == scans_in(sample_cast)
     expect column(sheet, "verdict").join(" ") == "out_of_range good spike{" good".repeat(9)}"
   })
 }

@@ -11,7 +11,7 @@ import ./scan { Fixed, Scan }
 import ./helpers/callers { lab_at_sea }
 import ./helpers/replies { checked_cast, column }
 import ./helpers/requests { change_settings, listed_casts, upload_cast, wait_for_reprocessing }
-import ./helpers/samples { as_raw, cast_of_rows }
+import ./helpers/samples { as_raw, cast_of_rows, scans_in }
 import ./helpers/scenes { test_keys, with_server }
 
 with scenarios, keys.Keys, KeyChecks = test_keys()
@@ -131,7 +131,7 @@ fn check_against_model(ann: TestClient, stored: Stored) {
   expect Str(cast.station) == stored.place.station.code() and cast.number == stored.place.number
 
   sheet = ann.get("/casts/{stored.id}/scans.csv").body
-  expect scan.read_csv(sheet) == scans
+  expect scans_in(sheet) == scans
   expect sheet.count(",spike") == cast.counts.spikes
   expect sheet.count(",out_of_range") == cast.counts.out_of_range
   expect column(sheet, "verdict")

@@ -4,11 +4,11 @@ import json
 import keys
 import server/scenarios { TestClient }
 import ./profile { Settings }
-import ./scan
+import ./upload_csv
 import ./helpers/gappy_cast { check_three_missing, with_three_temperatures }
 import ./helpers/replies { bins, column, counts }
 import ./helpers/requests { reprocess_with, upload_cast }
-import ./helpers/samples { even_cast, fifty_scans, stray_quotes_cast }
+import ./helpers/samples { even_cast, fifty_scans, scans_in, stray_quotes_cast }
 import ./helpers/scenes { test_keys }
 import ./helpers/upgrades { OldCast, with_cast_from_before }
 
@@ -22,7 +22,7 @@ fn check_downloads_agree(ann: TestClient, path: Str) {
   expect verdicts.count(verdict => verdict == "spike") == counts(shown).spikes
   expect verdicts.count(verdict => verdict == "out_of_range") == counts(shown).out_of_range
 
-  levels = profile.process(scan.read_csv(scans), Settings {}).levels
+  levels = profile.process(scans_in(scans), Settings {}).levels
   expect shown.json_at("profile") == json.encode(levels)
   expect column(ann.get("{path}/profile.csv").body, "temperature_c")
     == levels.map(level => "{level.temperature_c}")
@@ -90,7 +90,7 @@ test "a stored cast that's left with no whole scan can still be reprocessed" {
   }
 
   use_and_reprocess(cast, check_all_out_of_range)
-  expect scan.read_upload(cast.sent) fails error.Error { code: "no_scans", .. }
+  expect upload_csv.read_new(cast.sent) fails error.Error { code: "no_scans", .. }
 }
 
 test "a stored cast in mS/cm is read as it was" {

@@ -1,12 +1,12 @@
 // Each cell is read as part of a cast, so that these also test what a bad one does to that.
 import error
 import random
-import ./scan { RawScan, read_csv }
-import ./helpers/samples { header }
+import ./scan { RawScan }
+import ./helpers/samples { header, scans_in }
 
 // Returns what a cell is read as, as text, or "missing" or "refused".
 fn read_as(cell: Str) -> Text {
-  scans = read_csv("{header}1,2,3\n1,{cell},3\n") catch error.Error { status: 400, .. } {
+  scans = scans_in("{header}1,2,3\n1,{cell},3\n") catch error.Error { status: 400, .. } {
     return "refused"
   }
 
@@ -106,7 +106,7 @@ test "the bad flag is missing in any reading once it's been a float, to any plac
   flag = each(-9.99e-29, F64(F32(-9.99e-29)))
   for places in 31..=60 {
     cell = flag.to_fixed(places)
-    expect read_csv("{header}{cell},{cell},{cell}")
+    expect scans_in("{header}{cell},{cell},{cell}")
       == [RawScan { pressure: none, temperature: none, conductivity: none }]
   }
 }

@@ -7,12 +7,12 @@ import ./helpers/backdoor { while_bins_are_held }
 import ./helpers/callers { lab_at_sea }
 import ./helpers/replies { checked_cast, column, is_refused_as_queued }
 import ./helpers/requests { add_cast, listed_casts, upload_cast, wait_for_reprocessing }
-import ./helpers/samples { plain_cast, sample_cast }
+import ./helpers/samples { plain_cast, sample_cast, scans_in }
 import ./helpers/scenes { test_keys, with_server }
 
 with scenarios, keys.Keys, KeyChecks = test_keys()
 
-const sample_scans: List<RawScan> = scan.read_csv(sample_cast)
+const sample_scans: List<RawScan> = scans_in(sample_cast)
 const coarse: Str = `{"bin_size":2,"despike":{"max_temperature_jump":20}}`
 
 // Each of these is the sample cast, and is checked against its profile.

@@ -10,13 +10,13 @@ import ./helpers/replies { bins, checked_cast, column, counts }
 import ./helpers/requests {
   add_cast, change_settings, reprocess_with, upload_cast, verdicts, wait_for_reprocessing,
 }
-import ./helpers/samples { cast_at, cast_of_rows, rows_at }
+import ./helpers/samples { cast_at, cast_of_rows, rows_at, scans_in }
 import ./helpers/scenes { test_keys, with_server }
 import ./helpers/whole_cast { check_usual_downcast, lab_picking_downcasts, whole_cast }
 
 with scenarios, keys.Keys, KeyChecks = test_keys()
 
-const whole_scans: List<RawScan> = scan.read_csv(whole_cast())
+const whole_scans: List<RawScan> = scans_in(whole_cast())
 const no_trim: Str = `{"first_scan":null,"last_scan":null}`
 const middle: Str = `{"first_scan":11,"last_scan":16}`
 

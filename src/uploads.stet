@@ -11,7 +11,7 @@ import ./casts { Cast, CastNumber, Destination, cast_columns }
 import ./code { CruiseCode, StationCode }
 import ./cruises
 import ./profile
-import ./scan
+import ./upload_csv
 
 // A ship's link may be slow, and the largest cast takes a while to process.
 const options = http.Options {
@@ -48,7 +48,7 @@ fn upload(
   if earlier.is_taken { fail taken() }
   if earlier.original is some(cast) { return http.json(200, json.encode(cast)) }
 
-  made = profile.process(scan.read_upload(raw_csv), settings)
+  made = profile.process(upload_csv.read_new(raw_csv), settings)
   http.json(201, json.encode(casts.add(ship, edit tx, to, raw_csv, settings, made)))
 }
 

@@ -1,4 +1,6 @@
-// Sample casts, and ways to build others.
+// Sample casts, and ways to build and read others.
+import ../cast_csv
+import ../readings
 import ../scan { Fixed, RawScan, Scan }
 
 pub const header: Str = "pressure_dbar,temperature_c,conductivity_s_m\n"
@@ -58,6 +60,9 @@ pub fn cast_of_rows(rows: [Text]) -> Text { header + rows.join("\n") }
 pub fn rows_at(pressures: [Fixed]) -> List<Text> { pressures.map(pressure => "{pressure},10,3.5") }
 
 pub fn cast_at(pressures: [Fixed]) -> Text { cast_of_rows(rows_at(pressures)) }
+
+// Reads a cast as it would be read if it were stored today.
+pub fn scans_in(csv: Str) -> List<RawScan> { cast_csv.read_stored(csv, readings.current_flags) }
 
 pub fn as_raw(scan: Scan) -> RawScan {
   RawScan {

@@ -5,9 +5,9 @@ import server/db { Schema }
 import server/scenarios { TestClient, as_user }
 import ../database
 import ../profile { Settings }
-import ../scan
 import ./callers { add_ship }
 import ./requests { listed_casts }
+import ./samples { scans_in }
 import ./scenes { with_database }
 
 // The migrations that the tests upgrade across, by their names in src/database.stet. The library
@@ -62,7 +62,7 @@ pub fn with_cast_from_before(
 
 // It names only the columns that every build has had.
 fn OldCast.insert(self) -> Sql {
-  made = profile.process(scan.read_csv(@read_as), json.decode<Settings>(@settings))
+  made = profile.process(scans_in(@read_as), json.decode<Settings>(@settings))
   """
     with added as (
       insert into ctd_cast (lab_id, cruise, station, number, vessel, raw_csv, settings,
