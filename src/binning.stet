@@ -1,6 +1,6 @@
 // Groups a cast's good scans into fixed pressure bins, and averages each.
-import ./despike { Judged }
 import ./scan { Fixed, Reading, Scan }
+import ./verdict { Judged }
 
 // In dbar.
 pub type BinSize = Fixed where 0.1 <= it <= 1_000

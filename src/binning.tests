@@ -1,5 +1,5 @@
-import ./despike { Verdict }
 import ./scan { RawScan }
+import ./verdict { Verdict }
 
 fn judged(pressure: Reading, temperature: Reading = 10, verdict: Verdict = :good) -> Judged {
   Judged { raw: RawScan { pressure, temperature, conductivity: 3.5 }, verdict }

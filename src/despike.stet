@@ -1,5 +1,6 @@
 // Finds a cast's spikes, and its scans that are out of range.
 import ./scan { Fixed, RawScan, Reading, Scan }
+import ./verdict { Judged, Verdict }
 
 part proofs/despike
 
@@ -12,16 +13,6 @@ pub data Limits {
   max_pressure_jump: Jump = 5,
   max_temperature_jump: Jump = 0.5,
   max_conductivity_jump: Jump = 0.05,
-}
-
-// The last four are only given later, to scans that were good here, by src/downcast.stet.
-pub type Verdict = good | spike | out_of_range | in_air | soak | loop | upcast
-
-pub data Judged { raw: RawScan, verdict: Verdict }
-  where (verdict is :out_of_range) == (raw.if_in_range() is none)
-
-pub fn Judged.if_good(self) -> Scan? {
-  if @verdict is :good { @raw.if_in_range() } else { none }
 }
 
 pub spec fn those_in_range(scans: [RawScan]) -> [Scan] {

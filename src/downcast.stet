@@ -1,8 +1,8 @@
 // Picks the way down out of a cast that also has the deck, a soak and the way back.
 import json { Json }
 import sql { Row }
-import ./despike { Judged, Verdict }
 import ./scan { Fixed, Reading }
+import ./verdict { Judged, Verdict }
 
 // In dbar.
 pub type SoakDepth = Fixed where 0 <= it <= 10_000
@@ -33,7 +33,7 @@ spec fn depth(judged: Judged) -> Reading { judged.raw.pressure else 0 }
 spec fn is_good(judged: Judged) -> Bool { judged.verdict is :good }
 
 // The verdict of the scan at `at` after steps 1 and 2.
-spec fn at_first(
+spec fn verdict_after_trim(
   judged: Judged,
   at: Int,
   min_conductivity: MinConductivity,
@@ -71,7 +71,7 @@ spec fn is_start(left: [Judged], start: Int, bottom: Int, soak_depth: SoakDepth)
 }
 
 // The verdict of the scan at `at` after all six steps.
-spec fn at_last(left: [Judged], at: Int, start: Int, bottom: Int) -> Verdict {
+spec fn final_verdict(left: [Judged], at: Int, start: Int, bottom: Int) -> Verdict {
   require 0 <= at < left.size, start >= 0
 
   if not is_good(left[at]) { return left[at].verdict }
@@ -95,18 +95,18 @@ pub fn pick(take cast: List<Judged>, options: Options, trim: Trim) -> List<Judge
   claim every at, judged in result { judged.raw == given[at].raw }
 
   // Each verdict is the one that the steps give. `set_aside` claims the first two.
-  spec rest = set_aside(given, options.min_conductivity, trim)
   claim if options.enabled {
-    every bottom in 0..rest.size {
-      every start in 0..rest.size {
+    left = set_aside(given, options.min_conductivity, trim)
+    every bottom in 0..left.size {
+      every start in 0..left.size {
         starts_here = if trim.first_scan is none {
-          is_start(rest, start, bottom, options.soak_depth)
+          is_start(left, start, bottom, options.soak_depth)
         } else {
-          rest.find_where(is_good) == some(start)
+          left.find_where(is_good) == some(start)
         }
 
-        if is_bottom(rest, bottom) and starts_here {
-          every at, judged in result { judged.verdict == at_last(rest, at, start, bottom) }
+        if is_bottom(left, bottom) and starts_here {
+          every at, judged in result { judged.verdict == final_verdict(left, at, start, bottom) }
         }
       }
     }
@@ -135,11 +135,11 @@ pub fn pick(take cast: List<Judged>, options: Options, trim: Trim) -> List<Judge
   // Nothing in air or outside the trim is kept, and the deepest of the rest never goes missing.
   claim if options.enabled {
     every at, judged in given {
-      first = at_first(judged, at, options.min_conductivity, trim)
-      if first is :good {
+      so_far = verdict_after_trim(judged, at, options.min_conductivity, trim)
+      if so_far is :good {
         any kept in result { is_good(kept) and depth(kept) >= depth(judged) }
       } else {
-        result[at].verdict == first
+        result[at].verdict == so_far
       }
     }
   }
@@ -158,7 +158,8 @@ pub fn pick(take cast: List<Judged>, options: Options, trim: Trim) -> List<Judge
 fn set_aside(cast: [Judged], min_conductivity: MinConductivity, trim: Trim) -> List<Judged> {
   claim result.size == cast.size
   claim every at, judged in result {
-    judged.raw == cast[at].raw and judged.verdict == at_first(cast[at], at, min_conductivity, trim)
+    judged.raw == cast[at].raw
+      and judged.verdict == verdict_after_trim(cast[at], at, min_conductivity, trim)
   }
 
   var all = List<Judged>()
@@ -231,7 +232,7 @@ fn keep_descent(cast: [Judged], start: Int, bottom: Int) -> List<Judged> {
   require start >= 0
   claim result.size == cast.size
   claim every at, judged in result {
-    judged.raw == cast[at].raw and judged.verdict == at_last(cast, at, start, bottom)
+    judged.raw == cast[at].raw and judged.verdict == final_verdict(cast, at, start, bottom)
   }
 
   var all = List<Judged>(), deepest: Reading = 0

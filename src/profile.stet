@@ -2,10 +2,11 @@
 import json { Json }
 import sql { Row }
 import ./binning { Bin, BinSize, MinScans, counts_toward, is_mean_of, scans_between }
-import ./despike { Judged }
+import ./despike
 import ./downcast { Trim }
 import ./scan { Fixed, RawScan, Reading, Scan }
 import ./seawater { Derived, Water }
+import ./verdict { Judged }
 
 // In kg/m³.
 pub type Threshold = Derived where 0 <= it <= 100
@@ -79,19 +80,19 @@ pub fn judge(scans: [RawScan], settings: Settings, trim: Trim) -> List<Judged> {
 }
 
 pub fn process(scans: [RawScan], settings: Settings, trim: Trim = Trim {}) -> Profile {
-  spec judged = judge(scans, settings, trim)
+  spec cast = judge(scans, settings, trim)
 
-  claim result.levels == levels_of(judged, settings)
+  claim result.levels == levels_of(cast, settings)
 
   // A scientist picks the casts to look at by these.
   claim result.counts.scans == scans.size
   claim result.counts.spikes
     == despike.judge(scans, settings.despike).count(each => each.verdict is :spike)
   claim result.counts.out_of_range == scans.count(raw => raw.if_in_range() is none)
-  claim result.counts.in_air == judged.count(each => each.verdict is :in_air)
-  claim result.counts.soak == judged.count(each => each.verdict is :soak)
-  claim result.counts.loops == judged.count(each => each.verdict is :loop)
-  claim result.counts.upcast == judged.count(each => each.verdict is :upcast)
+  claim result.counts.in_air == cast.count(each => each.verdict is :in_air)
+  claim result.counts.soak == cast.count(each => each.verdict is :soak)
+  claim result.counts.loops == cast.count(each => each.verdict is :loop)
+  claim result.counts.upcast == cast.count(each => each.verdict is :upcast)
   claim result.counts.bins == result.levels.size
   claim result.counts.inversions == result.levels.count(level => level.is_inversion)
 
@@ -105,7 +106,11 @@ pub fn process(scans: [RawScan], settings: Settings, trim: Trim = Trim {}) -> Pr
       - result.counts.loops
       - result.counts.upcast
 
-  cast = judge(scans, settings, trim)
+  proof each_has_one_verdict(cast)
+  profile_of(judge(scans, settings, trim), settings)
+}
+
+fn profile_of(cast: [Judged], settings: Settings) -> Profile {
   levels = levels_of(cast, settings)
   counts = Counts {
     scans: cast.size,
@@ -120,6 +125,18 @@ pub fn process(scans: [RawScan], settings: Settings, trim: Trim = Trim {}) -> Pr
   }
 
   Profile { levels, counts }
+}
+
+// Without this, the bound on the bins' scans takes a long search to prove.
+proof fn each_has_one_verdict(cast: [Judged]) {
+  claim cast.size
+    == cast.count(each => each.verdict is :good)
+      + cast.count(each => each.verdict is :spike)
+      + cast.count(each => each.verdict is :out_of_range)
+      + cast.count(each => each.verdict is :in_air)
+      + cast.count(each => each.verdict is :soak)
+      + cast.count(each => each.verdict is :loop)
+      + cast.count(each => each.verdict is :upcast)
 }
 
 spec fn Level.mean(self) -> Scan {

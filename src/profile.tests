@@ -89,7 +89,9 @@ test "any cast can be processed with any settings" (
 ) {
   scans = whole.map(as_raw) + others
   profile = process(scans, settings)
-  good_scans = scans.size - profile.counts.spikes - profile.counts.out_of_range
+  counts = profile.counts
+  outside_downcast = counts.in_air + counts.soak + counts.loops + counts.upcast
+  good_scans = scans.size - counts.spikes - counts.out_of_range - outside_downcast
   expect profile.levels.sum(level => level.good_scans) <= good_scans
   for level in profile.levels {
     water = seawater.water_at(Scan {
