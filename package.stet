@@ -11,6 +11,7 @@ limits src/main.stet
   only src/corrections may use src/access.Scientist.correctable_casts
   only src/people may use members.allowed_by_app
   only src/reprocessing may use src/access.admit_job
+  only src/reprocessing may use src/access.Scientist.queueable_casts
   only src/trims may use src/access.Scientist.trimmable_casts
   only src/vessels may use api_keys_sql.device_key_rights
   nobody may use db.unchecked

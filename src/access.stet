@@ -4,7 +4,6 @@
 import error
 import json { Json }
 import sql { Row }
-import uuid { Uuid }
 import server/api_keys_sql
 import server/auth
 import server/db { Tx }
@@ -15,7 +14,7 @@ import server/owned
 import server/row
 import server/tables { Admits, OfTenant }
 import server/verbs
-import ./code { CruiseCode, VesselCode }
+import ./code { VesselCode }
 import ./database { accounts }
 
 // ## Callers
@@ -188,16 +187,11 @@ Casts is tables.OfTenant {
 pub fn Scientist.casts(self) -> sql.Rows<Casts> { Casts.readable(@lab) }
 pub fn LabJob.casts(self) -> sql.Writable<Casts> { Casts.writable(@lab) }
 
-// Returns the ids of the casts that weren't queued already.
-pub fn Scientist.mark_queued(self, edit tx: Tx, cruise: CruiseCode) -> List<Uuid> {
-  tx.execute_all<Uuid>("""
-    update {Casts.writable(@lab)} set is_queued = true
-    where cruise = {cruise} and not is_queued returning id
-    """)
-}
-
+// package.stet lets just one module use each of these three.
+pub fn Scientist.queueable_casts(self) -> sql.Writable<Casts> { Casts.writable(@lab) }
 pub fn Scientist.trimmable_casts(self) -> sql.Writable<Casts> { Casts.writable(@lab) }
 pub fn Scientist.correctable_casts(self) -> sql.Writable<Casts> { Casts.writable(@lab) }
+
 pub fn Manager.deletable_casts(self) -> sql.Writable<Casts> { Casts.writable(@scientist.lab) }
 
 pub fn Ship.own_casts(self) -> sql.Writable<Casts> {

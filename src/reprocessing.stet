@@ -34,7 +34,10 @@ data Queued is Json { queued: Int }
 
 fn queue_cruise(scientist: Scientist, edit tx: Tx, cruise: CruiseCode) -> Accepted<Queued> {
   _ = cruises.settings_of(edit tx, scientist.cruises(), cruise)
-  ids = scientist.mark_queued(edit tx, cruise)
+  ids = tx.execute_all<Uuid>("""
+    update {scientist.queueable_casts()} set is_queued = true
+    where cruise = {cruise} and not is_queued returning id
+    """)
   for id in ids {
     Reprocessing {}.add(edit tx, scientist.lab, QueuedCast { id })
   }
