@@ -16,9 +16,13 @@ import ./profile { Counts, Level, Profile, Settings }
 import ./readings { BadFlags }
 import ./scan { RawScan }
 
+// For any route that processes a cast or sends whole profiles. The largest cast has 200,000 scans
+// and 100,000 bins, which needs more than the default of 250 ms.
+pub const cpu_limit = 10s
+
 pub fn add_routes(edit router: http.Router<Text>) {
   router.query("GET /cruises/:cruise/casts", list_casts)
-  router.with(http.Options { cpu: 10s }, group => group.query("GET /casts/:id", show_cast))
+  router.with(http.Options { cpu: cpu_limit }, group => group.query("GET /casts/:id", show_cast))
   router.change("DELETE /casts/:id", delete_cast)
 }
 

@@ -11,7 +11,10 @@ import ./code { StationCode }
 
 pub fn add_routes(edit router: http.Router<Text>) {
   // The reply has the whole profile.
-  router.with(http.Options { cpu: 10s }, group => group.change("PATCH /casts/:id", correct))
+  router.with(
+    http.Options { cpu: casts.cpu_limit },
+    group => group.change("PATCH /casts/:id", correct),
+  )
 }
 
 data Place is Json { station: StationCode, number: CastNumber }

@@ -18,7 +18,7 @@ import ./profile { Level, Settings }
 import ./scan { Reading }
 
 pub fn add_routes(edit router: http.Router<Text>) {
-  router.with(http.Options { cpu: 10s }, group => {
+  router.with(http.Options { cpu: casts.cpu_limit }, group => {
     group.query("GET /casts/:id/profile.csv", download_profile)
     group.query("GET /cruises/:cruise/profiles.csv", download_cruise)
     group.query("GET /casts/:id/scans.csv", download_scans)

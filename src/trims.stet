@@ -9,7 +9,10 @@ import ./casts { CastWithProfile }
 import ./downcast { Trim }
 
 pub fn add_routes(edit router: http.Router<Text>) {
-  router.with(http.Options { cpu: 10s }, group => group.change("PUT /casts/:id/trim", set_trim))
+  router.with(
+    http.Options { cpu: casts.cpu_limit },
+    group => group.change("PUT /casts/:id/trim", set_trim),
+  )
 }
 
 // A queued cast stays queued, and its job then uses this trim.

@@ -13,12 +13,11 @@ import ./cruises
 import ./profile
 import ./upload_csv
 
-// A ship's link may be slow, and the largest cast takes a while to process.
 const options = http.Options {
   caller_kinds: ["device"],
   max_body: 20 << 20,
-  cpu: 10s,
-  time_limit: 10m,
+  cpu: casts.cpu_limit,
+  time_limit: 10m,  // A ship's link may be slow.
 }
 
 pub fn add_routes(edit router: http.Router<Text>) {
