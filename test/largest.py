@@ -1,5 +1,8 @@
 #!/usr/bin/env python3
-"""Runs the largest casts through the built server, and compares a profile with a plain version."""
+"""Runs the largest casts through the built server, and compares a profile with a plain version.
+
+Each check sets up a lab of its own, so none depends on what another has left.
+"""
 import itertools
 import math
 import random
@@ -12,9 +15,39 @@ from fractions import Fraction
 from client import call, serving, set_up_lab, sql
 
 MAX_SCANS = 200_000
+MAX_BINS = 100_000
+MAX_SHEET_BINS = 200_000
 MAX_BODY = 20 << 20
 COLUMNS = ["pressure_dbar", "temperature_c", "conductivity_s_m"]
 MILLION = 1_000_000
+
+# The most work that settings can ask for: the most bins, and the widest window.
+HEAVIEST = {
+    "bin_size": 0.1,
+    "min_scans": 1,
+    "despike": {"neighbours": 50, "max_temperature_jump": 10, "max_conductivity_jump": 10},
+}
+
+
+def upload(key, number, body, expect):
+    return call("PUT", f"/cruises/jan/stations/A1/casts/{number}", key, body, expect)
+
+
+def add_cast(key, number, body):
+    """Returns the new cast's path."""
+    return "/casts/" + upload(key, number, body, 201)["id"]
+
+
+def change_settings(manager, settings):
+    call("PATCH", "/cruises/jan/settings", manager, settings)
+
+
+def reprocess(manager):
+    call("POST", "/cruises/jan/reprocess", manager, expect=202)
+    deadline = time.monotonic() + 120
+    while any(cast["is_queued"] for cast in call("GET", "/cruises/jan/casts", manager)["items"]):
+        assert time.monotonic() < deadline, "reprocessing didn't finish"
+        time.sleep(0.2)
 
 
 def make_cast():
@@ -74,6 +107,16 @@ def check_profile(rows, scans, good=None):
     assert [row["is_inversion"] == "1" for row in rows] == [False] + falls and any(falls)
 
 
+def check_largest_upload(scans, largest):
+    """Uploads the most scans in the most bytes, sends that again, and then goes past the limits."""
+    manager, key = set_up_lab("ann")
+    cast = add_cast(key, 1, largest)
+    upload(key, 1, largest, 200)
+    assert upload(key, 2, as_csv(scans + scans[:1]), 413)["code"] == "too_many_scans"
+    upload(key, 2, "," * MAX_BODY, 400)
+    check_profile(call("GET", f"{cast}/profile.csv", manager), scans)
+
+
 def check_unrounded_cast(scans):
     """Uploads floats as a script prints them, with gaps, and compares with Python's rounding."""
     manager, key = set_up_lab("cy")
@@ -87,7 +130,7 @@ def check_unrounded_cast(scans):
 
     rows = [[cell(value) for value in scan] for scan in scans]
     body = "\n".join(",".join(row) for row in [COLUMNS] + rows)
-    cast = "/casts/" + call("PUT", "/cruises/jan/stations/A1/casts/1", key, body, 201)["id"]
+    cast = add_cast(key, 1, body)
 
     rounded = [
         [None if text in missing else round(Decimal(text) * MILLION) for text in row]
@@ -103,22 +146,21 @@ def check_unrounded_cast(scans):
 
     # One reading may be nearly all of an upload.
     longest = ",".join(COLUMNS) + "\n1,10,3." + "3" * (MAX_BODY - 100)
-    call("PUT", "/cruises/jan/stations/A1/casts/2", key, longest, 201)
+    add_cast(key, 2, longest)
 
 
 def check_refusals(scans):
     """Sends the largest uploads whose faults are found last."""
     _, key = set_up_lab("flo")
-    path = "/cruises/jan/stations/A1/casts/1"
     lines = as_csv(scans, padding=60).splitlines()
     quoted = "\n".join('"' + line.replace(",", '","') + '"' for line in lines)
-    refusal = call("PUT", path, key, quoted[:-1] + '\n"', 400)
+    refusal = upload(key, 1, quoted[:-1] + '\n"', 400)
     assert refusal["code"] == "line_break" and f"line {MAX_SCANS + 1}," in refusal["error"]
-    assert call("PUT", path, key, '""\n' * (MAX_BODY // 3), 400)["code"] == "missing_column"
-    assert call("PUT", path, key, '"' + "\n" * (MAX_BODY - 2) + '"', 400)["code"] == "line_break"
+    assert upload(key, 1, '""\n' * (MAX_BODY // 3), 400)["code"] == "missing_column"
+    assert upload(key, 1, '"' + "\n" * (MAX_BODY - 2) + '"', 400)["code"] == "line_break"
     in_ms_per_cm = as_csv([scan[:2] + [scan[2] * 10] for scan in scans])
-    assert call("PUT", path, key, in_ms_per_cm, 400)["code"] == "wrong_units"
-    assert call("PUT", path, key, quoted, 201)["counts"]["scans"] == MAX_SCANS
+    assert upload(key, 1, in_ms_per_cm, 400)["code"] == "wrong_units"
+    assert upload(key, 1, quoted, 201)["counts"]["scans"] == MAX_SCANS
 
 
 def make_whole_cast():
@@ -162,10 +204,10 @@ def plain_verdicts(scans, kept, first_scan=None, last_scan=None):
 def check_downcast():
     """Picks the downcast of the longest cast, and trims it."""
     manager, key = set_up_lab("di")
-    call("PATCH", "/cruises/jan/settings", manager, {"downcast": {"enabled": True}})
+    change_settings(manager, {"downcast": {"enabled": True}})
     scans = make_whole_cast()
     kept = despiked(scans)
-    cast = "/casts/" + call("PUT", "/cruises/jan/stations/A1/casts/1", key, as_csv(scans), 201)["id"]
+    cast = add_cast(key, 1, as_csv(scans))
 
     for trim in [{}, {"first_scan": 20_000, "last_scan": 90_000}]:
         if trim:
@@ -177,62 +219,62 @@ def check_downcast():
         check_profile(call("GET", f"{cast}/profile.csv", manager), scans, good)
 
 
-def reprocess(ann, settings):
-    call("PATCH", "/cruises/jan/settings", ann, settings)
-    call("POST", "/cruises/jan/reprocess", ann, expect=202)
-    deadline = time.monotonic() + 120
-    while any(cast["is_queued"] for cast in call("GET", "/cruises/jan/casts", ann)["items"]):
-        assert time.monotonic() < deadline, "reprocessing didn't finish"
-        time.sleep(0.2)
+def check_most_bins(largest):
+    """Reprocesses the largest cast into the most bins, and reads it in every way."""
+    manager, key = set_up_lab("gus")
+    cast = add_cast(key, 1, largest)
+    change_settings(manager, HEAVIEST)
+    reprocess(manager)
+    assert len(call("GET", cast, manager)["profile"]) == MAX_BINS
+    assert len(call("GET", f"{cast}/profile.csv", manager)) == MAX_BINS
+    assert len(call("GET", f"{cast}/scans.csv", manager)) == MAX_SCANS
+
+
+def check_sheet_limit(scans, largest):
+    """Fills a cruise's sheet, and then adds one bin more."""
+    sheet, one_bin = "/cruises/jan/profiles.csv", as_csv(scans[:1])
+    manager, key = set_up_lab("hal")
+    change_settings(manager, HEAVIEST)
+    for number in [1, 2]:
+        add_cast(key, number, largest)
+    assert len(call("GET", sheet, manager)) == MAX_SHEET_BINS
+    last = upload(key, 3, one_bin, 201)["id"]
+    call("GET", sheet, manager, expect=422)
+
+    # A queued cast is reported ahead of the size. This one has no job, so it stays queued.
+    sql(f"update ctd_cast set is_queued = true where id = '{last}'")
+    call("GET", sheet, manager, expect=409)
+
+    # One lab's bins don't count toward another's limit, even where their settings are the same.
+    other, other_key = set_up_lab("bo")
+    change_settings(other, HEAVIEST)
+    add_cast(other_key, 1, one_bin)
+    assert len(call("GET", sheet, other)) == 1
+
+
+def check_largest_trim_and_correction(largest):
+    """Trims the largest cast with the most bins, corrects it, and sends it again."""
+    manager, key = set_up_lab("ida")
+    change_settings(manager, {**HEAVIEST, "downcast": {"enabled": True}})
+    cast = add_cast(key, 1, largest)
+    trimmed = call("PUT", f"{cast}/trim", manager, {"first_scan": 1, "last_scan": MAX_SCANS})
+    assert len(trimmed["profile"]) == MAX_BINS
+
+    corrected = call("PATCH", cast, manager, {"station": "B2", "number": 7})
+    assert corrected == {**trimmed, "cast": {**trimmed["cast"], "station": "B2", "number": 7}}
+    assert upload(key, 1, largest, 200) == corrected["cast"]
 
 
 def run():
-    ann, key = set_up_lab("ann")
     scans = make_cast()
     largest = as_csv(scans, padding=(MAX_BODY - len(as_csv(scans))) // MAX_SCANS)
-    casts = "/cruises/jan/stations/A1/casts"
-    cast = "/casts/" + call("PUT", f"{casts}/1", key, largest, 201)["id"]
-    call("PUT", f"{casts}/1", key, largest, 200)
-    assert call("PUT", f"{casts}/2", key, as_csv(scans + scans[:1]), 413)["code"] == "too_many_scans"
-    call("PUT", f"{casts}/2", key, "," * MAX_BODY, 400)
-    check_profile(call("GET", f"{cast}/profile.csv", ann), scans)
-
-    # The most bins that there can be, and the widest window.
-    widest = {"neighbours": 50, "max_temperature_jump": 10, "max_conductivity_jump": 10}
-    reprocess(ann, {"bin_size": 0.1, "min_scans": 1, "despike": widest})
-    assert len(call("GET", cast, ann)["profile"]) == 100_000
-    assert len(call("GET", f"{cast}/profile.csv", ann)) == 100_000
-    assert len(call("GET", f"{cast}/scans.csv", ann)) == MAX_SCANS
-
-    call("PUT", f"{casts}/2", key, largest, 201)
-    assert len(call("GET", "/cruises/jan/profiles.csv", ann)) == 200_000
-    call("PUT", f"{casts}/3", key, as_csv(scans[:1]), 201)
-    call("GET", "/cruises/jan/profiles.csv", ann, expect=422)
-
-    # A queued cast is reported ahead of the size. This one has no job, so it stays queued.
-    sql("update ctd_cast set is_queued = true where number = 3")
-    call("GET", "/cruises/jan/profiles.csv", ann, expect=409)
-
-    # One lab's bins don't count toward another's limit, even where their settings are the same.
-    bo, bo_key = set_up_lab("bo")
-    call("PATCH", "/cruises/jan/settings", bo, call("GET", "/cruises/jan/settings", ann))
-    call("PUT", f"{casts}/1", bo_key, as_csv(scans[:1]), 201)
-    assert len(call("GET", "/cruises/jan/profiles.csv", bo)) == 1
-
+    check_largest_upload(scans, largest)
     check_unrounded_cast(scans)
     check_refusals(scans)
     check_downcast()
-
-    # The largest trim: the longest upload, the widest window and the most bins.
-    call("PATCH", "/cruises/jan/settings", bo, {"downcast": {"enabled": True}})
-    cast = "/casts/" + call("PUT", f"{casts}/2", bo_key, largest, 201)["id"]
-    trimmed = call("PUT", f"{cast}/trim", bo, {"first_scan": 1, "last_scan": MAX_SCANS})
-    assert len(trimmed["profile"]) == 100_000
-
-    # The largest correction, and the largest retry after one.
-    corrected = call("PATCH", cast, bo, {"station": "B2", "number": 7})
-    assert corrected == {**trimmed, "cast": {**trimmed["cast"], "station": "B2", "number": 7}}
-    assert call("PUT", f"{casts}/2", bo_key, largest, 200) == corrected["cast"]
+    check_most_bins(largest)
+    check_sheet_limit(scans, largest)
+    check_largest_trim_and_correction(largest)
 
 
 with serving():
