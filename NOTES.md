@@ -28,68 +28,48 @@ None.
     and its `scans.csv` always agrees with its counts and profile.
 
 ## Other rules
-- A scan is in range from 0 to 10,000 dbar, -2.5 to 40 °C and 0 to 9 S/m. Any other is set
-  aside as out of range, and is neither a good scan nor anyone's neighbour.
-- `-nan` and `N/A` aren't missing readings, so they get the whole upload refused.
-- A cast that was stored when only the exact bad flag was missing keeps that rule until it's
-  reprocessed. The upgrade queues nothing, since that would change a cast's settings too, and a trim
-  doesn't bring in the new rule, since that would break rule 12.
-- A stored cast that's left with no complete scan by the bad flag's range gets an empty profile.
+These are the ones that neither SPEC.md nor README.md gives.
+
+### Uploads
+- An upload is refused first for its cruise, then as a part, for not being UTF-8, and as `taken`.
+  Only then is it read: for `line_break`, for its columns, for its first bad row, and last for
+  `no_scans` and `wrong_units`.
 - A row of only commas is a scan with every reading missing, but an empty line isn't a scan.
-- A quote that's still open at the end of a line gets `line_break` if more text follows, even if it's
-  never closed. A line ends in LF or CR LF, so a lone CR in a quoted cell is no line break.
-- A cast whose complete scans are all out of range is stored, unless it gets `wrong_units`. Only one
-  with none gets `no_scans`.
-- A spike is more than a limit from the median of the scans around it, in pressure, temperature or
-  conductivity. A steep but steady gradient is therefore kept.
-- Where wild readings are most of a neighbourhood, they're its median. So by default, 15 °C three
-  times running in 10 °C water is averaged, as is the middle one of 15, 10, 15, 10, 15. More
-  `neighbours` removes them.
-- On a steep gradient, a spike can take good scans with it: 19, 18, 17, 30, 15, 14 °C loses the 18
-  and the 17.
-- A steep gradient at the very start or end of a cast isn't kept. The first and last `neighbours`
-  scans are compared with a median from further in, so 20, 17, 14, 11, 8 °C keeps only the 14.
-- A spike in any one reading removes the whole scan. Near an end of a cast, a scan takes its missing
-  neighbours from the other side. In a short cast with two middle readings, a spike has to be too
-  far from both, so a cast of one or two scans has no spikes.
-- With `downcast.enabled`, a scan that despiking kept is only good if it's on the way down. The
-  others are `in_air`, `soak`, `loop` or `upcast`. It's off by default, and then they're all good.
-- A cast that was stored before there were `downcast` settings counts as having their defaults.
-- Any of the lab's scientists may trim a cast, even a queued one, which stays queued. Its profile is
-  remade at once with its own settings. The trim lasts until it's replaced or the cast is deleted.
-- Density is potential density at the surface, by EOS-80, since density in place grows with pressure
-  alone and would hide weak inversions.
-- Salinity (PSS-78) and density come from a bin's means, and are rounded to 4 places before
-  densities are compared. Outside salinities of 2 to 42 the formulas are extrapolated, and a
-  salinity below 0 is taken as 0.
+- A quote that's still open at the end of a line gets `line_break` if more text follows, even if
+  it's never closed. A line ends in LF or CR LF, so a lone CR in a quoted cell is no line break.
+- A cast in which no bin has enough good scans is stored, with an empty profile, even if all its
+  scans are out of range. A stored cast that the bad flag's range leaves with no complete scan gets
+  one too.
+- If several casts with the same bytes are or were at a place, a retry gets the one that's there
+  now, or else the one that was uploaded first. Deleting a cast forgets where it has been.
+
+### Processing
+- A spike in any one reading removes the whole scan.
+- Near an end of a cast, a scan takes its missing neighbours from the other side. So a steep
+  gradient there isn't kept: 20, 17, 14, 11, 8 °C keeps only the 14. In a short cast with two middle
+  readings, a spike has to be too far from both, so a cast of one or two scans has no spikes.
+- Wild readings move the median. By default the middle 15 of 15, 10, 15, 10, 15 in 10 °C water is
+  averaged, though more `neighbours` removes it. On a steep gradient, a spike can take good scans
+  with it: 19, 18, 17, 30, 15, 14 °C loses the 18 and the 17.
+- Salinity is by PSS-78, and density is potential density at the surface, by EOS-80, since density
+  in place would hide weak inversions. Both are rounded to 4 places before densities are compared.
+  Outside salinities of 2 to 42 the formulas are extrapolated, and a salinity below 0 is taken as 0.
 - Two emitted bins are consecutive, and are compared, even if those between them had too few scans.
-- A cast in which no bin has enough good scans is stored, with an empty profile.
-- A cruise has to be added before a ship uploads to it, and any of the lab's vessels then may.
-- A cast is known by its cruise, vessel, station and number. The same bytes again get 200, and
-  different ones get 409 until the cast is corrected or a manager deletes it.
-- Part of a file gets `partial_upload` even where a cast is stored, unless it's all the bytes of a
-  cast that is or was there. That's a retry, whatever its `Content-Range`. `line_break` and
-  `wrong_units` come after 409 `taken`, as `bad_reading` does.
-- Any of the lab's scientists may correct a cast's station and number, any number of times, but not
-  its cruise or its vessel. A queued cast stays queued, and no profile is remade.
-- A corrected cast's bytes get 200 at any station and number that it has had, unless another cast is
-  there now. Then they're compared with that one, and get 409 `taken` if they differ. Any other bytes
-  are stored at a former place as usual. Deleting a cast forgets where it has been.
-- New settings apply to later uploads at once, and to stored casts when the cruise is reprocessed.
-  A queued cast keeps its old profile until its turn, and then takes the settings of that moment.
-- A download is refused first for access, and then if any cast that it covers is queued (409), even
-  one with an empty profile. A sheet of many casts is then refused if they have different settings
-  (409), and last if they have over 200,000 bins in all (422).
-- Casts have different settings if any one setting differs, even `soak_depth` while `enabled` is
-  false. A trim isn't a setting.
+- A queued cast keeps its old profile until its turn, and then takes the settings of that moment.
+- Only reprocessing gives an old cast the bad flag's range. An upgrade queues nothing, since that
+  would change the cast's settings too, and a trim keeps its old rule, because of rule 12.
+
+### Downloads
+- A download is refused first for access, then for a queued cast, even one with an empty profile,
+  then for `mixed_settings`, and last for `too_many_bins`.
+- Casts have different settings if any one differs, even `soak_depth` while `enabled` is false.
 - A file's name joins codes with `_`, which a code may hold too. So the cruise `jan_A` and station
   `A` of `jan` both download as `jan_A_profiles.csv`.
-- In a sheet, `is_inversion` is 1 or 0.
-- A code for a vessel, a cruise or a station has 1 to 64 letters, digits, `.`, `_` or `-`, and
-  begins with a letter or a digit. Its case matters.
+
+### Accounts
 - An account belongs to one lab, and its name is unique across all labs.
 - An invitation works once, for a week, and only while the manager who made it is in the lab.
-- An invitation that was made without a password survives the upgrade only if its maker still has a
+- An invitation from before they took a password survives an upgrade only if its maker still has a
   session from before it. Nothing else shows that their password hasn't changed since (rule 10).
 - Someone who isn't a manager gets 403 for an invitation, before their password is looked at. Wrong
   passwords for invitations and for keys count toward one limit on guessing.

@@ -136,7 +136,8 @@ settings, which reprocessing mends, and 422 `too_many_bins` if they have over 20
 With `station`, only that station's casts count.
 
 ## Correcting a cast
-If a ship filed a cast under the wrong station or number, any of the lab's scientists can move it:
+If a ship filed a cast under the wrong station or number, any of the lab's scientists can move it,
+any number of times:
 
 ```sh
 curl -s -X PATCH $api/casts/$id -H "$ann" --json '{"station": "B2"}'
