@@ -3,10 +3,10 @@
 import json
 import keys
 import random
-import server/scenarios { TestClient, becomes_true, kill, start }
+import server/scenarios { TestClient, kill, start }
 import ./despike
 import ./downcast { Trim }
-import ./profile { Counts, Level, Settings }
+import ./profile { Counts, Settings }
 import ./scan { Fixed, Scan }
 import ./helpers/callers { lab_at_sea }
 import ./helpers/replies { checked_cast, column }

@@ -1,4 +1,4 @@
-// Casts that were stored before `bad_flags` was, and would be refused or read differently today.
+// Casts that an earlier build stored, and that would be refused or read differently today.
 import error
 import json
 import keys

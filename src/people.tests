@@ -1,6 +1,6 @@
 import keys
 import tasks
-import server/scenarios { Reply, TestClient, as_user, day, kill, start, wait }
+import server/scenarios { TestClient, as_user, day, kill, start, wait }
 import server/test_db
 import ./helpers/backdoor { while_bins_are_held }
 import ./helpers/callers {
@@ -249,7 +249,7 @@ const old_invitations: [Sql] = [
     """,
 ]
 
-test "an invitation from before they took a password is kept only if that's known to be unchanged" {
+test "an invitation made without a password is kept only if its maker's is known to be unchanged" {
   with_lab_from_before(:cancel_invitations_of_old_passwords, old_invitations, () => {
     statuses = ["ann", "bo", "cy"].map(maker => callers.join("from_{maker}", maker).status())
     expect statuses == [201, 403, 403]

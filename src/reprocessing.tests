@@ -2,7 +2,7 @@ import keys
 import tasks
 import server/scenarios { Reply, TestClient, becomes_true, wait }
 import ./scan { RawScan }
-import ./profile { Level, Settings }
+import ./profile { Settings }
 import ./helpers/backdoor { while_bins_are_held }
 import ./helpers/callers { lab_at_sea }
 import ./helpers/replies { checked_cast, column, is_refused_as_queued }

@@ -2,7 +2,7 @@ import json
 import keys
 import tasks
 import server/scenarios { Reply, TestClient, anonymous, becomes_true, wait }
-import ./profile { Counts, Level }
+import ./profile { Counts }
 import ./scan { RawScan }
 import ./helpers/backdoor { while_bins_are_held }
 import ./helpers/callers { add_colleague, lab_at_sea }
